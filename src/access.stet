@@ -1,10 +1,12 @@
 // Who is calling, and which rows they may reach. A statement takes each table from one of these
 // functions. All staff work for one issuer, so they share everything but the accounts.
 
+import error
 import json { Json }
 import keys
 import sql { Row }
 import server/auth
+import server/db { Tx }
 import server/http { Staff }
 import server/tables
 
@@ -55,3 +57,28 @@ pub type States {}
 States is tables.Shared { name = "state" }
 
 pub fn states() -> sql.Rows<States> { States.rows().read_only() }
+
+// Fails with 404 unless there's a state with this code.
+pub fn require_state(edit tx: Tx, code: Str) {
+  _ = error.found(tx.one<Text>("select code from {states()} where code = {code}"))
+}
+
+// A draft depends on its state's cards, rules and earlier reports. Changing any of those takes one
+// of these, so a state's writes take turns, and what one of them has read stays true until it
+// commits.
+pub check LockedState { pub code: Text }
+
+// Waits for the state's other writes. Fails with 404 unless there's a state with this code.
+pub fn lock_state(edit tx: Tx, code: Str) -> LockedState {
+  found = tx.one<Text>("select code from {States.rows()} where code = {code} for update")
+  LockedState { code: error.found(found) }
+}
+
+pub type Cards {}
+Cards is tables.Shared { name = "card" }
+
+pub fn cards(state: Str) -> sql.Rows<Cards> { Cards.rows().where("state = {state}").read_only() }
+
+pub fn cards_to_change(locked: LockedState) -> sql.Writable<Cards, sql.Everyone> {
+  Cards.rows().where("state = {locked.code}")
+}

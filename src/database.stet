@@ -28,5 +28,21 @@ pub Migrations is db.Schema {
           'MS MT NC ND NE NH NJ NM NV NY OH OK OR PA PR RI SC SD TN TX UT VA VI VT WA WI WV WY', ' '))
         """,
     ),
+    db.step(
+      "create_card",
+      """
+        create table card (
+          number text primary key,
+          state text not null references state,
+          balance_cents bigint not null check (balance_cents > 0),
+          is_promotional boolean not null,
+          issued_on date not null,
+          dormant_on date not null,
+          expires_on date,
+          year bigint not null generated always as (extract(year from dormant_on)) stored,
+          unique (state, year, number));
+        create index card_by_state on card (state, number)
+        """,
+    ),
   ]
 }

@@ -1,6 +1,7 @@
 // These tests run the real server beside an empty database, on a simulated network and clock.
 import json
 import keys { FakeKeys }
+import tasks
 import server/db { Schema }
 import server/scenarios { Reply, TestClient, anonymous, as_user }
 import server/test_db
@@ -44,5 +45,88 @@ test "the fifty states, DC and five territories are listed" {
   with_server(() => {
     listed = admin().get("/states")
     expect listed.int_at("items.size") == 56 and listed.text_at("items.55") == "WY"
+  })
+}
+
+// ## Cards
+
+// A card that never expires, as JSON.
+fn card(number: Str, cents: Int, dormant_on: Str, is_promotional: Bool = false) -> Text {
+  json.object()
+    .put("number", number)
+    .put("balance_cents", cents)
+    .put("is_promotional", is_promotional)
+    .put("issued_on", "2015-01-01")
+    .put("dormant_on", dormant_on)
+    .finish()
+}
+
+fn load(cards: [Text], state: Str = "DE") -> Reply {
+  admin().post("/states/{state}/cards", "\{\"cards\":[{cards.join(",")}]}")
+}
+
+fn count_cards(state: Str = "DE") -> Int {
+  admin().get("/states/{state}/cards").int_at("items.size")
+}
+
+test "loading a card again adds nothing" {
+  with_server(() => {
+    (a, b) = (card("A", 500, "2024-05-01"), card("B", 900, "2027-03-01"))
+    expect load([a]).body == `{"added":1,"already_loaded":0}`
+    expect load([a, b, b]).body == `{"added":1,"already_loaded":2}`
+    expect load([]).body == `{"added":0,"already_loaded":0}`
+    expect count_cards() == 2 and count_cards("NY") == 0
+    expect admin().get("/states/DE/cards").json_at("items.0.expires_on") == "null"
+  })
+}
+
+test "a card can't be loaded with other details or in a second state" {
+  with_server(() => {
+    (a, b) = (card("A", 500, "2024-05-01"), card("B", 900, "2024-05-01"))
+    _ = load([a])
+    refused = load([b, card("A", 500, "2025-05-01")])
+    expect refused.status() == 409 and refused.text_at("field") == "cards[1].number"
+    expect load([b, card("B", 901, "2024-05-01")]).status() == 409
+    expect load([a], "NY").status() == 409
+    expect count_cards() == 1 and count_cards("NY") == 0
+  })
+}
+
+test "when two states load one card at once, only one gets it" {
+  with_server(() => {
+    states = ["DE", "NY"]
+    statuses = tasks.map_index(2, i => load([card("A", 500, "2024-05-01")], states[i]).status())
+    expect statuses.has(200) and statuses.has(409)
+  })
+}
+
+test "a bad card is refused, along with the rest of its batch" {
+  with_server(() => {
+    good = card("A", 500, "2024-05-01")
+    for bad in [
+      card("a", 500, "2024-05-01"),
+      card("B ", 500, "2024-05-01"),
+      card("", 500, "2024-05-01"),
+      card("B", 0, "2024-05-01"),
+      card("B", 1_000_000_001, "2024-05-01"),
+      card("B", 500, "2024-05-01").replace("500", "5.5"),
+      card("B", 500, "2024-05-01").replace("2015", "0000"),
+      card("B", 500, "2014-12-31"),
+      card("B", 500, "2027-03-02"),  // The clock starts on 2027-03-01.
+    ] {
+      expect load([good, bad]).status() == 400
+    }
+
+    expect load([good], "XX").status() == 404 and admin().get("/states/de/cards").status() == 404
+    expect count_cards() == 0
+  })
+}
+
+test "a card is corrected by removing it and loading it again" {
+  with_server(() => {
+    _ = load([card("A", 500, "2024-05-01")])
+    expect admin().delete("/states/NY/cards/A").status() == 404
+    expect admin().delete("/states/DE/cards/A").status() == 204
+    expect load([card("A", 400, "2024-05-01")], "NY").int_at("added") == 1
   })
 }
