@@ -7,7 +7,7 @@ import keys
 import sql { Row }
 import server/auth
 import server/db { Tx }
-import server/http { Staff }
+import server/http { SignedIn, Staff }
 import server/tables
 
 // ## Callers
@@ -38,6 +38,10 @@ pub fn sign_in(request: http.SignInRequest, admin_token: keys.Key) -> auth.SignI
     owner = Accounts.whole().find_by_token<TokenOwner>("token_hash", hash) else return :unknown
     :found("{owner.id}", Int(owner.role))
   })
+}
+
+pub fn account_id(caller: SignedIn<Text>) -> Int {
+  caller.id.to_int() else panic("sign_in only returns accounts' ids")
 }
 
 // ## Tables
@@ -81,4 +85,17 @@ pub fn cards(state: Str) -> sql.Rows<Cards> { Cards.rows().where("state = {state
 
 pub fn cards_to_change(locked: LockedState) -> sql.Writable<Cards, sql.Everyone> {
   Cards.rows().where("state = {locked.code}")
+}
+
+pub type Rules {}
+
+Rules is tables.Shared {
+  name = "rule"
+  fixed = ["state", "effective_on", "exempt_if"]
+}
+
+pub fn rules(state: Str) -> sql.Rows<Rules> { Rules.rows().where("state = {state}").read_only() }
+
+pub fn rules_to_change(locked: LockedState) -> sql.Writable<Rules, sql.Everyone> {
+  Rules.rows().where("state = {locked.code}")
 }

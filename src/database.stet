@@ -44,5 +44,20 @@ pub Migrations is db.Schema {
         create index card_by_state on card (state, number)
         """,
     ),
+    db.step(
+      "create_rule",
+      """
+        create table rule (
+          id bigserial primary key,
+          state text not null references state,
+          effective_on date not null,
+          exempt_if text not null,
+          saved_by bigint not null references account,
+          saved_at timestamptz not null default now(),
+          ended_by bigint references account,
+          ended_at timestamptz);
+        create unique index one_rule_a_day on rule (state, effective_on) where ended_at is null
+        """,
+    ),
   ]
 }

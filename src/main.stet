@@ -13,6 +13,7 @@ import ./access { Role }
 import ./accounts
 import ./cards
 import ./database
+import ./rules
 import ./states
 
 fn add_routes(edit router: http.Router<Text>) {
@@ -22,6 +23,7 @@ fn add_routes(edit router: http.Router<Text>) {
   accounts.add_routes(edit router)
   states.add_routes(edit router)
   cards.add_routes(edit router)
+  rules.add_routes(edit router)
   router.health("/healthz", () => true)
 }
 

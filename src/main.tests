@@ -130,3 +130,40 @@ test "a card is corrected by removing it and loading it again" {
     expect load([card("A", 400, "2024-05-01")], "NY").int_at("added") == 1
   })
 }
+
+// ## Rules
+
+fn save_rule(effective_on: Str, exempt_if: Str, state: Str = "DE") -> Reply {
+  body = json.object().put("exempt_if", exempt_if).finish()
+  admin().put("/states/{state}/rules/{effective_on}", body)
+}
+
+test "a rule that's replaced or withdrawn stays on record" {
+  with_server(() => {
+    first = save_rule("2024-01-01", "is_promotional").int_at("rule.id")
+    expect save_rule("2024-01-01", "is_promotional").int_at("rule.id") == first
+    _ = save_rule("2024-01-01", "balance_cents < 500")
+    expect admin().get("/states/DE/rules").text_at("items.0.exempt_if") == "balance_cents < 500"
+    expect admin().get("/states/NY/rules").int_at("items.size") == 0
+
+    expect admin().delete("/states/NY/rules/2024-01-01").status() == 404
+    expect add_staff("ann").delete("/states/DE/rules/2024-01-01").int_at("rule.ended_by") == 2
+    expect admin().delete("/states/DE/rules/2024-01-01").status() == 404
+    expect admin().get("/states/DE/rules").int_at("items.size") == 0
+    expect admin().get("/states/DE/rules?include_ended=true").int_at("items.size") == 2
+  })
+}
+
+test "a bad rule is refused, and says why" {
+  with_server(() => {
+    refused = save_rule("2024-01-01", "balance_cents < 5.00")
+    expect refused.status() == 400 and refused.text_at("field") == "exempt_if"
+    expect refused.contains("whole cents")
+    for bad_date in ["2024-02-30", "0000-01-01"] {
+      expect save_rule(bad_date, "true").status() == 404
+    }
+
+    expect save_rule("2024-01-01", "true", "XX").status() == 404
+    expect admin().get("/states/DE/rules").int_at("items.size") == 0
+  })
+}

@@ -1,0 +1,23 @@
+fn day(text: Str) -> Date { Date.parse(text) else panic("not a date") }
+
+fn dormant_on(text: Str) -> Card {
+  Card {
+    number: "A",
+    balance_cents: 500,
+    is_promotional: false,
+    issued_on: day("2015-01-01"),
+    dormant_on: day(text),
+    expires_on: none,
+  }
+}
+
+test "a rule governs from its own date until the next rule's, in whatever order they were saved" {
+  saved = [("2024-07-01", "false"), ("9999-12-31", "true"), ("2022-07-01", "true")]
+  rules = Map.of(saved, ((date, text)) => (day(date), condition.parse(text)))
+  expect not is_exempt(rules, dormant_on("2022-06-30"))
+  expect is_exempt(rules, dormant_on("2022-07-01"))
+  expect is_exempt(rules, dormant_on("2024-06-30"))
+  expect not is_exempt(rules, dormant_on("2024-07-01"))
+}
+
+test "with no rules, a card is reportable" { expect not is_exempt(Map(), dormant_on("2024-05-01")) }
