@@ -7,4 +7,6 @@ limits src/main.stet
 
   // One file says which rows a statement can reach.
   only src/access may use server/tables
-  nobody may use db.unchecked
+
+  // A filing year has no owner, so the key of its group of rows is an opt-out.
+  only src/drafting may use db.unchecked

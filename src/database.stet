@@ -1,5 +1,6 @@
 // The tables.
 import server/db
+import server/db_group
 
 pub type Migrations {}
 
@@ -57,6 +58,44 @@ pub Migrations is db.Schema {
           ended_by bigint references account,
           ended_at timestamptz);
         create unique index one_rule_a_day on rule (state, effective_on) where ended_at is null
+        """,
+    ),
+    db_group.create_table,
+    // A card's number is the whole primary key of `remittance` and of `refund`, so it can't be in
+    // either twice, even under another state or year.
+    db.step(
+      "create_report",
+      """
+        create table report (
+          state text not null references state,
+          year bigint not null,
+          number bigint not null,
+          id bigserial not null unique,
+          status text not null,
+          reportable_cents bigint not null,
+          refund_cents bigint not null,
+          total_cents bigint not null,
+          filed_by bigint references account,
+          filed_on date,
+          primary key (state, year, number));
+        create table remittance (
+          card text primary key,
+          state text not null,
+          year bigint not null,
+          report bigint not null,
+          cents bigint not null check (cents > 0),
+          foreign key (state, year, report) references report,
+          foreign key (state, year, card) references card (state, year, number)
+            deferrable initially deferred);
+        create index remittance_by_report on remittance (state, year, report, card);
+        create table refund (
+          card text primary key references remittance,
+          state text not null,
+          year bigint not null,
+          report bigint not null,
+          cents bigint not null check (cents < 0),
+          foreign key (state, year, report) references report);
+        create index refund_by_report on refund (state, year, report, card)
         """,
     ),
   ]

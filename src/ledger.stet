@@ -2,6 +2,7 @@
 //
 // Lines are kept by card and not by report, so a card has room for just one remittance and one
 // refund, however many amendments there are.
+import error
 import json { Json }
 import maps
 import sql { Row }
@@ -42,6 +43,10 @@ pub data Ledger {
 // What today's rules make of a card.
 pub data Verdict { cents: Cents, is_exempt: Bool }
 pub type Verdicts = Map<Text, Verdict>
+
+pub fn no_such_report() -> error.Error {
+  error.new(404, "There's no such report. A draft gets a new id when its lines change.")
+}
 
 // ## What's always true of a ledger
 

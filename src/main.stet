@@ -13,6 +13,7 @@ import ./access { Role }
 import ./accounts
 import ./cards
 import ./database
+import ./reports
 import ./rules
 import ./states
 
@@ -24,6 +25,7 @@ fn add_routes(edit router: http.Router<Text>) {
   states.add_routes(edit router)
   cards.add_routes(edit router)
   rules.add_routes(edit router)
+  reports.add_routes(edit router)
   router.health("/healthz", () => true)
 }
 

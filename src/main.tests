@@ -167,3 +167,47 @@ test "a bad rule is refused, and says why" {
     expect admin().get("/states/DE/rules").int_at("items.size") == 0
   })
 }
+
+// ## Reports
+
+// Returns the id of the year's unfiled report.
+fn draft(year: Int, state: Str = "DE") -> Int {
+  admin().post("/states/{state}/years/{year}/draft", "").int_at("unfiled.id")
+}
+
+// A report's lines and its total, as in "A 500, B -200 = 300".
+fn summary(id: Int) -> Text {
+  page = admin().get("/reports/{id}/lines")
+  lines = List.filled_by(page.int_at("items.size"), i => {
+    "{page.text_at("items.{i}.card")} {page.int_at("items.{i}.cents")}"
+  })
+
+  "{lines.join(", ")} = {admin().get("/reports/{id}").int_at("total_cents")}"
+}
+
+test "an original has the state's reportable cards that went dormant in its year" {
+  with_server(() => {
+    _ = load([
+      card("EARLY", 100, "2024-06-30"),
+      card("SMALL", 200, "2024-07-01"),
+      card("LARGE", 500, "2024-12-31"),
+      card("NEXT", 900, "2025-01-01"),
+    ])
+    _ = load([card("ELSEWHERE", 100, "2024-08-01")], "NY")
+    _ = save_rule("2024-07-01", "balance_cents < 500")
+
+    id = draft(2024)
+    expect summary(id) == "EARLY 100, LARGE 500 = 600" and draft(2024) == id
+    expect summary(draft(2024, "NY")) == "ELSEWHERE 100 = 100"
+    expect summary(draft(2023)) == " = 0"
+
+    expect admin().get("/reports?status=draft").int_at("items.size") == 3
+    expect admin().get("/reports?status=filed").int_at("items.size") == 0
+    expect admin().get("/reports?state=DE&year=2024").int_at("items.0.id") == id
+    expect admin().get("/reports?state=XX").status() == 404
+    expect admin().get("/reports/99/lines").status() == 404
+
+    next = admin().get("/reports/{id}/lines?limit=1").text_at("next")
+    expect admin().get("/reports/{id}/lines?after={next}").text_at("items.0.card") == "LARGE"
+  })
+}

@@ -1,0 +1,61 @@
+// Loads, changes and saves a filing year's ledger. Nothing else writes reports or their lines.
+import error
+import sql { Row }
+import time { Date, Year }
+import server/db { Tx }
+import server/db_group
+import ./access { LockedState }
+import ./card { Card }
+import ./condition
+import ./ledger { Ledger, Verdict, Verdicts }
+import ./rulebook { Rulebook }
+
+// Returns the ledger as it's now stored.
+pub fn update(
+  edit tx: Tx,
+  locked: LockedState,
+  year: Year,
+  change: pure fn(edit Ledger) fails error.Error,
+) -> Ledger {
+  key = db_group.key([copy locked.code, "{year}"])
+  (_, saved) = db_group.update(edit tx, key, Ledger {}, tables_of, Ledger.is_valid, ledger => {
+    change(edit ledger)
+  })
+
+  saved
+}
+
+fn tables_of(edit ledger: Ledger, edit tables: db_group.Tables) {
+  tables.rows("report (state, year, number)", edit ledger.reports)
+  tables.rows_by_text("remittance (state, year, card)", edit ledger.remittances)
+  tables.rows_by_text("refund (state, year, card)", edit ledger.refunds)
+}
+
+// Brings the year's draft up to date with its cards and the state's rules.
+pub fn redraft(edit tx: Tx, locked: LockedState, year: Year) {
+  verdicts = judge_cards(edit tx, locked.code, year)
+  new_id = db_group.next_id(edit tx, "report (id)")
+  _ = update(edit tx, locked, year, ledger => ledger.redraft(verdicts, new_id))
+}
+
+fn judge_cards(edit tx: Tx, state: Str, year: Year) -> Verdicts {
+  rules = load_rulebook(edit tx, state)
+  cards = tx.all<Card>("select * from {access.cards(state)} where year = {year}")
+  Map.of(cards, card => {
+    is_exempt = rulebook.is_exempt(rules, card)
+    (Text(card.number), Verdict { cents: card.balance_cents, is_exempt })
+  })
+}
+
+data SavedRule is Row { effective_on: Date, exempt_if: Text }
+
+fn load_rulebook(edit tx: Tx, state: Str) -> Rulebook {
+  var rules = Rulebook()
+  for rule in tx.all<SavedRule>("select * from {access.rules(state)} where ended_at is null") {
+    rules[rule.effective_on] = condition.parse(rule.exempt_if) catch _ {
+      fail error.new(500, "a saved rule can no longer be read")
+    }
+  }
+
+  rules
+}
