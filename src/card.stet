@@ -6,9 +6,12 @@ import time { Date }
 const number_characters = ascii_set("ABCDEFGHIJKLMNOPQRSTUVWXYZ0123456789-")
 
 // Lower case is refused, so that one card can't be loaded under two spellings and remitted twice.
+// So is a leading hyphen, which a spreadsheet would read as a formula in an export.
 pub type CardNumber = Text
-  where 1 <= it.size <= 64 and it.bytes.all(byte => number_characters.has(byte)),
-    "must be 1 to 64 capital letters, digits and hyphens"
+  where 1 <= it.size <= 64
+      and not it.starts_with("-")
+      and it.bytes.all(byte => number_characters.has(byte)),
+    "must be 1 to 64 capital letters, digits and hyphens, with no hyphen first"
 
 // Up to ten million dollars, so that a full year's total is exact in any JSON reader.
 pub type Cents = Int where 1 <= it <= 1_000_000_000

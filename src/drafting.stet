@@ -10,19 +10,16 @@ import ./condition
 import ./ledger { Ledger, Verdict, Verdicts }
 import ./rulebook { Rulebook }
 
-// Returns the ledger as it's now stored.
 pub fn update(
   edit tx: Tx,
   locked: LockedState,
   year: Year,
   change: pure fn(edit Ledger) fails error.Error,
-) -> Ledger {
+) {
   key = db_group.key([copy locked.code, "{year}"])
-  (_, saved) = db_group.update(edit tx, key, Ledger {}, tables_of, Ledger.is_valid, ledger => {
+  _ = db_group.update(edit tx, key, Ledger {}, tables_of, Ledger.is_valid, ledger => {
     change(edit ledger)
   })
-
-  saved
 }
 
 fn tables_of(edit ledger: Ledger, edit tables: db_group.Tables) {
@@ -35,7 +32,7 @@ fn tables_of(edit ledger: Ledger, edit tables: db_group.Tables) {
 pub fn redraft(edit tx: Tx, locked: LockedState, year: Year) {
   verdicts = judge_cards(edit tx, locked.code, year)
   new_id = db_group.next_id(edit tx, "report (id)")
-  _ = update(edit tx, locked, year, ledger => ledger.redraft(verdicts, new_id))
+  update(edit tx, locked, year, ledger => ledger.redraft(verdicts, new_id))
 }
 
 fn judge_cards(edit tx: Tx, state: Str, year: Year) -> Verdicts {

@@ -135,3 +135,38 @@ fn new_draft(id: Int, reportable: i128, refund: i128) -> Report {
     total_cents: Int(reportable + refund),
   }
 }
+
+// ## Exporting and filing
+// Each of these is safe to repeat.
+
+pub fn Ledger.export(edit self, id: Int) {
+  edit report = @reports[@number_of(id)]
+  if report.status is :draft { report.status = :exported }
+}
+
+// Takes back an export that never went to the state.
+pub fn Ledger.reopen(edit self, id: Int) {
+  edit report = @reports[@number_of(id)]
+  if report.status is :filed {
+    fail error.conflict("That report has been filed.", code: "filed")
+  }
+
+  report.status = :draft
+}
+
+pub fn Ledger.file(edit self, id: Int, account_id: Int, today: Date) {
+  edit report = @reports[@number_of(id)]
+  match report.status {
+    :draft => fail error.conflict("Export the report before you file it.", code: "not_exported")
+    :exported => report = Report { ..report, status: :filed, filed_by: account_id, filed_on: today }
+    :filed => {}
+  }
+}
+
+fn Ledger.number_of(self, id: Int) -> Int {
+  for number, report in @reports {
+    if report.id == id { return number }
+  }
+
+  fail no_such_report()
+}

@@ -106,6 +106,7 @@ test "a bad card is refused, along with the rest of its batch" {
     for bad in [
       card("a", 500, "2024-05-01"),
       card("B ", 500, "2024-05-01"),
+      card("-B1", 500, "2024-05-01"),
       card("", 500, "2024-05-01"),
       card("B", 0, "2024-05-01"),
       card("B", 1_000_000_001, "2024-05-01"),
@@ -209,5 +210,79 @@ test "an original has the state's reportable cards that went dormant in its year
 
     next = admin().get("/reports/{id}/lines?limit=1").text_at("next")
     expect admin().get("/reports/{id}/lines?after={next}").text_at("items.0.card") == "LARGE"
+  })
+}
+
+// ## Exporting and filing
+
+fn act(action: Str, id: Int) -> Reply { admin().post("/reports/{id}/{action}", "") }
+
+fn export_and_file(id: Int) -> Reply {
+  expect act("export", id).status() == 200
+  filed = act("file", id)
+  expect filed.status() == 200
+  filed
+}
+
+test "an export is a CSV of the report's lines and totals" {
+  with_server(() => {
+    _ = load([card("A", 500, "2024-05-01"), card("6006491234567890123", 200, "2024-06-01")])
+    _ = export_and_file(draft(2024))
+    _ = save_rule("2024-01-01", "balance_cents < 300")
+    _ = load([card("B", 350, "2024-07-01")])
+
+    id = draft(2024)
+    exported = act("export", id)
+    expect exported.header("content-type") == "text/csv; charset=utf-8"
+    expect exported.header("content-disposition").contains("DE-2024-1-id{id}.csv")
+    expect exported.body.replace("\r\n", "\n") == """
+      state,year,amendment,kind,card,dormant_on,cents
+      DE,2024,1,reportable,B,2024-07-01,350
+      DE,2024,1,refund,6006491234567890123,2024-06-01,-200
+      DE,2024,1,total_reportable,,,350
+      DE,2024,1,total_refund,,,-200
+      DE,2024,1,total,,,150
+
+      """
+
+    _ = act("file", id)
+    expect act("export", id).body == exported.body
+    expect admin().get("/reports/{id}").text_at("status") == "filed"
+    expect admin().get("/reports/{id}/lines?kind=refund").int_at("items.size") == 1
+  })
+}
+
+test "only an exported report can be filed, and filing is final" {
+  with_server(() => {
+    _ = load([card("A", 500, "2024-05-01")])
+    id = draft(2024)
+    expect act("file", id).text_at("code") == "not_exported"
+    _ = act("export", id)
+    expect act("reopen", id).text_at("unfiled.status") == "draft"
+    expect act("file", id).text_at("code") == "not_exported"
+
+    expect export_and_file(id).json_at("unfiled") == "null"
+    expect add_staff("ann").post("/reports/{id}/file", "").status() == 200
+    expect act("reopen", id).text_at("code") == "filed"
+    report = admin().get("/reports/{id}")
+    expect report.int_at("filed_by") == 1 and report.text_at("filed_on") == "2027-03-01"
+  })
+}
+
+test "a rule that changes after an export waits until the report is filed or reopened" {
+  with_server(() => {
+    _ = load([card("A", 500, "2024-05-01"), card("B", 200, "2024-06-01")])
+    id = draft(2024)
+    _ = act("export", id)
+    _ = save_rule("2024-01-01", "balance_cents < 300")
+    expect draft(2024) == id and summary(id) == "A 500, B 200 = 700"
+
+    amendment = act("file", id).int_at("unfiled.id")
+    expect summary(amendment) == "B -200 = -200"
+
+    _ = act("export", amendment)
+    _ = save_rule("2024-01-01", "balance_cents > 300")
+    expect summary(act("reopen", amendment).int_at("unfiled.id")) == "A -500 = -500"
+    expect act("export", amendment).status() == 404 and act("file", amendment).status() == 404
   })
 }

@@ -1,12 +1,14 @@
-// Staff draft a year's original report, and review it and its amendments.
+// Staff draft a year's original report. They review, export and file it, and its amendments.
+import csv
 import json { Json }
 import sql { Row }
 import time { Date, Year }
 import server/db { Page, Tx }
 import server/http { SignedIn }
 import server/owned
+import server/sheets
 import server/verbs { Verbs }
-import ./access
+import ./access { LockedState }
 import ./drafting
 import ./ledger { Status }
 
@@ -15,6 +17,9 @@ pub fn add_routes(edit router: http.Router<Text>) {
   router.query("GET /reports/:id", show_report)
   router.query("GET /reports/:id/lines", list_lines)
   router.change("POST /states/:state/years/:year/draft", draft_year)
+  router.change("POST /reports/:id/export", export_report)
+  router.change("POST /reports/:id/reopen", reopen_report)
+  router.change("POST /reports/:id/file", file_report)
 }
 
 data ReportView is Row {
@@ -105,4 +110,60 @@ fn view_year(edit tx: Tx, state: Str, year: Year) -> YearView {
 fn draft_year(_: SignedIn<Text>, edit tx: Tx, state: Str, year: Year) -> YearView {
   drafting.redraft(edit tx, access.lock_state(edit tx, state), year)
   view_year(edit tx, state, year)
+}
+
+// Returns the report's state and year. It may be replaced during the wait for the lock, so the
+// ledger looks for its id again.
+fn lock_report(edit tx: Tx, id: Int) -> (LockedState, Year) {
+  report = find_report(edit tx, id)
+  (access.lock_state(edit tx, report.state), report.year)
+}
+
+fn export_report(_: SignedIn<Text>, edit tx: Tx, id: Int) -> http.Response {
+  (locked, year) = lock_report(edit tx, id)
+  drafting.update(edit tx, locked, year, ledger => ledger.export(id))
+
+  report = find_report(edit tx, id)
+  lines = tx.all<LineView>("select * from {lines_of(report)} line order by kind desc, card")
+  sheets.download("{report.state}-{year}-{report.number}-id{id}.csv", to_sheet(report, lines))
+}
+
+// It's written for programs, since a sheet for people would put a ' before each long card number.
+fn to_sheet(report: ReportView, lines: [LineView]) -> csv.Writer {
+  var sheet = csv.Writer.for_programs(',')
+  sheet.write_row(["state", "year", "amendment", "kind", "card", "dormant_on", "cents"])
+
+  for line in lines {
+    write_row(edit sheet, report, ["{line.kind}", copy line.card, "{line.dormant_on}"], line.cents)
+  }
+
+  write_row(edit sheet, report, ["total_reportable", "", ""], report.reportable_cents)
+  write_row(edit sheet, report, ["total_refund", "", ""], report.refund_cents)
+  write_row(edit sheet, report, ["total", "", ""], report.total_cents)
+  sheet
+}
+
+fn write_row(edit sheet: csv.Writer, report: ReportView, details: [Text], cents: Int) {
+  sheet.write_cell(report.state)
+  sheet.write_cell("{report.year}")
+  sheet.write_cell("{report.number}")
+  for cell in details { sheet.write_cell(cell) }
+  sheet.write_cell("{cents}")
+  sheet.end_row()
+}
+
+// This and `file_report` end a hold, so they draft whatever changed during it.
+fn reopen_report(_: SignedIn<Text>, edit tx: Tx, id: Int) -> YearView {
+  (locked, year) = lock_report(edit tx, id)
+  drafting.update(edit tx, locked, year, ledger => ledger.reopen(id))
+  drafting.redraft(edit tx, locked, year)
+  view_year(edit tx, locked.code, year)
+}
+
+fn file_report(caller: SignedIn<Text>, edit tx: Tx, id: Int) -> YearView {
+  (locked, year) = lock_report(edit tx, id)
+  (account_id, today) = (access.account_id(caller), time.date(Clock.now()))
+  drafting.update(edit tx, locked, year, ledger => ledger.file(id, account_id, today))
+  drafting.redraft(edit tx, locked, year)
+  view_year(edit tx, locked.code, year)
 }
