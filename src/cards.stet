@@ -2,13 +2,15 @@
 import error
 import json { Json }
 import sql { Row }
-import time { Date }
+import time { Date, Year }
 import server/db { Page, Tx }
 import server/http { SignedIn }
 import server/owned
 import server/verbs { Verbs }
 import ./access { LockedState }
 import ./card { Card, CardNumber }
+import ./drafting
+import ./ledger { Status }
 
 pub fn add_routes(edit router: http.Router<Text>) {
   router.query("GET /states/:state/cards", list_cards)
@@ -45,6 +47,9 @@ fn load_cards(_: SignedIn<Text>, edit tx: Tx, state: Str, new: NewCards) -> Load
   rows = new.cards.map(card => CardInState { state, card })
   skipped = tx.insert_all_new(access.cards_to_change(locked), "number", rows)
   check_unchanged(edit tx, locked, new.cards, skipped)
+  if skipped.size < new.cards.size {
+    redraft_years(edit tx, locked, Set.of(new.cards.map(card => card.dormant_on.year)))
+  }
 
   Loaded { added: new.cards.size - skipped.size, already_loaded: skipped.size }
 }
@@ -74,7 +79,26 @@ fn check_unchanged(edit tx: Tx, locked: LockedState, sent: [Card], skipped: [Int
   }
 }
 
+// A card that may have gone to the state stays, or it could be loaded again and remitted twice.
 fn remove_card(_: SignedIn<Text>, edit tx: Tx, state: Str, number: CardNumber) {
   locked = access.lock_state(edit tx, state)
+  card = error.found(tx.one<Card>("select * from {access.cards(state)} where number = {number}"))
+  status = tx.one<Status>("""
+    select report.status from {access.remittances()}
+    join {access.reports()} on (report.state, report.year, report.number)
+      = (remittance.state, remittance.year, remittance.report)
+    where remittance.card = {number}
+    """)
+  if status is some(:exported | :filed) {
+    fail error.conflict("That card is on an exported or filed report.", code: "card_reported")
+  }
+
   tx.must_change("delete from {access.cards_to_change(locked)} where number = {number}")
+  redraft_years(edit tx, locked, Set.of([card.dormant_on.year]))
+}
+
+fn redraft_years(edit tx: Tx, locked: LockedState, changed: Set<Year>) {
+  for year in drafting.years_with_reports(edit tx, locked) {
+    if changed.has(year) { drafting.redraft(edit tx, locked, year) }
+  }
 }

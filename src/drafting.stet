@@ -35,6 +35,14 @@ pub fn redraft(edit tx: Tx, locked: LockedState, year: Year) {
   update(edit tx, locked, year, ledger => ledger.redraft(verdicts, new_id))
 }
 
+// Whatever changes the cards or the rules of one of these years redrafts it in the same
+// transaction, so a draft is never out of date. Any other year has nothing to amend yet.
+pub fn years_with_reports(edit tx: Tx, locked: LockedState) -> List<Year> {
+  tx.all<Year>(
+    "select distinct year from {access.reports()} where state = {locked.code} order by year"
+  )
+}
+
 fn judge_cards(edit tx: Tx, state: Str, year: Year) -> Verdicts {
   rules = load_rulebook(edit tx, state)
   cards = tx.all<Card>("select * from {access.cards(state)} where year = {year}")

@@ -286,3 +286,77 @@ test "a rule that changes after an export waits until the report is filed or reo
     expect act("export", amendment).status() == 404 and act("file", amendment).status() == 404
   })
 }
+
+// ## Amendments
+
+// Each draft's state, year, number and summary.
+fn drafts() -> List<Text> {
+  page = admin().get("/reports?status=draft")
+  List.filled_by(page.int_at("items.size"), i => {
+    (year, number) = (page.int_at("items.{i}.year"), page.int_at("items.{i}.number"))
+    "{page.text_at("items.{i}.state")} {year} #{number}: {summary(page.int_at("items.{i}.id"))}"
+  })
+}
+
+test "a new rule drafts an amendment for each filed year that it reaches" {
+  with_server(() => {
+    _ = save_rule("2020-01-01", "is_promotional")
+    _ = save_rule("2025-07-01", "is_promotional")
+    _ = load([
+      card("A", 100, "2022-12-31"),
+      card("B", 110, "2023-06-30"),
+      card("C", 120, "2023-07-01"),
+      card("D", 900, "2023-08-01", is_promotional: true),
+      card("E", 800, "2024-08-01"),
+      card("F", 130, "2025-06-30"),
+      card("G", 140, "2025-07-01"),
+      card("H", 150, "2026-01-01"),
+    ])
+    _ = load([card("N", 100, "2023-08-01")], "NY")
+    for year in 2022..=2026 { _ = export_and_file(draft(year)) }
+    _ = export_and_file(draft(2023, "NY"))
+
+    changed = save_rule("2023-07-01", "balance_cents < 500")
+    expect drafts() == ["DE 2023 #1: C -120, D 900 = 780", "DE 2025 #1: F -130 = -130"]
+    expect changed.int_at("years.size") == 3 and changed.json_at("years.1.unfiled") == "null"
+    expect changed.int_at("years.0.unfiled.reportable_cents") == 900
+    expect changed.int_at("years.0.unfiled.refund_cents") == -120
+    expect save_rule("2023-07-01", "balance_cents < 500").body == changed.body
+
+    expect admin().delete("/states/DE/rules/2023-07-01").int_at("years.size") == 3
+    expect drafts().is_empty()
+  })
+}
+
+test "a rule that changes before the original is filed redrafts the original" {
+  with_server(() => {
+    _ = load([
+      card("A", 500, "2024-05-01"),
+      card("B", 200, "2024-06-01"),
+      card("C", 1, "2025-01-01"),
+    ])
+    reviewed = draft(2024)
+    _ = save_rule("2024-01-01", "balance_cents < 300")
+    expect drafts() == ["DE 2024 #0: A 500 = 500"] and act("export", reviewed).status() == 404
+  })
+}
+
+test "a card that's loaded late goes on an amendment, and can be removed until that's exported" {
+  with_server(() => {
+    _ = load([card("A", 500, "2024-05-01")])
+    _ = export_and_file(draft(2024))
+    _ = load([
+      card("A", 500, "2024-05-01"),
+      card("B", 20, "2024-06-01"),
+      card("C", 3, "2024-06-01"),
+    ])
+    expect drafts() == ["DE 2024 #1: B 20, C 3 = 23"]
+    expect admin().delete("/states/DE/cards/C").status() == 204
+    expect drafts() == ["DE 2024 #1: B 20 = 20"]
+
+    _ = act("export", draft(2024))
+    for number in ["A", "B"] {
+      expect admin().delete("/states/DE/cards/{number}").text_at("code") == "card_reported"
+    }
+  })
+}

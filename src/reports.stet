@@ -22,7 +22,7 @@ pub fn add_routes(edit router: http.Router<Text>) {
   router.change("POST /reports/:id/file", file_report)
 }
 
-data ReportView is Row {
+pub data ReportView is Row {
   id: Int,
   state: Text,
   year: Year,
@@ -35,7 +35,7 @@ data ReportView is Row {
   filed_on: Date?,
 }
 
-ReportView is Json { writes_null = true }
+pub ReportView is Json { writes_null = true }
 
 data ReportFilter is http.Query { state: Text? = none, year: Year? = none, status: Status? = none }
 
@@ -96,10 +96,10 @@ fn list_lines(
 }
 
 // `unfiled` is the year's draft or exported report. It's none if there's nothing left to file.
-data YearView { year: Year, unfiled: ReportView? }
-YearView is Json { writes_null = true }
+pub data YearView { year: Year, unfiled: ReportView? }
+pub YearView is Json { writes_null = true }
 
-fn view_year(edit tx: Tx, state: Str, year: Year) -> YearView {
+pub fn view_year(edit tx: Tx, state: Str, year: Year) -> YearView {
   unfiled = tx.one<ReportView>(
     "select * from {access.reports()} where state = {state} and year = {year} and status <> 'filed'"
   )

@@ -2,7 +2,7 @@
 import error
 import json { Json }
 import sql { Row }
-import time { Date }
+import time { Date, Year }
 import server/db { Page, Tx }
 import server/http { SignedIn }
 import server/owned
@@ -11,6 +11,8 @@ import server/verbs { Verbs }
 import ./access { LockedState }
 import ./card { Day }
 import ./condition
+import ./drafting
+import ./reports { YearView }
 
 pub fn add_routes(edit router: http.Router<Text>) {
   router.query("GET /states/:state/rules", list_rules)
@@ -48,7 +50,9 @@ fn list_rules(
 type ConditionText = Text where it.size <= 2000
 
 data NewRule is Json { exempt_if: ConditionText }
-data RuleChange is Json { rule: Rule }
+
+// `years` are the filing years that the change reaches, of those that have a report.
+data RuleChange is Json { rule: Rule, years: List<YearView> }
 
 // Replaces any rule that the state has with the same effective date.
 fn save_rule(
@@ -65,7 +69,7 @@ fn save_rule(
     select * from {access.rules(state)}
     where effective_on = {effective_on} and ended_at is null and exempt_if = {new.exempt_if}
     """)
-  if unchanged is some(rule) { return RuleChange { rule } }
+  if unchanged is some(rule) { return amend(edit tx, locked, rule) }
 
   author = access.account_id(caller)
   _ = end_rule(edit tx, locked, effective_on, author)
@@ -74,14 +78,14 @@ fn save_rule(
     values ({state}, {effective_on}, {new.exempt_if}, {author}) returning *
     """))
 
-  RuleChange { rule }
+  amend(edit tx, locked, rule)
 }
 
 // The rule before it, if there is one, governs its cards again.
 fn withdraw_rule(caller: SignedIn<Text>, edit tx: Tx, state: Str, effective_on: Day) -> RuleChange {
   locked = access.lock_state(edit tx, state)
   rule = error.found(end_rule(edit tx, locked, effective_on, access.account_id(caller)))
-  RuleChange { rule }
+  amend(edit tx, locked, rule)
 }
 
 fn end_rule(edit tx: Tx, locked: LockedState, effective_on: Date, account_id: Int) -> Rule? {
@@ -89,4 +93,19 @@ fn end_rule(edit tx: Tx, locked: LockedState, effective_on: Date, account_id: In
     update {access.rules_to_change(locked)} set ended_by = {account_id}, ended_at = now()
     where effective_on = {effective_on} and ended_at is null returning *
     """)
+}
+
+// A rule reaches from the year of its own effective date to the year of the next rule's.
+fn amend(edit tx: Tx, locked: LockedState, rule: Rule) -> RuleChange {
+  next_rule = tx.one<Date>("""
+    select effective_on from {access.rules(locked.code)}
+    where ended_at is null and effective_on > {rule.effective_on} order by effective_on limit 1
+    """)
+
+  reached = drafting.years_with_reports(edit tx, locked).filter(year => {
+    year >= rule.effective_on.year and not (next_rule is some(next) and year > next.year)
+  })
+
+  for year in reached { drafting.redraft(edit tx, locked, year) }
+  RuleChange { rule, years: reached.map(year => reports.view_year(edit tx, locked.code, year)) }
 }
