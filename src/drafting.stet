@@ -52,6 +52,22 @@ fn judge_cards(edit tx: Tx, state: Str, year: Year) -> Verdicts {
   })
 }
 
+// The cards that a filed report claimed back, and that today's rules make reportable. No amendment
+// may list them again, so staff have to settle them with the state.
+pub fn owed_again(edit tx: Tx, state: Str, year: Year) -> List<Text> {
+  rules = load_rulebook(edit tx, state)
+  claimed_back = tx.all<Card>("""
+    select card.* from {access.reports()}
+    join {access.refunds()} on (refund.state, refund.year, refund.report)
+      = (report.state, report.year, report.number)
+    join {access.cards(state)} on card.number = refund.card
+    where report.state = {state} and report.year = {year} and report.status = 'filed'
+    order by card.number
+    """)
+
+  claimed_back.filter(card => not rulebook.is_exempt(rules, card)).map(card => Text(card.number))
+}
+
 data SavedRule is Row { effective_on: Date, exempt_if: Text }
 
 fn load_rulebook(edit tx: Tx, state: Str) -> Rulebook {

@@ -360,3 +360,21 @@ test "a card that's loaded late goes on an amendment, and can be removed until t
     }
   })
 }
+
+test "a card that's claimed back and then reportable again is flagged, and goes on no report" {
+  with_server(() => {
+    _ = load([card("A", 500, "2024-05-01", is_promotional: true)])
+    _ = export_and_file(draft(2024))
+    refund = save_rule("2024-01-01", "is_promotional").int_at("years.0.unfiled.id")
+    expect summary(refund) == "A -500 = -500"
+    expect export_and_file(refund).json_at("owed_again") == "[]"
+
+    expect save_rule("2024-01-01", "false").json_at("years.0.owed_again") == `["A"]`
+    expect admin().get("/states/DE/years/2024").json_at("owed_again") == `["A"]`
+    expect drafts().is_empty()
+
+    // Exempt for a second reason, it still isn't deducted a second time.
+    expect save_rule("2024-01-01", "expires_on = null").json_at("years.0.owed_again") == "[]"
+    expect drafts().is_empty()
+  })
+}

@@ -16,6 +16,7 @@ pub fn add_routes(edit router: http.Router<Text>) {
   router.query("GET /reports", list_reports)
   router.query("GET /reports/:id", show_report)
   router.query("GET /reports/:id/lines", list_lines)
+  router.query("GET /states/:state/years/:year", show_year)
   router.change("POST /states/:state/years/:year/draft", draft_year)
   router.change("POST /reports/:id/export", export_report)
   router.change("POST /reports/:id/reopen", reopen_report)
@@ -96,7 +97,7 @@ fn list_lines(
 }
 
 // `unfiled` is the year's draft or exported report. It's none if there's nothing left to file.
-pub data YearView { year: Year, unfiled: ReportView? }
+pub data YearView { year: Year, unfiled: ReportView?, owed_again: List<Text> }
 pub YearView is Json { writes_null = true }
 
 pub fn view_year(edit tx: Tx, state: Str, year: Year) -> YearView {
@@ -104,7 +105,12 @@ pub fn view_year(edit tx: Tx, state: Str, year: Year) -> YearView {
     "select * from {access.reports()} where state = {state} and year = {year} and status <> 'filed'"
   )
 
-  YearView { year, unfiled }
+  YearView { year, unfiled, owed_again: drafting.owed_again(edit tx, state, year) }
+}
+
+fn show_year(_: SignedIn<Text>, edit tx: Tx, state: Str, year: Year) -> YearView {
+  access.require_state(edit tx, state)
+  view_year(edit tx, state, year)
 }
 
 fn draft_year(_: SignedIn<Text>, edit tx: Tx, state: Str, year: Year) -> YearView {
