@@ -1,10 +1,12 @@
 // These tests run the real server beside an empty database, on a simulated network and clock.
 import json
 import keys { FakeKeys }
+import random
 import tasks
 import server/db { Schema }
 import server/scenarios { Reply, TestClient, anonymous, as_user }
 import server/test_db
+import ./model { Action, Exemption, FilingYear, Model, ModelCard, ModelLine, Start }
 
 with scenarios
 
@@ -377,4 +379,79 @@ test "a card that's claimed back and then reportable again is flagged, and goes 
     expect save_rule("2024-01-01", "expires_on = null").json_at("years.0.owed_again") == "[]"
     expect drafts().is_empty()
   })
+}
+
+// ## Against a model
+
+fn number_of(card: ModelCard) -> Text { card.name.upper_ascii() }
+
+fn unfiled_id(year: Int) -> Int? {
+  view = admin().get("/states/DE/years/{year}")
+  if view.json_at("unfiled") == "null" { none } else { view.int_at("unfiled.id") }
+}
+
+fn perform(action: Action) {
+  reply = match action {
+    :save(start, exemption) => save_rule(start.date, exemption.exempt_if)
+    :withdraw(start) => admin().delete("/states/DE/rules/{start.date}")
+    :load(one) => load([card(number_of(one), one.cents, one.dormant_on, one.is_promotional)])
+    :remove(one) => admin().delete("/states/DE/cards/{number_of(one)}")
+    :export(year) => act("export", unfiled_id(year.value) else return)
+    :reopen(year) => act("reopen", unfiled_id(year.value) else return)
+    :export_and_file(year) => export_and_file(unfiled_id(year.value) else return)
+  }
+
+  expect reply.status() < 500
+}
+
+fn summary_of(lines: [ModelLine]) -> Text {
+  listed = lines.map(line => "{number_of(line.card)} {line.cents}").join(", ")
+  "{listed} = {lines.sum(line => line.cents)}"
+}
+
+fn summaries(year: Int) -> List<Text> {
+  page = admin().get("/reports?state=DE&year={year}")
+  List.filled_by(page.int_at("items.size"), i => summary(page.int_at("items.{i}.id")))
+}
+
+fn compare_with_model(actions: [Action]) {
+  with_server(() => {
+    var model = Model {}
+    for year in FilingYear.all { _ = draft(year.value) }
+    for action in actions {
+      perform(action)
+      model.apply(action)
+      for year in FilingYear.all {
+        expect summaries(year.value) == model.reports(year).map(lines => summary_of(lines))
+        expect admin().get("/states/DE/years/{year.value}").json_at("owed_again")
+          == json.encode(model.owed_again(year).map(one => number_of(one)))
+      }
+    }
+  })
+}
+
+type Actions = List<Action> where it.size <= 12
+
+test "the service agrees with a plain model" (actions: Actions) {
+  set_time_limit(5m)
+  compare_with_model(actions)
+}
+
+// Short runs seldom get as far as a second amendment.
+test "the service agrees with a plain model through years of changes" {
+  set_time_limit(5m)
+  var rng = random.new(each(1, 2, 3))
+  compare_with_model(List.filled_by(60, _ => {
+    (start, one) = (Start.all[rng.below(4)], ModelCard.all[rng.below(5)])
+    year = FilingYear.all[rng.below(2)]
+    match rng.below(13) {
+      0..=3 => Action.save(start, Exemption.all[rng.below(4)])
+      4 => :withdraw(start)
+      5 | 6 => :load(one)
+      7 => :remove(one)
+      8 => :export(year)
+      9 => :reopen(year)
+      else => :export_and_file(year)
+    }
+  }))
 }
