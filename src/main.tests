@@ -4,7 +4,7 @@ import keys { FakeKeys }
 import random
 import tasks
 import server/db { Schema }
-import server/scenarios { Reply, TestClient, anonymous, as_user }
+import server/scenarios { Reply, TestClient, anonymous, as_user, becomes_true }
 import server/test_db
 import ./model { Action, Exemption, FilingYear, Model, ModelCard, ModelLine, Start }
 
@@ -40,6 +40,28 @@ test "only an admin hands out tokens, and a new token ends the last one" {
     expect ann.post("/accounts/2/token", "").status() == 403
     expect admin().post("/accounts/2/token", "").status() == 201
     expect ann.get("/states").status() == 401
+  })
+}
+
+test "a stranger can use no route" {
+  with_server(() => {
+    for path in [
+      "/states/DE/cards", "/states/DE/rules", "/states/DE/years/2024", "/reports", "/reports/1",
+      "/reports/1/lines",
+    ] {
+      expect anonymous().get(path).status() == 401
+    }
+
+    for path in [
+      "/accounts", "/states/DE/cards", "/states/DE/years/2024/draft", "/reports/1/export",
+      "/reports/1/reopen", "/reports/1/file",
+    ] {
+      expect anonymous().post(path, "").status() == 401
+    }
+
+    expect anonymous().put("/states/DE/rules/2024-01-01", "").status() == 401
+    expect anonymous().delete("/states/DE/rules/2024-01-01").status() == 401
+    expect anonymous().delete("/states/DE/cards/A").status() == 401
   })
 }
 
@@ -378,6 +400,89 @@ test "a card that's claimed back and then reportable again is flagged, and goes 
     // Exempt for a second reason, it still isn't deducted a second time.
     expect save_rule("2024-01-01", "expires_on = null").json_at("years.0.owed_again") == "[]"
     expect drafts().is_empty()
+  })
+}
+
+// ## Races and faults
+
+test "writes that race leave one draft, which has them all" {
+  set_time_limit(5m)
+  with_server(() => {
+    _ = load([card("A", 500, "2024-05-01"), card("B", 200, "2024-06-01")])
+    original = draft(2024)
+    _ = act("export", original)
+    statuses = simulate(only: [], () => tasks.map_index(4, i => match i {
+      0 => save_rule("2024-01-01", "balance_cents < 300").status()
+      1 => load([card("C", 400, "2024-07-01"), card("D", 100, "2024-07-01")]).status()
+      else => act("file", original).status()
+    }))
+
+    expect statuses.all(status => status == 200)
+    expect summaries(2024) == ["A 500, B 200 = 700", "B -200, C 400 = 200"]
+  })
+}
+
+test "a first draft that races a rule follows that rule" {
+  set_time_limit(5m)
+  with_server(() => {
+    _ = load([card("A", 500, "2024-05-01"), card("B", 200, "2024-06-01")])
+    simulate(only: [], () => {
+      _ = tasks.map_index(2, i => {
+        if i == 0 { draft(2024) } else { save_rule("2024-01-01", "balance_cents < 300").status() }
+      })
+    })
+
+    expect summaries(2024) == ["A 500 = 500"]
+  })
+}
+
+test "an export that races a rule either holds what was reviewed, or is refused" {
+  set_time_limit(5m)
+  with_server(() => {
+    _ = load([card("A", 500, "2024-05-01"), card("B", 200, "2024-06-01")])
+    (reviewed, first) = (draft(2024), each(0, 1))
+    replies = simulate(only: [], () => tasks.map_index(2, i => {
+      if i == first {
+        act("export", reviewed)
+      } else {
+        save_rule("2024-01-01", "balance_cents < 300")
+      }
+    }))
+
+    if replies[first].status() == 200 {
+      expect replies[first].body.contains("total,,,700")
+        and summaries(2024) == ["A 500, B 200 = 700"]
+    } else {
+      expect replies[first].status() == 404 and summaries(2024) == ["A 500 = 500"]
+    }
+  })
+}
+
+test "whatever fails, a rule is saved with its amendment or not at all" {
+  set_time_limit(5m)
+  with_server(() => {
+    _ = load([card("A", 500, "2024-05-01"), card("B", 200, "2024-06-01")])
+    _ = export_and_file(draft(2024))
+    _ = simulate(() => save_rule("2024-01-01", "balance_cents < 300"))
+    expect becomes_true(5m, () => admin().get("/states").end is :status(200))
+
+    is_saved = admin().get("/states/DE/rules").int_at("items.size") == 1
+    expect summaries(2024).size == if is_saved { 2 } else { 1 }
+    expect save_rule("2024-01-01", "balance_cents < 300").status() == 200
+    expect summaries(2024) == ["A 500, B 200 = 700", "B -200 = -200"]
+  })
+}
+
+test "filing again after a lost reply doesn't file the next amendment" {
+  set_time_limit(5m)
+  with_server(() => {
+    _ = load([card("A", 500, "2024-05-01")])
+    original = draft(2024)
+    _ = act("export", original)
+    _ = save_rule("2024-01-01", "true")
+    _ = simulate(only: [:lost_reply], () => act("file", original))
+    expect act("file", original).status() == 200
+    expect drafts() == ["DE 2024 #1: A -500 = -500"]
   })
 }
 
