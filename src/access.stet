@@ -81,6 +81,10 @@ pub fn lock_state(edit tx: Tx, code: Str) -> LockedState {
 pub type Cards {}
 Cards is tables.Shared { name = "card" }
 
+// For looking cards up by number. Don't join a year's lines to `cards(state)`: until Postgres has
+// statistics on a new year, it expects one row of each, and compares every pair.
+pub fn all_cards() -> sql.Rows<Cards> { Cards.rows().read_only() }
+
 pub fn cards(state: Str) -> sql.Rows<Cards> { Cards.rows().where("state = {state}").read_only() }
 
 pub fn cards_to_change(locked: LockedState) -> sql.Writable<Cards, sql.Everyone> {

@@ -14,11 +14,10 @@ import ./ledger { Status }
 
 pub fn add_routes(edit router: http.Router<Text>) {
   router.query("GET /states/:state/cards", list_cards)
-  router.with(http.Options { max_body: 4 << 20 }, group => {
+  router.with(http.Options { ..drafting.route_limits(), max_body: 4 << 20 }, group => {
     group.change("POST /states/:state/cards", load_cards)
+    group.change("DELETE /states/:state/cards/:number", remove_card)
   })
-
-  router.change("DELETE /states/:state/cards/:number", remove_card)
 }
 
 fn list_cards(
@@ -45,13 +44,15 @@ fn load_cards(_: SignedIn<Text>, edit tx: Tx, state: Str, new: NewCards) -> Load
 
   locked = access.lock_state(edit tx, state)
   rows = new.cards.map(card => CardInState { state, card })
-  skipped = tx.insert_all_new(access.cards_to_change(locked), "number", rows)
-  check_unchanged(edit tx, locked, new.cards, skipped)
-  if skipped.size < new.cards.size {
-    redraft_years(edit tx, locked, Set.of(new.cards.map(card => card.dormant_on.year)))
+  added = tx.insert_all_new_and_count(access.cards_to_change(locked), "number", rows)
+  if added < rows.size { check_stored_as_sent(edit tx, locked, new.cards) }
+  if added > 0 {
+    years = Set.of(new.cards.map(card => card.dormant_on.year))
+    check_quota(edit tx, locked, years.keys())
+    redraft_years(edit tx, locked, years)
   }
 
-  Loaded { added: new.cards.size - skipped.size, already_loaded: skipped.size }
+  Loaded { added, already_loaded: rows.size - added }
 }
 
 fn check_dates(card: Card, index: Int, today: Date) {
@@ -65,17 +66,27 @@ fn check_dates(card: Card, index: Int, today: Date) {
   }
 }
 
-// Fails unless this state already has each skipped card exactly as it was sent.
-fn check_unchanged(edit tx: Tx, locked: LockedState, sent: [Card], skipped: [Int]) {
-  numbers: List<Text> = skipped.map(index => Text(sent[index].number))
-  stored = tx.all<Card>("select * from {access.cards(locked.code)} where number = any({numbers})")
-  by_number = Map.of(stored, card => (card.number, card))
-  for index in skipped {
-    if by_number.get(sent[index].number) != some(sent[index]) {
+fn check_stored_as_sent(edit tx: Tx, locked: LockedState, sent: [Card]) {
+  numbers: List<Text> = sent.map(card => Text(card.number))
+  stored = tx.all<CardInState>("select * from {access.all_cards()} where number = any({numbers})")
+  by_number = Map.of(stored, row => (row.card.number, row))
+  for index, card in sent {
+    if by_number.get(card.number) != some(CardInState { state: locked.code, card }) {
       clash =
         error.conflict("is loaded with other details, or in another state", code: "card_differs")
       fail error.with_field(clash, "cards[{index}].number")
     }
+  }
+}
+
+fn check_quota(edit tx: Tx, locked: LockedState, years: [Year]) {
+  most = drafting.max_cards_a_year
+  overfull = tx.one<Year>("""
+    select year from {access.cards(locked.code)} where year = any({years})
+    group by year having count(*) > {most} order by year limit 1
+    """)
+  if overfull is some(year) {
+    fail error.conflict("The state would have over {most} cards in {year}.", code: "year_full")
   }
 }
 

@@ -62,7 +62,8 @@ pub Migrations is db.Schema {
     ),
     db_group.create_table,
     // A card's number is the whole primary key of `remittance` and of `refund`, so it can't be in
-    // either twice, even under another state or year.
+    // either twice, even under another state or year. Neither index has `report` before `card`, or
+    // Postgres might scan a whole year for each line that it deletes.
     db.step(
       "create_report",
       """
@@ -87,7 +88,7 @@ pub Migrations is db.Schema {
           foreign key (state, year, report) references report,
           foreign key (state, year, card) references card (state, year, number)
             deferrable initially deferred);
-        create index remittance_by_report on remittance (state, year, report, card);
+        create index remittance_by_year on remittance (state, year, card);
         create table refund (
           card text primary key references remittance,
           state text not null,
@@ -95,7 +96,7 @@ pub Migrations is db.Schema {
           report bigint not null,
           cents bigint not null check (cents < 0),
           foreign key (state, year, report) references report);
-        create index refund_by_report on refund (state, year, report, card)
+        create index refund_by_year on refund (state, year, card)
         """,
     ),
   ]

@@ -4,11 +4,20 @@ import sql { Row }
 import time { Date, Year }
 import server/db { Tx }
 import server/db_group
+import server/http
 import ./access { LockedState }
 import ./card { Card }
 import ./condition
 import ./ledger { Ledger, Verdict, Verdicts }
 import ./rulebook { Rulebook }
+
+// A year is drafted in memory, so its size has a quota.
+pub const max_cards_a_year = 250_000
+
+// For a route that works through whole years, or waits for one that does.
+pub fn route_limits() -> http.Options {
+  http.Options { time_limit: 10m, cpu: 20s, memory: 2 << 30 }
+}
 
 pub fn update(
   edit tx: Tx,
@@ -56,14 +65,14 @@ fn judge_cards(edit tx: Tx, state: Str, year: Year) -> Verdicts {
 // may list them again, so staff have to settle them with the state.
 pub fn owed_again(edit tx: Tx, state: Str, year: Year) -> List<Text> {
   rules = load_rulebook(edit tx, state)
-  claimed_back = tx.all<Card>("""
-    select card.* from {access.reports()}
-    join {access.refunds()} on (refund.state, refund.year, refund.report)
-      = (report.state, report.year, report.number)
-    join {access.cards(state)} on card.number = refund.card
-    where report.state = {state} and report.year = {year} and report.status = 'filed'
-    order by card.number
+  numbers = tx.all<Text>("""
+    select card from {access.refunds()}
+    where state = {state} and year = {year} and report = any(array(
+      select report.number from {access.reports()}
+      where report.state = {state} and report.year = {year} and report.status = 'filed'))
     """)
+  claimed_back =
+    tx.all<Card>("select * from {access.all_cards()} where number = any({numbers}) order by number")
 
   claimed_back.filter(card => not rulebook.is_exempt(rules, card)).map(card => Text(card.number))
 }

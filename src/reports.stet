@@ -16,11 +16,13 @@ pub fn add_routes(edit router: http.Router<Text>) {
   router.query("GET /reports", list_reports)
   router.query("GET /reports/:id", show_report)
   router.query("GET /reports/:id/lines", list_lines)
-  router.query("GET /states/:state/years/:year", show_year)
-  router.change("POST /states/:state/years/:year/draft", draft_year)
-  router.change("POST /reports/:id/export", export_report)
-  router.change("POST /reports/:id/reopen", reopen_report)
-  router.change("POST /reports/:id/file", file_report)
+  router.with(drafting.route_limits(), group => {
+    group.query("GET /states/:state/years/:year", show_year)
+    group.change("POST /states/:state/years/:year/draft", draft_year)
+    group.change("POST /reports/:id/export", export_report)
+    group.change("POST /reports/:id/reopen", reopen_report)
+    group.change("POST /reports/:id/file", file_report)
+  })
 }
 
 pub data ReportView is Row {
@@ -71,13 +73,13 @@ data LineView is Json, Row { card: Text, kind: LineKind, cents: Int, dormant_on:
 
 fn lines_of(report: ReportView) -> sql.Rows<LineView> {
   """
-    select line.card, line.kind, line.cents, card.dormant_on
+    select line.card, line.kind, line.cents,
+      (select dormant_on from {access.all_cards()} where card.number = line.card) as dormant_on
     from (
       select state, year, report, card, cents, 'reportable' as kind from {access.remittances()}
       union all
       select state, year, report, card, cents, 'refund' as kind from {access.refunds()}
     ) line
-    join {access.cards(report.state)} on card.number = line.card
     where line.state = {report.state} and line.year = {report.year} and line.report = {report.number}
     """
 }

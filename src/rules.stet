@@ -16,8 +16,10 @@ import ./reports { YearView }
 
 pub fn add_routes(edit router: http.Router<Text>) {
   router.query("GET /states/:state/rules", list_rules)
-  router.change("PUT /states/:state/rules/:effective_on", save_rule)
-  router.change("DELETE /states/:state/rules/:effective_on", withdraw_rule)
+  router.with(drafting.route_limits(), group => {
+    group.change("PUT /states/:state/rules/:effective_on", save_rule)
+    group.change("DELETE /states/:state/rules/:effective_on", withdraw_rule)
+  })
 }
 
 data Rule is Row {

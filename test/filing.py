@@ -1,0 +1,116 @@
+#!/usr/bin/env python3
+"""Takes a year of cards through the built server, from loading to a filed amendment.
+
+The year is one batch of the largest size, unless an argument gives the number of cards. A second
+copy of the server files each report at the same moment as the first."""
+import csv
+import io
+import json
+import os
+import subprocess
+import sys
+import time
+import urllib.error
+import urllib.request
+from concurrent.futures import ThreadPoolExecutor
+
+TOKEN = "the admin token for this script"
+PORT = int(os.environ["PORT"])
+BATCH, QUOTA = 10_000, 250_000
+CARDS = int(sys.argv[1]) if len(sys.argv) > 1 else BATCH
+
+
+def call(method, path, body=None, port=PORT, expected=200):
+    request = urllib.request.Request(
+        f"http://127.0.0.1:{port}{path}",
+        data=None if body is None else json.dumps(body).encode(),
+        headers={"authorization": f"Bearer {TOKEN}", "content-type": "application/json"},
+        method=method,
+    )
+    started = time.monotonic()
+    try:
+        response = urllib.request.urlopen(request, timeout=600)
+    except urllib.error.HTTPError as refusal:
+        response = refusal
+    text = response.read().decode()
+    print(f"{time.monotonic() - started:5.1f}s {method} {path}", flush=True)
+    assert response.status == expected, (response.status, text[:500])
+    return json.loads(text) if "json" in response.headers.get("content-type", "") else text
+
+
+def wait_until_up(port):
+    for _ in range(600):
+        try:
+            return call("GET", "/states", port=port)
+        except OSError:
+            time.sleep(0.1)
+    raise AssertionError("the server didn't start")
+
+
+def card(state, index):
+    return {
+        "number": f"{state}{index:062}",
+        "balance_cents": 1_000_000_000 - index,
+        "is_promotional": index % 5 == 0,
+        "issued_on": "2015-01-01",
+        "dormant_on": "2024-05-01",
+        "expires_on": "2030-01-01",
+    }
+
+
+def export_and_file(report, expected_lines):
+    rows = list(csv.DictReader(io.StringIO(call("POST", f"/reports/{report['id']}/export"))))
+    assert len(rows) == len(expected_lines) + 3
+    assert {row["card"]: int(row["cents"]) for row in rows[:-3]} == expected_lines
+    assert int(rows[-1]["cents"]) == report["total_cents"] == sum(expected_lines.values())
+
+    with ThreadPoolExecutor() as pool:
+        path = f"/reports/{report['id']}/file"
+        for year in pool.map(lambda port: call("POST", path, port=port), [PORT, PORT + 1]):
+            assert year["unfiled"] is None
+
+
+def run(state, count):
+    cards = [card(state, index) for index in range(count)]
+    for start in range(0, count, BATCH):
+        assert call("POST", f"/states/{state}/cards", {"cards": cards[start:start + BATCH]})["added"] == BATCH
+    assert call("POST", f"/states/{state}/cards", {"cards": cards[:BATCH]})["already_loaded"] == BATCH
+    call("POST", f"/states/{state}/cards", {"cards": cards[:BATCH] + [card(state, count)]}, expected=400)
+    if count == QUOTA:
+        assert call("POST", f"/states/{state}/cards", {"cards": [card(state, count)]}, expected=409)["code"] == "year_full"
+
+    call("POST", f"/states/{state}/years/2024/draft")
+    original = call("PUT", f"/states/{state}/rules/2020-01-01", {"exempt_if": "is_promotional"})["years"][0]["unfiled"]
+    assert len(call("GET", f"/reports/{original['id']}/lines")["items"]) == 1000
+    export_and_file(original, {c["number"]: c["balance_cents"] for c in cards if not c["is_promotional"]})
+
+    # This turns every card over, with a condition of nearly the greatest length.
+    opposite = "balance_cents = 1 or " * 94 + "not is_promotional"
+    call("PUT", f"/states/{state}/rules/2024-01-01", {"exempt_if": opposite})
+    assert call("DELETE", f"/states/{state}/rules/2024-01-01")["years"][0]["unfiled"] is None
+    amendment = call("PUT", f"/states/{state}/rules/2024-01-01", {"exempt_if": opposite})["years"][0]["unfiled"]
+    export_and_file(amendment, {c["number"]: c["balance_cents"] * (1 if c["is_promotional"] else -1) for c in cards})
+
+    year = call("PUT", f"/states/{state}/rules/2024-01-01", {"exempt_if": "false"})["years"][0]
+    assert year["unfiled"] is None and len(year["owed_again"]) == count * 4 // 5
+    assert len(call("GET", f"/reports?state={state}")["items"]) == 2
+
+
+servers = [
+    subprocess.Popen([os.environ["PROGRAM"]], env={**os.environ, "PORT": str(port), "ADMIN_TOKEN": TOKEN})
+    for port in [PORT, PORT + 1]
+]
+try:
+    wait_until_up(PORT)
+    wait_until_up(PORT + 1)
+    run("DE", CARDS)
+    if CARDS == QUOTA:
+        # Statistics that know nothing of a new state once made its queries take quadratic time.
+        subprocess.run(["psql", os.environ["DATABASE_URL"], "-c", "analyze"], check=True)
+        started = time.monotonic()
+        run("NY", 2 * BATCH)
+        assert time.monotonic() - started < 60
+finally:
+    for server in servers:
+        server.terminate()
+        server.wait()
