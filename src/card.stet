@@ -14,7 +14,8 @@ pub type CardNumber = Text
     "must be 1 to 64 capital letters, digits and hyphens, with no hyphen first"
 
 // Up to ten million dollars, so that a full year's total is exact in any JSON reader.
-pub type Cents = Int where 1 <= it <= 1_000_000_000
+pub const max_cents = 1_000_000_000
+pub type Cents = Int where 1 <= it <= max_cents
 
 // Postgres has no year 0.
 pub type Day = Date where it.year >= 1, "must be in the year 1 or later"

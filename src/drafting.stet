@@ -8,7 +8,7 @@ import server/http
 import ./access { LockedState }
 import ./card { Card }
 import ./condition
-import ./ledger { Ledger, Verdict, Verdicts }
+import ./ledger { Ledger, Verdict, Verdicts, keep_rules }
 import ./rulebook { Rulebook }
 
 // A year is drafted in memory, so its size has a quota.
@@ -27,7 +27,7 @@ pub fn update(
 ) {
   key = db_group.key([copy locked.code, "{year}"])
   _ = db_group.update(edit tx, key, Ledger {}, tables_of, Ledger.is_valid, ledger => {
-    change(edit ledger)
+    keep_rules(edit ledger, change)
   })
 }
 

@@ -7,7 +7,7 @@ import json { Json }
 import maps
 import sql { Row }
 import time { Date }
-import ./card { Cents }
+import ./card { Cents, max_cents }
 
 // A draft follows the cards and the rules. Exporting it holds it still, since from then on it may
 // be on its way to the state.
@@ -27,8 +27,10 @@ pub data Report {
 
 pub Report is Row
 
+pub type SignedCents = Int where -max_cents <= it <= max_cents
+
 // `report` is the number of the report that lists the card. A refund's cents are negative.
-pub data Line { report: Int, cents: Int }
+pub data Line { report: Int, cents: SignedCents }
 pub Line is Row
 
 // By card number.
@@ -74,12 +76,69 @@ fn Ledger.refunds_are_due(self) -> Bool {
   every card, refund in @refunds {
     @remittances.get(card) is some(paid)
       and paid.report < refund.report
-      and i128(paid.cents) + refund.cents == 0
+      and refund.cents == -paid.cents
   }
 }
 
 fn sum_on(number: Int, lines: Lines) -> i128 {
+  // Both the totals and their rule use this, so it has a claim of its own.
+  claim result == lines.values().filter(line => line.report == number).sum(line => line.cents)
+
   maps.sum(lines, line => if line.report == number { line.cents } else { 0 })
+}
+
+// The report with this number has been exported or filed, so the state may have it.
+spec fn Ledger.is_sent(self, number: Int) -> Bool {
+  @reports.get(number) is some(report) and report.status is not :draft
+}
+
+// The card's line in `lines`, if that's on a report which the state may have.
+spec fn Ledger.sent_line(self, lines: Lines, card: Text) -> Line? {
+  if lines.get(card) is some(line) and @is_sent(line.report) { line } else { none }
+}
+
+// Every change that's saved goes through here, so these are proved of each route's change.
+pub fn keep_rules(edit ledger: Ledger, change: pure fn(edit Ledger) fails error.Error) {
+  claim if succeeds and (old ledger).is_valid() { ledger.is_valid() }
+
+  // A card on a filed or exported report stays there, so no later report can remit it or refund it
+  // again. Nor does such a report gain a line.
+  claim every card: Text {
+    if succeeds and (old ledger).is_valid() {
+      (old ledger).sent_line(ledger.remittances, card)
+        == (old ledger).sent_line((old ledger).remittances, card)
+    }
+  }
+
+  claim every card: Text {
+    if succeeds and (old ledger).is_valid() {
+      (old ledger).sent_line(ledger.refunds, card)
+        == (old ledger).sent_line((old ledger).refunds, card)
+    }
+  }
+
+  // A filed report never changes, and it's the one that was exported.
+  claim every number: Int {
+    if succeeds
+        and (old ledger).is_valid()
+        and (old ledger).reports.get(number) is some(was)
+        and was.status is :filed {
+      ledger.reports.get(number) == some(was)
+    }
+  }
+
+  claim every number: Int {
+    if succeeds
+        and (old ledger).is_valid()
+        and ledger.reports.get(number) is some(now)
+        and now.status is :filed {
+      (old ledger).reports.get(number) is some(was)
+        and was.status is not :draft
+        and was.id == now.id
+    }
+  }
+
+  change(edit ledger)
 }
 
 // ## Drafting
@@ -90,37 +149,141 @@ pub fn Ledger.open_number(self) -> Int {
   if @reports.get(last) is some(report) and report.status is not :filed { last } else { last + 1 }
 }
 
+// A card that hasn't been remitted is due in full, unless it's exempt.
+spec fn Ledger.remittance_due(self, card: Text, cards: Verdicts) -> Line? {
+  if @sent_line(@remittances, card) is some(paid) { return paid }
+  if cards.get(card) is some(verdict) and not verdict.is_exempt {
+    return Line { report: @open_number(), cents: verdict.cents }
+  }
+
+  none
+}
+
+// A card that was remitted and is now exempt is claimed back, unless it has been already.
+spec fn Ledger.refund_due(self, card: Text, cards: Verdicts) -> Line? {
+  if @sent_line(@refunds, card) is some(claimed) { return claimed }
+  if @sent_line(@remittances, card) is some(paid)
+      and cards.get(card) is some(verdict)
+      and verdict.is_exempt {
+    return Line { report: @open_number(), cents: -paid.cents }
+  }
+
+  none
+}
+
 // Makes the year's draft the difference between `cards` and what has been filed. An original is
 // drafted even if it has no lines, but an amendment isn't. An exported report is left as it is.
 pub fn Ledger.redraft(edit self, cards: Verdicts, new_id: Int) {
-  number = @open_number()
-  if @reports.get(number) is some(report) and report.status is :exported { return }
+  spec was = old self
+  spec open = was.open_number()
+  claim if was.is_valid() { @is_valid() }
 
-  var remittances = without_report(number, @remittances), refunds = without_report(number, @refunds)
-  for card, verdict in cards {
-    match remittances.get(card) {
-      none => if not verdict.is_exempt {
-        remittances[card] = Line { report: number, cents: verdict.cents }
-      }
-      some(paid) => if verdict.is_exempt and not refunds.has(card) {
-        refunds[card] = Line { report: number, cents: -paid.cents }
-      }
+  // No other report changes, nor does an exported one, and a draft stays a draft.
+  claim every other: Int {
+    other == open or @reports.get(other) == was.reports.get(other)
+  }
+
+  claim if was.is_valid() {
+    if was.is_sent(open) { identical(self, was) } else { not @is_sent(open) }
+  }
+
+  // The draft has exactly the lines that are due.
+  claim every card: Text {
+    if was.is_valid() and not was.is_sent(open) {
+      @remittances.get(card) == was.remittance_due(card, cards)
     }
   }
 
-  if @reports.has(number) and remittances == @remittances and refunds == @refunds { return }
+  claim every card: Text {
+    if was.is_valid() and not was.is_sent(open) {
+      @refunds.get(card) == was.refund_due(card, cards)
+    }
+  }
+
+  number = @open_number()
+  if @reports.get(number) is some(report) and report.status is :exported { return }
+
+  paid = without_report(number, @remittances)
+  refunds = add_refunds(without_report(number, @refunds), number, cards, paid)
+  remittances = add_remittances(paid, number, cards)
+  is_unchanged = remittances == @remittances and refunds == @refunds
+  id = if is_unchanged and @reports.get(number) is some(draft) { draft.id } else { new_id }
 
   @remittances = remittances
   @refunds = refunds
   if number == 0 or has_lines_on(number, @remittances) or has_lines_on(number, @refunds) {
-    @reports[number] = new_draft(new_id, sum_on(number, @remittances), sum_on(number, @refunds))
+    @reports[number] = new_draft(id, sum_on(number, @remittances), sum_on(number, @refunds))
   } else {
     _ = @reports.swap_remove(number)
   }
 }
 
 fn without_report(number: Int, take lines: Lines) -> Lines {
+  claim every other: Int {
+    other == number or sum_on(other, result) == sum_on(other, old lines)
+  }
+
+  claim every card: Text {
+    result.get(card)
+      == if (old lines).get(card) is some(line) and line.report != number {
+        some(line)
+      } else {
+        none
+      }
+  }
+
   lines.retain((_, line) => line.report != number)
+  lines
+}
+
+fn add_remittances(take lines: Lines, number: Int, cards: Verdicts) -> Lines {
+  claim every other: Int {
+    other == number or sum_on(other, result) == sum_on(other, old lines)
+  }
+
+  claim every card: Text {
+    result.get(card)
+      == if not (old lines).has(card)
+          and cards.get(card) is some(verdict)
+          and not verdict.is_exempt {
+            some(Line { report: number, cents: verdict.cents })
+          } else {
+            (old lines).get(card)
+          }
+  }
+
+  for card, verdict in cards {
+    if not verdict.is_exempt and not lines.has(card) {
+      lines[card] = Line { report: number, cents: verdict.cents }
+    }
+  }
+
+  lines
+}
+
+fn add_refunds(take lines: Lines, number: Int, cards: Verdicts, paid: Lines) -> Lines {
+  claim every other: Int {
+    other == number or sum_on(other, result) == sum_on(other, old lines)
+  }
+
+  claim every card: Text {
+    result.get(card)
+      == if not (old lines).has(card)
+          and cards.get(card) is some(verdict)
+          and verdict.is_exempt
+          and paid.get(card) is some(remitted) {
+            some(Line { report: number, cents: -remitted.cents })
+          } else {
+            (old lines).get(card)
+          }
+  }
+
+  for card, verdict in cards {
+    if verdict.is_exempt and not lines.has(card) and paid.get(card) is some(remitted) {
+      lines[card] = Line { report: number, cents: -remitted.cents }
+    }
+  }
+
   lines
 }
 
