@@ -52,7 +52,9 @@ pub fn no_such_report() -> error.Error {
 
 // ## What's always true of a ledger
 
-pub fn Ledger.is_valid(self) -> Bool { @is_in_order() and @adds_up() and @refunds_are_due() }
+pub fn Ledger.is_valid(self) -> Bool {
+  @is_in_order() and @adds_up() and are_due(@refunds, @remittances)
+}
 
 // Reports are numbered from 0, only the last may be unfiled, and every line is on one of them.
 fn Ledger.is_in_order(self) -> Bool {
@@ -72,9 +74,9 @@ fn Ledger.adds_up(self) -> Bool {
 }
 
 // A refund is for exactly what an earlier report remitted.
-fn Ledger.refunds_are_due(self) -> Bool {
-  every card, refund in @refunds {
-    @remittances.get(card) is some(paid)
+fn are_due(refunds: Lines, remittances: Lines) -> Bool {
+  every card, refund in refunds {
+    remittances.get(card) is some(paid)
       and paid.report < refund.report
       and refund.cents == -paid.cents
   }
@@ -204,8 +206,23 @@ pub fn Ledger.redraft(edit self, cards: Verdicts, new_id: Int) {
   if @reports.get(number) is some(report) and report.status is :exported { return }
 
   paid = without_report(number, @remittances)
-  refunds = add_refunds(without_report(number, @refunds), number, cards, paid)
+  claimed = without_report(number, @refunds)
+  prove if was.is_valid() {
+    every _, line in paid { line.report < number }
+  }
+
+  prove if was.is_valid() {
+    every _, line in claimed { line.report < number }
+  }
+
+  prove if was.is_valid() { are_due(claimed, paid) }
+
+  refunds = add_refunds(claimed, number, cards, paid)
+  prove if was.is_valid() { are_due(refunds, paid) }
+
   remittances = add_remittances(paid, number, cards)
+  prove if was.is_valid() { are_due(refunds, remittances) }
+
   is_unchanged = remittances == @remittances and refunds == @refunds
   id = if is_unchanged and @reports.get(number) is some(draft) { draft.id } else { new_id }
 
