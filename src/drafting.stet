@@ -8,7 +8,7 @@ import server/http
 import ./access { LockedState }
 import ./card { Card }
 import ./condition
-import ./ledger { Ledger, Verdict, Verdicts, keep_rules }
+import ./ledger { Change, Ledger, Verdict, Verdicts, apply }
 import ./rulebook { Rulebook }
 
 // A year is drafted in memory, so its size has a quota.
@@ -19,15 +19,10 @@ pub fn route_limits() -> http.Options {
   http.Options { time_limit: 10m, cpu: 20s, memory: 2 << 30 }
 }
 
-pub fn update(
-  edit tx: Tx,
-  locked: LockedState,
-  year: Year,
-  change: pure fn(edit Ledger) fails error.Error,
-) {
+fn update(edit tx: Tx, locked: LockedState, year: Year, change: Change) {
   key = db_group.key([copy locked.code, "{year}"])
   _ = db_group.update(edit tx, key, Ledger {}, tables_of, Ledger.is_valid, ledger => {
-    keep_rules(edit ledger, change)
+    apply(edit ledger, change)
   })
 }
 
@@ -39,9 +34,34 @@ fn tables_of(edit ledger: Ledger, edit tables: db_group.Tables) {
 
 // Brings the year's draft up to date with its cards and the state's rules.
 pub fn redraft(edit tx: Tx, locked: LockedState, year: Year) {
+  claim before update(_, _, _, change) { change is :redraft(_, _) }
+
   verdicts = judge_cards(edit tx, locked.code, year)
   new_id = db_group.next_id(edit tx, "report (id)")
-  update(edit tx, locked, year, ledger => ledger.redraft(verdicts, new_id))
+  update(edit tx, locked, year, :redraft(verdicts, new_id))
+}
+
+pub fn export(edit tx: Tx, locked: LockedState, year: Year, id: Int) {
+  claim before update(_, _, _, change) { change == :export(id) }
+
+  update(edit tx, locked, year, :export(id))
+}
+
+// This and `file` end a hold, so they draft whatever changed during it.
+pub fn reopen(edit tx: Tx, locked: LockedState, year: Year, id: Int) {
+  claim before update(_, _, _, change) { change == :reopen(id) or change is :redraft(_, _) }
+
+  update(edit tx, locked, year, :reopen(id))
+  redraft(edit tx, locked, year)
+}
+
+pub fn file(edit tx: Tx, locked: LockedState, year: Year, id: Int, account_id: Int, today: Date) {
+  claim before update(_, _, _, change) {
+    change == :file(id, account_id, today) or change is :redraft(_, _)
+  }
+
+  update(edit tx, locked, year, :file(id, account_id, today))
+  redraft(edit tx, locked, year)
 }
 
 // Whatever changes the cards or the rules of one of these years redrafts it in the same

@@ -99,8 +99,15 @@ spec fn Ledger.sent_line(self, lines: Lines, card: Text) -> Line? {
   if lines.get(card) is some(line) and @is_sent(line.report) { line } else { none }
 }
 
+// A change is data, so that a rule can say which kind of change may do what.
+pub type Change =
+  | redraft(cards: Verdicts, new_id: Int)
+  | export(id: Int)
+  | reopen(id: Int)
+  | file(id: Int, account_id: Int, today: Date)
+
 // Every change that's saved goes through here, so these are proved of each route's change.
-pub fn keep_rules(edit ledger: Ledger, change: pure fn(edit Ledger) fails error.Error) {
+pub fn apply(edit ledger: Ledger, change: Change) {
   claim if succeeds and (old ledger).is_valid() { ledger.is_valid() }
 
   // A card on a filed or exported report stays there, so no later report can remit it or refund it
@@ -140,7 +147,23 @@ pub fn keep_rules(edit ledger: Ledger, change: pure fn(edit Ledger) fails error.
     }
   }
 
-  change(edit ledger)
+  // An exported report stays just as it is, unless it's the one that's being filed or reopened.
+  claim every number, was in (old ledger).reports {
+    if succeeds and (old ledger).is_valid() and was.status is :exported {
+      ledger.reports.get(number) is some(now) and match now.status {
+        :draft => change is :reopen(id) and id == was.id
+        :exported => now == was
+        :filed => change is :file(id, _, _) and id == was.id
+      }
+    }
+  }
+
+  match change {
+    :redraft(cards, new_id) => ledger.redraft(cards, new_id)
+    :export(id) => ledger.export(id)
+    :reopen(id) => ledger.reopen(id)
+    :file(id, account_id, today) => ledger.file(id, account_id, today)
+  }
 }
 
 // ## Drafting
@@ -175,7 +198,7 @@ spec fn Ledger.refund_due(self, card: Text, cards: Verdicts) -> Line? {
 
 // Makes the year's draft the difference between `cards` and what has been filed. An original is
 // drafted even if it has no lines, but an amendment isn't. An exported report is left as it is.
-pub fn Ledger.redraft(edit self, cards: Verdicts, new_id: Int) {
+fn Ledger.redraft(edit self, cards: Verdicts, new_id: Int) {
   spec was = old self
   spec open = was.open_number()
   claim if was.is_valid() { @is_valid() }
@@ -319,13 +342,13 @@ fn new_draft(id: Int, reportable: i128, refund: i128) -> Report {
 // ## Exporting and filing
 // Each of these is safe to repeat.
 
-pub fn Ledger.export(edit self, id: Int) {
+fn Ledger.export(edit self, id: Int) {
   edit report = @reports[@number_of(id)]
   if report.status is :draft { report.status = :exported }
 }
 
 // Takes back an export that never went to the state.
-pub fn Ledger.reopen(edit self, id: Int) {
+fn Ledger.reopen(edit self, id: Int) {
   edit report = @reports[@number_of(id)]
   if report.status is :filed {
     fail error.conflict("That report has been filed.", code: "filed")
@@ -334,7 +357,7 @@ pub fn Ledger.reopen(edit self, id: Int) {
   report.status = :draft
 }
 
-pub fn Ledger.file(edit self, id: Int, account_id: Int, today: Date) {
+fn Ledger.file(edit self, id: Int, account_id: Int, today: Date) {
   edit report = @reports[@number_of(id)]
   match report.status {
     :draft => fail error.conflict("Export the report before you file it.", code: "not_exported")

@@ -8,14 +8,30 @@ import settings
 import system
 import server/config
 import server/db { Db }
+import server/db_group
 import server/http
 import ./access { Role }
 import ./accounts
 import ./cards
 import ./database
+import ./drafting
 import ./reports
 import ./rules
 import ./states
+
+// A year is only saved by `drafting.update`, so every change keeps the rules of `ledger.apply`.
+// Each function that calls it claims which change it makes.
+claim never uses db_group.update except [drafting.update]
+
+claim never uses drafting.update except [
+  drafting.redraft,
+  drafting.export,
+  drafting.reopen,
+  drafting.file,
+]
+
+// Reopening lets an exported report's cards be remitted again, so staff have to ask for it.
+claim never uses drafting.reopen except [reports.reopen_report]
 
 fn add_routes(edit router: http.Router<Text>) {
   // Every write to cards, rules and reports is safe to repeat as it is.

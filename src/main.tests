@@ -311,6 +311,23 @@ test "a rule that changes after an export waits until the report is filed or reo
   })
 }
 
+test "nothing but reopening ends an export's hold" {
+  with_server(() => {
+    _ = load([card("A", 500, "2024-05-01")])
+    id = draft(2024)
+    exported = act("export", id).body
+    held = admin().get("/reports/{id}").body
+
+    expect save_rule("2024-01-01", "true").json_at("years.0.unfiled") == held
+    expect load([card("B", 200, "2024-06-01")]).status() == 200
+    expect admin().delete("/states/DE/cards/B").status() == 204
+    expect admin().delete("/states/DE/rules/2024-01-01").json_at("years.0.unfiled") == held
+    expect act("reopen", draft(2023)).status() == 200
+    expect draft(2024) == id and admin().get("/reports/{id}").body == held
+    expect act("export", id).body == exported
+  })
+}
+
 // ## Amendments
 
 // Each draft's state, year, number and summary.

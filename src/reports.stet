@@ -129,7 +129,7 @@ fn lock_report(edit tx: Tx, id: Int) -> (LockedState, Year) {
 
 fn export_report(_: SignedIn<Text>, edit tx: Tx, id: Int) -> http.Response {
   (locked, year) = lock_report(edit tx, id)
-  drafting.update(edit tx, locked, year, ledger => ledger.export(id))
+  drafting.export(edit tx, locked, year, id)
 
   report = find_report(edit tx, id)
   lines = tx.all<LineView>("select * from {lines_of(report)} line order by kind desc, card")
@@ -160,18 +160,14 @@ fn write_row(edit sheet: csv.Writer, report: ReportView, details: [Text], cents:
   sheet.end_row()
 }
 
-// This and `file_report` end a hold, so they draft whatever changed during it.
 fn reopen_report(_: SignedIn<Text>, edit tx: Tx, id: Int) -> YearView {
   (locked, year) = lock_report(edit tx, id)
-  drafting.update(edit tx, locked, year, ledger => ledger.reopen(id))
-  drafting.redraft(edit tx, locked, year)
+  drafting.reopen(edit tx, locked, year, id)
   view_year(edit tx, locked.code, year)
 }
 
 fn file_report(caller: SignedIn<Text>, edit tx: Tx, id: Int) -> YearView {
   (locked, year) = lock_report(edit tx, id)
-  (account_id, today) = (access.account_id(caller), time.date(Clock.now()))
-  drafting.update(edit tx, locked, year, ledger => ledger.file(id, account_id, today))
-  drafting.redraft(edit tx, locked, year)
+  drafting.file(edit tx, locked, year, id, access.account_id(caller), time.date(Clock.now()))
   view_year(edit tx, locked.code, year)
 }
