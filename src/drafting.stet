@@ -34,7 +34,9 @@ fn tables_of(edit ledger: Ledger, edit tables: db_group.Tables) {
 
 // Brings the year's draft up to date with its cards and the state's rules.
 pub fn redraft(edit tx: Tx, locked: LockedState, year: Year) {
-  claim before update(_, _, _, change) { change is :redraft(_, _) }
+  claim before update(_, _, _, change) {
+    change is :redraft(_, id) and last db_group.next_id returned fresh and id == fresh
+  }
 
   verdicts = judge_cards(edit tx, locked.code, year)
   new_id = db_group.next_id(edit tx, "report (id)")

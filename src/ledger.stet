@@ -99,6 +99,18 @@ spec fn Ledger.sent_line(self, lines: Lines, card: Text) -> Line? {
   if lines.get(card) is some(line) and @is_sent(line.report) { line } else { none }
 }
 
+spec fn line_on(number: Int, lines: Lines, card: Text) -> Line? {
+  if lines.get(card) is some(line) and line.report == number { line } else { none }
+}
+
+// The report with this number lists the same cards in both ledgers, for the same amounts.
+spec fn has_same_lines(number: Int, a: Ledger, b: Ledger) -> Bool {
+  every card: Text {
+    line_on(number, a.remittances, card) == line_on(number, b.remittances, card)
+      and line_on(number, a.refunds, card) == line_on(number, b.refunds, card)
+  }
+}
+
 // A change is data, so that a rule can say which kind of change may do what.
 pub type Change =
   | redraft(cards: Verdicts, new_id: Int)
@@ -155,6 +167,29 @@ pub fn apply(edit ledger: Ledger, change: Change) {
         :exported => now == was
         :filed => change is :file(id, _, _) and id == was.id
       }
+    }
+  }
+
+  // An id stands for one set of lines. A report that's new, or whose lines change, takes the new
+  // id.
+  claim every number, now in ledger.reports {
+    if succeeds and (old ledger).is_valid() {
+      if (old ledger).reports.get(number) is some(was)
+          and has_same_lines(number, old ledger, ledger) {
+        now.id == was.id
+      } else {
+        change is :redraft(_, new_id) and now.id == new_id
+      }
+    }
+  }
+
+  // A draft is only exported by its own id, so its lines are the ones that staff reviewed.
+  claim every number: Int {
+    if succeeds
+        and (old ledger).is_valid()
+        and ledger.is_sent(number)
+        and not (old ledger).is_sent(number) {
+      change is :export(id) and (old ledger).reports.get(number) is some(was) and was.id == id
     }
   }
 
@@ -225,6 +260,15 @@ fn Ledger.redraft(edit self, cards: Verdicts, new_id: Int) {
     }
   }
 
+  // It keeps its id just if it keeps its lines.
+  claim if was.is_valid() and @reports.get(open) is some(now) {
+    if was.reports.get(open) is some(draft) and has_same_lines(open, was, self) {
+      now.id == draft.id
+    } else {
+      now.id == new_id
+    }
+  }
+
   number = @open_number()
   if @reports.get(number) is some(report) and report.status is :exported { return }
 
@@ -247,6 +291,10 @@ fn Ledger.redraft(edit self, cards: Verdicts, new_id: Int) {
   prove if was.is_valid() { are_due(refunds, remittances) }
 
   is_unchanged = remittances == @remittances and refunds == @refunds
+  prove if was.is_valid() {
+    is_unchanged == has_same_lines(number, was, Ledger { ..was, remittances, refunds })
+  }
+
   id = if is_unchanged and @reports.get(number) is some(draft) { draft.id } else { new_id }
 
   @remittances = remittances

@@ -382,6 +382,24 @@ test "a rule that changes before the original is filed redrafts the original" {
   })
 }
 
+test "an id that was reviewed never stands for other lines, even with the same totals" {
+  with_server(() => {
+    _ = load([card("A", 500, "2024-05-01", is_promotional: true), card("B", 500, "2024-06-01")])
+    _ = export_and_file(draft(2024))
+    reviewed = save_rule("2024-01-01", "is_promotional").int_at("years.0.unfiled.id")
+    expect save_rule("2024-01-01", "dormant_on < 2024-06-01").int_at("years.0.unfiled.id")
+      == reviewed
+
+    swapped = save_rule("2024-01-01", "not is_promotional").int_at("years.0.unfiled.id")
+    expect summary(swapped) == "B -500 = -500" and act("export", reviewed).status() == 404
+
+    // The amendment is dropped, and the next one has its number.
+    expect save_rule("2024-01-01", "false").json_at("years.0.unfiled") == "null"
+    _ = save_rule("2024-01-01", "true")
+    expect act("export", reviewed).status() == 404 and act("export", swapped).status() == 404
+  })
+}
+
 test "a card that's loaded late goes on an amendment, and can be removed until that's exported" {
   with_server(() => {
     _ = load([card("A", 500, "2024-05-01")])
