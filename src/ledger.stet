@@ -111,6 +111,10 @@ spec fn has_same_lines(number: Int, a: Ledger, b: Ledger) -> Bool {
   }
 }
 
+spec fn Ledger.has_report(self, id: Int, status: Status) -> Bool {
+  any _, report in @reports { report.id == id and report.status == status }
+}
+
 // A change is data, so that a rule can say which kind of change may do what.
 pub type Change =
   | redraft(cards: Verdicts, new_id: Int)
@@ -193,6 +197,35 @@ pub fn apply(edit ledger: Ledger, change: Change) {
     }
   }
 
+  // Doing nothing would keep all of those rules, so the rest say that each change does its job.
+  claim if change is :redraft(cards, _) and (old ledger).is_valid() {
+    succeeds and ledger.is_redrafted(old ledger, cards)
+  }
+
+  claim if change is :export(id) {
+    if succeeds {
+      ledger.has_report(id, :exported) or ledger.has_report(id, :filed)
+    } else {
+      every _, report in (old ledger).reports { report.id != id }
+    }
+  }
+
+  claim if change is :reopen(id) {
+    if succeeds {
+      ledger.has_report(id, :draft)
+    } else {
+      (old ledger).has_report(id, :filed) or not (old ledger).has_report(id, :exported)
+    }
+  }
+
+  claim if change is :file(id, _, _) {
+    if succeeds {
+      ledger.has_report(id, :filed)
+    } else {
+      (old ledger).has_report(id, :draft) or not (old ledger).has_report(id, :exported)
+    }
+  }
+
   match change {
     :redraft(cards, new_id) => ledger.redraft(cards, new_id)
     :export(id) => ledger.export(id)
@@ -205,6 +238,11 @@ pub fn apply(edit ledger: Ledger, change: Change) {
 
 // The number of the report that isn't filed yet, whether or not it has been drafted.
 pub fn Ledger.open_number(self) -> Int {
+  // Both the draft and its rules use this, so it has a claim of its own.
+  claim if @is_valid() {
+    every number, report in @reports { (report.status is :filed) == (number != result) }
+  }
+
   last = @reports.size - 1
   if @reports.get(last) is some(report) and report.status is not :filed { last } else { last + 1 }
 }
@@ -229,6 +267,16 @@ spec fn Ledger.refund_due(self, card: Text, cards: Verdicts) -> Line? {
   }
 
   none
+}
+
+// The year has a report, and unless an export holds it, its draft has exactly the lines that are
+// due.
+spec fn Ledger.is_redrafted(self, was: Ledger, cards: Verdicts) -> Bool {
+  @reports.size > 0
+    and (was.is_sent(was.open_number()) or every card: Text {
+      @remittances.get(card) == was.remittance_due(card, cards)
+        and @refunds.get(card) == was.refund_due(card, cards)
+    })
 }
 
 // Makes the year's draft the difference between `cards` and what has been filed. An original is
@@ -259,6 +307,8 @@ fn Ledger.redraft(edit self, cards: Verdicts, new_id: Int) {
       @refunds.get(card) == was.refund_due(card, cards)
     }
   }
+
+  claim if was.is_valid() { @reports.size > 0 }
 
   // It keeps its id just if it keeps its lines.
   claim if was.is_valid() and @reports.get(open) is some(now) {
