@@ -8,7 +8,7 @@ import server/http
 import ./access { LockedState }
 import ./card { Card }
 import ./condition
-import ./ledger { Change, Ledger, Verdict, Verdicts, apply }
+import ./ledger { Change, Ledger, apply }
 import ./rulebook { Rulebook }
 
 // A year is drafted in memory, so its size has a quota.
@@ -34,11 +34,22 @@ fn tables_of(edit ledger: Ledger, edit tables: db_group.Tables) {
 
 // Brings the year's draft up to date with its cards and the state's rules.
 pub fn redraft(edit tx: Tx, locked: LockedState, year: Year) {
-  claim before update(_, _, _, change) {
-    change is :redraft(_, id) and last db_group.next_id returned fresh and id == fresh
+  claim if succeeds { update returned _ }
+
+  // It saves the verdicts of this state's rules on this year's cards, and takes a new id.
+  claim before update(_, saved_state, saved_year, change) {
+    saved_state.code == locked.code
+      and saved_year == year
+      and change is :redraft(verdicts, id)
+      and last load_rulebook(_, locked.code) returned rules
+      and last load_cards(_, locked.code, year) returned cards
+      and rulebook.are_verdicts(verdicts, rules, cards)
+      and last db_group.next_id returned fresh
+      and id == fresh
   }
 
-  verdicts = judge_cards(edit tx, locked.code, year)
+  verdicts =
+    rulebook.judge(load_rulebook(edit tx, locked.code), load_cards(edit tx, locked.code, year))
   new_id = db_group.next_id(edit tx, "report (id)")
   update(edit tx, locked, year, :redraft(verdicts, new_id))
 }
@@ -74,13 +85,8 @@ pub fn years_with_reports(edit tx: Tx, locked: LockedState) -> List<Year> {
   )
 }
 
-fn judge_cards(edit tx: Tx, state: Str, year: Year) -> Verdicts {
-  rules = load_rulebook(edit tx, state)
-  cards = tx.all<Card>("select * from {access.cards(state)} where year = {year}")
-  Map.of(cards, card => {
-    is_exempt = rulebook.is_exempt(rules, card)
-    (Text(card.number), Verdict { cents: card.balance_cents, is_exempt })
-  })
+fn load_cards(edit tx: Tx, state: Str, year: Year) -> List<Card> {
+  tx.all<Card>("select * from {access.cards(state)} where year = {year}")
 }
 
 // The cards that a filed report claimed back, and that today's rules make reportable. No amendment

@@ -2,6 +2,7 @@
 import time { Date }
 import ./card { Card }
 import ./condition { Condition }
+import ./ledger { Verdict, Verdicts }
 
 // A state's rules, by the date from which each applies.
 pub type Rulebook = Map<Date, Condition>
@@ -9,6 +10,32 @@ pub type Rulebook = Map<Date, Condition>
 // The rule of this date had taken effect on `day`, and no later one had.
 spec fn governs(rules: Rulebook, effective_on: Date, day: Date) -> Bool {
   effective_on <= day and every other, _ in rules { other <= effective_on or other > day }
+}
+
+spec fn exempts(rules: Rulebook, card: Card) -> Bool {
+  any effective_on, condition in rules {
+    governs(rules, effective_on, card.dormant_on) and condition.matches(card)
+  }
+}
+
+// Each verdict has the balance of the card with its number, and what the rules make of that card.
+// No card is left out.
+pub spec fn are_verdicts(verdicts: Verdicts, rules: Rulebook, cards: [Card]) -> Bool {
+  (every card in cards { verdicts.has(card.number) }) and every number, verdict in verdicts {
+    any card in cards {
+      card.number == number
+        and verdict.cents == card.balance_cents
+        and verdict.is_exempt == exempts(rules, card)
+    }
+  }
+}
+
+pub fn judge(rules: Rulebook, cards: [Card]) -> Verdicts {
+  claim are_verdicts(result, rules, cards)
+
+  Map.of(cards, card => {
+    (Text(card.number), Verdict { cents: card.balance_cents, is_exempt: is_exempt(rules, card) })
+  })
 }
 
 // A card that no rule governs is reportable.

@@ -20,4 +20,12 @@ test "a rule governs from its own date until the next rule's, in whatever order 
   expect not is_exempt(rules, dormant_on("2024-07-01"))
 }
 
+test "each card's verdict has its own balance" {
+  rules = Map.of_pairs([(day("2024-07-01"), condition.parse("true"))])
+  late = Card { ..dormant_on("2024-07-01"), number: "B", balance_cents: 7 }
+  verdicts = judge(rules, [dormant_on("2024-06-30"), late])
+  expect verdicts["A"] == Verdict { cents: 500, is_exempt: false }
+  expect verdicts["B"] == Verdict { cents: 7, is_exempt: true } and verdicts.size == 2
+}
+
 test "with no rules, a card is reportable" { expect not is_exempt(Map(), dormant_on("2024-05-01")) }
