@@ -77,6 +77,30 @@ pub fn file(edit tx: Tx, locked: LockedState, year: Year, id: Int, account_id: I
   redraft(edit tx, locked, year)
 }
 
+// Follows a change to the rule of this date. Returns the years that it redrafted.
+pub fn redraft_reached(edit tx: Tx, locked: LockedState, effective_on: Date) -> List<Year> {
+  claim if succeeds {
+    any load_rulebook(_, state) returned rules {
+      state == locked.code
+        and last years_with_reports(_, locked) returned years
+        and every year in years {
+          if rulebook.reaches(rules, effective_on, year) { redraft(_, locked, year) returned _ }
+        }
+    }
+  }
+
+  rules = load_rulebook(edit tx, locked.code)
+  reached =
+    years_with_reports(edit tx, locked).filter(year => rulebook.reaches(rules, effective_on, year))
+  for at, year in reached {
+    invariant every done in reached[..at] { redraft(_, locked, done) returned _ }
+
+    redraft(edit tx, locked, year)
+  }
+
+  reached
+}
+
 // Whatever changes the cards or the rules of one of these years redrafts it in the same
 // transaction, so a draft is never out of date. Any other year has nothing to amend yet.
 pub fn years_with_reports(edit tx: Tx, locked: LockedState) -> List<Year> {

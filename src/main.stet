@@ -33,6 +33,9 @@ claim never uses drafting.update except [
 // Reopening lets an exported report's cards be remitted again, so staff have to ask for it.
 claim never uses drafting.reopen except [reports.reopen_report]
 
+// Each of these claims that it goes on to redraft the years that it reaches.
+claim never uses access.rules_to_change except [rules.save_rule, rules.withdraw_rule]
+
 fn add_routes(edit router: http.Router<Text>) {
   // Every write to cards, rules and reports is safe to repeat as it is.
   router.ignore_idempotency_keys()

@@ -1,5 +1,5 @@
 // Which of a state's rules governs a card, and whether that makes it exempt.
-import time { Date }
+import time { Date, Year }
 import ./card { Card }
 import ./condition { Condition }
 import ./ledger { Verdict, Verdicts }
@@ -74,4 +74,26 @@ fn governing_date(rules: Rulebook, day: Date) -> Date? {
   }
 
   latest
+}
+
+// A rule reaches from the year of its own effective date to the year of the next rule's. It needn't
+// be in `rules`, since it may have just been withdrawn.
+pub fn reaches(rules: Rulebook, effective_on: Date, year: Year) -> Bool {
+  effective_on.year <= year
+    and not rules.any((other, _) => other > effective_on and other.year < year)
+}
+
+// Say that the rule of one date is saved, replaced or withdrawn.
+pub proof fn a_change_stays_in_reach(was: Rulebook, now: Rulebook, effective_on: Date, card: Card) {
+  require every other: Date {
+    other == effective_on or identical(now.get(other), was.get(other))
+  }
+
+  // It doesn't touch a card that went dormant before that date.
+  claim if card.dormant_on < effective_on { exempts(now, card) == exempts(was, card) }
+
+  // Any card that it does touch is in a year that it reaches.
+  claim if exempts(now, card) != exempts(was, card) {
+    reaches(now, effective_on, card.dormant_on.year)
+  }
 }

@@ -20,6 +20,16 @@ test "a rule governs from its own date until the next rule's, in whatever order 
   expect not is_exempt(rules, dormant_on("2024-07-01"))
 }
 
+test "a rule reaches from its own year to the next rule's" {
+  saved = ["9999-12-31", "2025-07-01", "2020-01-01", "2022-12-31"]
+  rules = Map.of(saved, date => (day(date), condition.parse("true")))
+  years: List<Year> = [0, 2021, 2022, 2023, 2024, 2025, 2026, 9999]
+  expect years.filter(year => reaches(rules, day("2022-12-31"), year)) == [2022, 2023, 2024, 2025]
+  expect years.filter(year => reaches(rules, day("2022-12-30"), year)) == [2022]
+  expect years.filter(year => reaches(rules, day("9999-12-31"), year)) == [9999]
+  expect years.filter(year => reaches(Map(), day("2026-01-01"), year)) == [2026, 9999]
+}
+
 test "each card's verdict has its own balance" {
   rules = Map.of_pairs([(day("2024-07-01"), condition.parse("true"))])
   late = Card { ..dormant_on("2024-07-01"), number: "B", balance_cents: 7 }

@@ -2,7 +2,7 @@
 import error
 import json { Json }
 import sql { Row }
-import time { Date, Year }
+import time { Date }
 import server/db { Page, Tx }
 import server/http { SignedIn }
 import server/owned
@@ -64,6 +64,12 @@ fn save_rule(
   effective_on: Day,
   new: NewRule,
 ) -> RuleChange {
+  claim if succeeds {
+    after access.rules_to_change(changed) returned _ {
+      drafting.redraft_reached(_, changed, effective_on) returned _
+    }
+  }
+
   _ = condition.parse(new.exempt_if) catch e { fail error.with_field(e, "exempt_if") }
 
   locked = access.lock_state(edit tx, state)
@@ -71,7 +77,9 @@ fn save_rule(
     select * from {access.rules(state)}
     where effective_on = {effective_on} and ended_at is null and exempt_if = {new.exempt_if}
     """)
-  if unchanged is some(rule) { return amend(edit tx, locked, rule) }
+  if unchanged is some(rule) {
+    return RuleChange { rule, years: amend(edit tx, locked, effective_on) }
+  }
 
   author = access.account_id(caller)
   _ = end_rule(edit tx, locked, effective_on, author)
@@ -80,14 +88,20 @@ fn save_rule(
     values ({state}, {effective_on}, {new.exempt_if}, {author}) returning *
     """))
 
-  amend(edit tx, locked, rule)
+  RuleChange { rule, years: amend(edit tx, locked, effective_on) }
 }
 
 // The rule before it, if there is one, governs its cards again.
 fn withdraw_rule(caller: SignedIn<Text>, edit tx: Tx, state: Str, effective_on: Day) -> RuleChange {
+  claim if succeeds {
+    after access.rules_to_change(changed) returned _ {
+      drafting.redraft_reached(_, changed, effective_on) returned _
+    }
+  }
+
   locked = access.lock_state(edit tx, state)
   rule = error.found(end_rule(edit tx, locked, effective_on, access.account_id(caller)))
-  amend(edit tx, locked, rule)
+  RuleChange { rule, years: amend(edit tx, locked, effective_on) }
 }
 
 fn end_rule(edit tx: Tx, locked: LockedState, effective_on: Date, account_id: Int) -> Rule? {
@@ -97,17 +111,7 @@ fn end_rule(edit tx: Tx, locked: LockedState, effective_on: Date, account_id: In
     """)
 }
 
-// A rule reaches from the year of its own effective date to the year of the next rule's.
-fn amend(edit tx: Tx, locked: LockedState, rule: Rule) -> RuleChange {
-  next_rule = tx.one<Date>("""
-    select effective_on from {access.rules(locked.code)}
-    where ended_at is null and effective_on > {rule.effective_on} order by effective_on limit 1
-    """)
-
-  reached = drafting.years_with_reports(edit tx, locked).filter(year => {
-    year >= rule.effective_on.year and not (next_rule is some(next) and year > next.year)
-  })
-
-  for year in reached { drafting.redraft(edit tx, locked, year) }
-  RuleChange { rule, years: reached.map(year => reports.view_year(edit tx, locked.code, year)) }
+fn amend(edit tx: Tx, locked: LockedState, effective_on: Date) -> List<YearView> {
+  reached = drafting.redraft_reached(edit tx, locked, effective_on)
+  reached.map(year => reports.view_year(edit tx, locked.code, year))
 }
