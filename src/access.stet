@@ -79,7 +79,14 @@ pub fn lock_state(edit tx: Tx, code: Str) -> LockedState {
 }
 
 pub type Cards {}
-Cards is tables.Shared { name = "card" }
+
+// A card is never updated, since a filed report's export shows its details.
+Cards is tables.Shared {
+  name = "card"
+  fixed = [
+    "number", "state", "balance_cents", "is_promotional", "issued_on", "dormant_on", "expires_on",
+  ]
+}
 
 // For looking cards up by number. Don't join a year's lines to `cards(state)`: until Postgres has
 // statistics on a new year, it expects one row of each, and compares every pair.

@@ -39,6 +39,14 @@ data CardInState is Row { state: Text, card: Card }
 // Loads all of the cards or none. A card that's already there is skipped if nothing about it
 // differs.
 fn load_cards(_: SignedIn<Text>, edit tx: Tx, state: Str, new: NewCards) -> Loaded {
+  claim if succeeds and result.added > 0 {
+    after access.cards_to_change(changed) returned _ {
+      any drafting.redraft_years(_, redrafted, years) returned _ {
+        redrafted == changed and every card in new.cards { years.has(card.dormant_on.year) }
+      }
+    }
+  }
+
   today = time.date(Clock.now())
   for index, card in new.cards { check_dates(card, index, today) }
 
@@ -49,7 +57,7 @@ fn load_cards(_: SignedIn<Text>, edit tx: Tx, state: Str, new: NewCards) -> Load
   if added > 0 {
     years = Set.of(new.cards.map(card => card.dormant_on.year))
     check_quota(edit tx, locked, years.keys())
-    redraft_years(edit tx, locked, years)
+    drafting.redraft_years(edit tx, locked, years)
   }
 
   Loaded { added, already_loaded: rows.size - added }
@@ -92,8 +100,17 @@ fn check_quota(edit tx: Tx, locked: LockedState, years: [Year]) {
 
 // A card that may have gone to the state stays, or it could be loaded again and remitted twice.
 fn remove_card(_: SignedIn<Text>, edit tx: Tx, state: Str, number: CardNumber) {
+  claim if succeeds {
+    last find_card(_, state, number) returned card
+      and after access.cards_to_change(changed) returned _ {
+        any drafting.redraft_years(_, redrafted, years) returned _ {
+          redrafted == changed and years.has(card.dormant_on.year)
+        }
+      }
+  }
+
   locked = access.lock_state(edit tx, state)
-  card = error.found(tx.one<Card>("select * from {access.cards(state)} where number = {number}"))
+  card = find_card(edit tx, state, number)
   status = tx.one<Status>("""
     select report.status from {access.remittances()}
     join {access.reports()} on (report.state, report.year, report.number)
@@ -105,11 +122,9 @@ fn remove_card(_: SignedIn<Text>, edit tx: Tx, state: Str, number: CardNumber) {
   }
 
   tx.must_change("delete from {access.cards_to_change(locked)} where number = {number}")
-  redraft_years(edit tx, locked, Set.of([card.dormant_on.year]))
+  drafting.redraft_years(edit tx, locked, Set.of([card.dormant_on.year]))
 }
 
-fn redraft_years(edit tx: Tx, locked: LockedState, changed: Set<Year>) {
-  for year in drafting.years_with_reports(edit tx, locked) {
-    if changed.has(year) { drafting.redraft(edit tx, locked, year) }
-  }
+fn find_card(edit tx: Tx, state: Str, number: CardNumber) -> Card {
+  error.found(tx.one<Card>("select * from {access.cards(state)} where number = {number}"))
 }

@@ -56,6 +56,7 @@ pub fn redraft(edit tx: Tx, locked: LockedState, year: Year) {
 
 pub fn export(edit tx: Tx, locked: LockedState, year: Year, id: Int) {
   claim before update(_, _, _, change) { change == :export(id) }
+  claim if succeeds { update(_, locked, year, _) returned _ }
 
   update(edit tx, locked, year, :export(id))
 }
@@ -63,6 +64,8 @@ pub fn export(edit tx: Tx, locked: LockedState, year: Year, id: Int) {
 // This and `file` end a hold, so they draft whatever changed during it.
 pub fn reopen(edit tx: Tx, locked: LockedState, year: Year, id: Int) {
   claim before update(_, _, _, change) { change == :reopen(id) or change is :redraft(_, _) }
+  claim before redraft { update(_, locked, year, :reopen(id)) returned _ }
+  claim if succeeds { redraft(_, locked, year) returned _ }
 
   update(edit tx, locked, year, :reopen(id))
   redraft(edit tx, locked, year)
@@ -72,6 +75,12 @@ pub fn file(edit tx: Tx, locked: LockedState, year: Year, id: Int, account_id: I
   claim before update(_, _, _, change) {
     change == :file(id, account_id, today) or change is :redraft(_, _)
   }
+
+  claim before redraft {
+    update(_, locked, year, :file(id, account_id, today)) returned _
+  }
+
+  claim if succeeds { redraft(_, locked, year) returned _ }
 
   update(edit tx, locked, year, :file(id, account_id, today))
   redraft(edit tx, locked, year)
@@ -101,9 +110,27 @@ pub fn redraft_reached(edit tx: Tx, locked: LockedState, effective_on: Date) -> 
   reached
 }
 
+// Follows a change to the cards of these years.
+pub fn redraft_years(edit tx: Tx, locked: LockedState, changed: Set<Year>) {
+  claim if succeeds {
+    last years_with_reports(_, locked) returned years and every year in years {
+      if changed.has(year) { redraft(_, locked, year) returned _ }
+    }
+  }
+
+  years = years_with_reports(edit tx, locked)
+  for at, year in years {
+    invariant every done in years[..at] {
+      if changed.has(done) { redraft(_, locked, done) returned _ }
+    }
+
+    if changed.has(year) { redraft(edit tx, locked, year) }
+  }
+}
+
 // Whatever changes the cards or the rules of one of these years redrafts it in the same
 // transaction, so a draft is never out of date. Any other year has nothing to amend yet.
-pub fn years_with_reports(edit tx: Tx, locked: LockedState) -> List<Year> {
+fn years_with_reports(edit tx: Tx, locked: LockedState) -> List<Year> {
   tx.all<Year>(
     "select distinct year from {access.reports()} where state = {locked.code} order by year"
   )

@@ -35,6 +35,18 @@ claim never uses drafting.reopen except [reports.reopen_report]
 
 // Each of these claims that it goes on to redraft the years that it reaches.
 claim never uses access.rules_to_change except [rules.save_rule, rules.withdraw_rule]
+claim never uses access.cards_to_change except [cards.load_cards, cards.remove_card]
+
+// No other statement writes.
+claim never uses Db.write except [
+  accounts.add_account,
+  accounts.replace_token,
+  cards.load_cards,
+  cards.remove_card,
+  rules.save_rule,
+  rules.withdraw_rule,
+  drafting.update,
+]
 
 fn add_routes(edit router: http.Router<Text>) {
   // Every write to cards, rules and reports is safe to repeat as it is.
