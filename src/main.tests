@@ -6,7 +6,9 @@ import tasks
 import server/db { Schema }
 import server/scenarios { Reply, TestClient, anonymous, as_user, becomes_true }
 import server/test_db
-import ./model { Action, Exemption, FilingYear, Model, ModelCard, ModelLine, Start }
+import ./model {
+  Action, Exemption, Filing, FilingYear, Model, ModelCard, ModelReport, Start, State, all_filings,
+}
 
 with scenarios
 
@@ -440,6 +442,11 @@ test "a card that's claimed back and then reportable again is flagged, and goes 
 
 // ## Races and faults
 
+fn summaries(year: Int) -> List<Text> {
+  page = admin().get("/reports?state=DE&year={year}")
+  List.filled_by(page.int_at("items.size"), i => summary(page.int_at("items.{i}.id")))
+}
+
 test "writes that race leave one draft, which has them all" {
   set_time_limit(5m)
   with_server(() => {
@@ -525,73 +532,198 @@ test "filing again after a lost reply doesn't file the next amendment" {
 
 fn number_of(card: ModelCard) -> Text { card.name.upper_ascii() }
 
-fn unfiled_id(year: Int) -> Int? {
-  view = admin().get("/states/DE/years/{year}")
-  if view.json_at("unfiled") == "null" { none } else { view.int_at("unfiled.id") }
+fn json_of(one: ModelCard) -> Text {
+  plain = card(number_of(one), one.cents, one.dormant_on, one.is_promotional)
+  expires_on = one.expires_on else return plain
+  "{plain.trim_suffix("}")},\"expires_on\":\"{expires_on}\"}"
 }
 
-fn perform(action: Action) {
-  reply = match action {
-    :save(start, exemption) => save_rule(start.date, exemption.exempt_if)
-    :withdraw(start) => admin().delete("/states/DE/rules/{start.date}")
-    :load(one) => load([card(number_of(one), one.cents, one.dormant_on, one.is_promotional)])
-    :remove(one) => admin().delete("/states/DE/cards/{number_of(one)}")
-    :export(year) => act("export", unfiled_id(year.value) else return)
-    :reopen(year) => act("reopen", unfiled_id(year.value) else return)
-    :export_and_file(year) => export_and_file(unfiled_id(year.value) else return)
+fn year_path(filing: Filing) -> Text { "/states/{filing.state.code}/years/{filing.year.value}" }
+
+fn act_on(action: Str, filing: Filing) -> Reply {
+  act(action, admin().get(year_path(filing)).int_at("unfiled.id"))
+}
+
+fn perform(action: Action) -> Reply {
+  match action {
+    :save(state, start, exemption) => save_rule(start.date, exemption.exempt_if, state.code)
+    :withdraw(state, start) => admin().delete("/states/{state.code}/rules/{start.date}")
+    :load(state, one) => load([json_of(one)], state.code)
+    :remove(state, one) => admin().delete("/states/{state.code}/cards/{number_of(one)}")
+    :draft(filing) => admin().post("{year_path(filing)}/draft", "")
+    :export(filing) => act_on("export", filing)
+    :reopen(filing) => act_on("reopen", filing)
+    :file(filing) => act_on("file", filing)
+    :export_and_file(filing) => export_and_file(admin().get(year_path(filing)).int_at("unfiled.id"))
+  }
+}
+
+fn csv_of(report: ModelReport) -> Text {
+  (reportable, refunds) =
+    (report.lines.filter(line => line.cents > 0), report.lines.filter(line => line.cents < 0))
+  rows = reportable.map(
+    line => "reportable,{number_of(line.card)},{line.card.dormant_on},{line.cents}"
+  )
+    + refunds.map(line => "refund,{number_of(line.card)},{line.card.dormant_on},{line.cents}")
+    + [
+      "total_reportable,,,{reportable.sum(line => line.cents)}",
+      "total_refund,,,{refunds.sum(line => line.cents)}",
+      "total,,,{report.lines.sum(line => line.cents)}",
+    ]
+
+  start = "{report.filing.state.code},{report.filing.year.value},{report.number}"
+  "state,year,amendment,kind,card,dormant_on,cents\r\n"
+    + rows.map(row => "{start},{row}\r\n").join("")
+}
+
+// Checks what a successful action returned, against the model as the action left it.
+fn compare_reply(reply: Reply, action: Action, model: Model) {
+  match action {
+    :save(state, start, _) | :withdraw(state, start) => {
+      years = List.filled_by(reply.int_at("years.size"), i => reply.int_at("years.{i}.year"))
+      expect years == model.years_reached(state, start)
+    }
+    :export(filing) => expect reply.body == csv_of(model.exported[filing])
+    else => {}
+  }
+}
+
+// Checks every report against the model's, and returns each by its id, without its status.
+fn compare_reports(model: Model) -> Map<Int, ModelReport> {
+  (page, expected) = (admin().get("/reports"), model.reports())
+  expect page.int_at("items.size") == expected.size
+
+  var by_id = Map<Int, ModelReport>()
+  for i, report in expected {
+    (listed, lines) = (json.parse(page.json_at("items.{i}")), report.lines)
+    expect listed.at("state").text() == report.filing.state.code
+    expect listed.at("year").int() == report.filing.year.value
+    expect listed.at("number").int() == report.number
+      and listed.at("status").text() == report.status
+    expect listed.at("reportable_cents").int() == lines.sum(line => max(line.cents, 0))
+    expect listed.at("refund_cents").int() == lines.sum(line => min(line.cents, 0))
+
+    id = listed.at("id").int()
+    cards = lines.map(line => "{number_of(line.card)} {line.cents}").join(", ")
+    expect summary(id) == "{cards} = {lines.sum(line => line.cents)}"
+    by_id[id] = ModelReport { ..report, status: "" }
   }
 
-  expect reply.status() < 500
+  for filing in all_filings() {
+    expect admin().get(year_path(filing)).json_at("owed_again")
+      == json.encode(model.owed_again(filing).map(one => number_of(one)))
+  }
+
+  by_id
 }
 
-fn summary_of(lines: [ModelLine]) -> Text {
-  listed = lines.map(line => "{number_of(line.card)} {line.cents}").join(", ")
-  "{listed} = {lines.sum(line => line.cents)}"
+// A report keeps its id while it keeps its lines. Otherwise it takes one that was never used, and
+// the old one can't be exported.
+fn compare_ids(was: Map<Int, ModelReport>, now: Map<Int, ModelReport>, used: Set<Int>) {
+  for id, report in now {
+    expect if was.values().has(report) { was.get(id) == some(report) } else { not used.has(id) }
+  }
+
+  for id, _ in was {
+    if not now.has(id) { expect act("export", id).status() == 404 }
+  }
 }
 
-fn summaries(year: Int) -> List<Text> {
-  page = admin().get("/reports?state=DE&year={year}")
-  List.filled_by(page.int_at("items.size"), i => summary(page.int_at("items.{i}.id")))
-}
-
-fn compare_with_model(actions: [Action]) {
+// Nothing is compared until the set-up is done.
+fn compare_with_model(set_up: [Action], actions: [Action]) {
   with_server(() => {
-    var model = Model {}
-    for year in FilingYear.all { _ = draft(year.value) }
+    var model = Model {}, used_ids = Set<Int>()
+    for action in set_up { expect model.apply(action) == some(perform(action).status()) }
+
+    var reports = compare_reports(model)
     for action in actions {
-      perform(action)
-      model.apply(action)
-      for year in FilingYear.all {
-        expect summaries(year.value) == model.reports(year).map(lines => summary_of(lines))
-        expect admin().get("/states/DE/years/{year.value}").json_at("owed_again")
-          == json.encode(model.owed_again(year).map(one => number_of(one)))
-      }
+      status = model.apply(action) else continue
+      reply = perform(action)
+      expect reply.status() == status
+      if status == 200 { compare_reply(reply, action, model) }
+
+      used_ids.extend(reports.keys())
+      was = replace(edit reports, compare_reports(model))
+      compare_ids(was, reports, used_ids)
     }
+  })
+}
+
+// Loads every card, and files every year of Delaware's. New York gets the cards in `elsewhere`, and
+// has no reports.
+fn filed_years(elsewhere: [ModelCard]) -> List<Action> {
+  loads = ModelCard.all.map(one => {
+    Action.load(if elsewhere.has(one) { :new_york } else { :delaware }, one)
+  })
+
+  loads + FilingYear.all.flat_map(year => {
+    filing = Filing { state: :delaware, year }
+    [Action.draft(filing), :export_and_file(filing)]
   })
 }
 
 type Actions = List<Action> where it.size <= 12
 
-test "the service agrees with a plain model" (actions: Actions) {
+test "the service agrees with a plain model" (starts_empty: Bool, actions: Actions) {
   set_time_limit(5m)
-  compare_with_model(actions)
+  compare_with_model(if starts_empty { [] } else { filed_years([:c, :g]) }, actions)
 }
 
-// Short runs seldom get as far as a second amendment.
+test "the service agrees with a plain model wherever a rule falls beside another" {
+  set_time_limit(5m)
+  other = each(Start.all)
+  changes = Start.all.filter(start => start != other).flat_map(start => {
+    [Action.save(:delaware, start, :everything), :withdraw(:delaware, start)]
+  })
+
+  compare_with_model(filed_years([]) + [Action.save(:delaware, other, :nothing)], changes)
+}
+
+// Most of it is in Delaware, so that its years get as far as a second amendment.
+fn long_history(seed: u64) -> List<Action> {
+  var rng = random.new(seed)
+  List.filled_by(150, _ => {
+    state: State = if rng.below(4) == 0 { :new_york } else { :delaware }
+    (start, one) =
+      (Start.all[rng.below(Start.all.size)], ModelCard.all[rng.below(ModelCard.all.size)])
+    filing = Filing { state, year: FilingYear.all[rng.below(FilingYear.all.size)] }
+    match rng.below(19) {
+      0..=3 => Action.save(state, start, Exemption.all[rng.below(Exemption.all.size)])
+      4 | 5 => :withdraw(state, start)
+      6..=8 => :load(state, one)
+      9 => :remove(state, one)
+      10 | 11 => :draft(filing)
+      12 | 13 => :export(filing)
+      14 => :reopen(filing)
+      15 => :file(filing)
+      else => :export_and_file(filing)
+    }
+  })
+}
+
+const seeds: List<u64> = [1, 2, 3, 4]
+
 test "the service agrees with a plain model through years of changes" {
   set_time_limit(5m)
-  var rng = random.new(each(1, 2, 3))
-  compare_with_model(List.filled_by(60, _ => {
-    (start, one) = (Start.all[rng.below(4)], ModelCard.all[rng.below(5)])
-    year = FilingYear.all[rng.below(2)]
-    match rng.below(13) {
-      0..=3 => Action.save(start, Exemption.all[rng.below(4)])
-      4 => :withdraw(start)
-      5 | 6 => :load(one)
-      7 => :remove(one)
-      8 => :export(year)
-      9 => :reopen(year)
-      else => :export_and_file(year)
+  compare_with_model([], long_history(each(seeds)))
+}
+
+// A change to the model or to the weights could otherwise leave them too shallow to find anything.
+test "the long histories reach second amendments, refunds in both states, and cards owed again" {
+  var reports = List<ModelReport>(), owed_again = 0
+  for seed in seeds {
+    var model = Model {}
+    for action in long_history(seed) {
+      _ = model.apply(action)
+      reports.append(model.reports())
+      owed_again += all_filings().sum(filing => model.owed_again(filing).size)
     }
-  }))
+  }
+
+  expect owed_again > 0 and reports.any(report => report.number >= 2 and report.status == "filed")
+  for state in State.all {
+    expect reports.any(
+      report => report.filing.state == state and report.lines.any(line => line.cents < 0)
+    )
+  }
 }

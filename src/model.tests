@@ -1,111 +1,170 @@
-// A slow, plain model of one state's filings, from the words of SPEC.md and NOTES.md. It calls none
+// A slow, plain model of two states' filings, from the words of SPEC.md and NOTES.md. It calls none
 // of the service's code, and keeps reports as lists of lines.
 
-pub table ModelCard | cents: Int | dormant_on: Str | is_promotional: Bool {
-  a                 | 1          | "2023-06-30"    | true
-  b                 | 20         | "2023-07-01"    | false
-  c                 | 300        | "2023-12-31"    | true
-  d                 | 4          | "2024-01-01"    | false
-  e                 | 500        | "2024-07-01"    | true
+pub table State | code: Str {
+  delaware      | "DE"
+  new_york      | "NY"
 }
 
-// In order of date.
-pub table Start | date: Str {
-  long_ago      | "2020-01-01"
-  mid_2023      | "2023-07-01"
-  new_year      | "2024-01-01"
-  mid_2024      | "2024-07-01"
+pub table ModelCard | cents: Int | dormant_on: Str | is_promotional: Bool | expires_on: Str? {
+  a                 | 1          | "2023-06-30"    | true                 | none
+  b                 | 20         | "2023-07-01"    | false                | "2026-01-01"
+  c                 | 300        | "2023-12-31"    | true                 | "2030-01-01"
+  d                 | 4          | "2024-01-01"    | false                | none
+  e                 | 500        | "2024-07-01"    | true                 | "2026-01-01"
+  f                 | 60         | "2022-12-31"    | false                | "2030-01-01"
+  g                 | 700        | "2022-01-01"    | false                | none
+}
+
+// In order of date. If 2023 has no rule of its own, an earlier one spans all of it.
+pub table Start | date: Str    | year: Int {
+  long_ago      | "2020-01-01" | 2020
+  end_of_2022   | "2022-12-31" | 2022
+  mid_2023      | "2023-07-01" | 2023
+  new_year      | "2024-01-01" | 2024
+  mid_2024      | "2024-07-01" | 2024
 }
 
 pub table Exemption | exempt_if: Str {
   nothing           | "false"
+  everything        | "true"
   promotional       | "is_promotional"
   small             | "balance_cents < 100"
   never_expiring    | "expires_on = null"
+  expiring_soon     | "expires_on < 2028-01-01"
 }
 
 pub table FilingYear | value: Int {
-  first              | 2023
-  second             | 2024
+  first              | 2022
+  second             | 2023
+  third              | 2024
 }
 
+pub data Filing { state: State, year: FilingYear }
+
+// In order of state and year.
+pub fn all_filings() -> List<Filing> {
+  State.all.flat_map(state => FilingYear.all.map(year => Filing { state, year }))
+}
+
+// The last four are done to the year's unfiled report, and are skipped if it has none.
 pub type Action =
-  | save(Start, Exemption)
-  | withdraw(Start)
-  | load(ModelCard)
-  | remove(ModelCard)
-  | export(FilingYear)
-  | reopen(FilingYear)
-  | export_and_file(FilingYear)
+  | save(State, Start, Exemption)
+  | withdraw(State, Start)
+  | load(State, ModelCard)
+  | remove(State, ModelCard)
+  | draft(Filing)
+  | export(Filing)
+  | reopen(Filing)
+  | file(Filing)
+  | export_and_file(Filing)
 
 pub data ModelLine { card: ModelCard, cents: Int }
+pub data ModelReport { filing: Filing, number: Int, status: Text, lines: List<ModelLine> }
 
 pub data Model {
-  rules: Map<Start, Exemption> = Map(),
-  cards: Set<ModelCard> = Set(),
-  filed: List<(FilingYear, List<ModelLine>)> = [],
-  exported: Map<FilingYear, List<ModelLine>> = Map(),
+  rules: Map<(State, Start), Exemption> = Map(),
+  cards: Map<ModelCard, State> = Map(),
+  drafted: Set<Filing> = Set(),
+  filed: List<ModelReport> = [],
+  exported: Map<Filing, ModelReport> = Map(),
 }
 
-pub fn Model.apply(edit self, action: Action) {
+// Returns the status that the service should answer with, or none if the action is skipped.
+pub fn Model.apply(edit self, action: Action) -> Int? {
   match action {
-    :save(start, exemption) => @rules[start] = exemption
-    :withdraw(start) => _ = @rules.swap_remove(start)
-    :load(card) => _ = @cards.add(card)
-    :remove(card) => {
-      is_exported = @exported.any((_, lines) => lines.any(line => line.card == card))
-      if not is_exported and @filed_lines(card).is_empty() { _ = @cards.swap_remove(card) }
+    :save(state, start, exemption) => @rules[(state, start)] = exemption
+    :withdraw(state, start) => if @rules.swap_remove((state, start)) is none { return 404 }
+    :load(state, card) => if @cards.get_or_insert(card, state) != state { return 409 }
+    :remove(state, card) => {
+      if @cards.get(card) != some(state) { return 404 }
+      is_exported = @exported.any((_, report) => report.lines.any(line => line.card == card))
+      if is_exported or @times_filed(card) > 0 { return 409 }
+      _ = @cards.swap_remove(card)
+      return 204
     }
-    :export(year) => if @unfiled(year) is some(lines) { @exported[year] = lines }
-    :reopen(year) => _ = @exported.swap_remove(year)
-    :export_and_file(year) => if @unfiled(year) is some(lines) {
-      @filed.push((year, lines))
-      _ = @exported.swap_remove(year)
+    :draft(filing) => _ = @drafted.add(filing)
+    :export(filing) => @exported[filing] = ModelReport {
+      ..try @unfiled(filing),
+      status: "exported",
+    }
+    :reopen(filing) => {
+      _ = try @unfiled(filing)
+      _ = @exported.swap_remove(filing)
+    }
+    :file(filing) => {
+      report = try @unfiled(filing)
+      if @exported.swap_remove(filing) is none { return 409 }
+      @filed.push(ModelReport { ..report, status: "filed" })
+    }
+    :export_and_file(filing) => {
+      _ = try @apply(:export(filing))
+      return @apply(:file(filing))
     }
   }
+
+  200
 }
 
-// The lines of each of the year's reports, in order.
-pub fn Model.reports(self, year: FilingYear) -> List<List<ModelLine>> {
-  var reports = @filed.filter(report => report.0 == year).map(report => copy report.1)
-  if @unfiled(year) is some(lines) { reports.push(lines) }
+// In order of state, year and number.
+pub fn Model.reports(self) -> List<ModelReport> {
+  var reports = List<ModelReport>()
+  for filing in all_filings() {
+    reports.append(@filed.filter(report => report.filing == filing))
+    if @unfiled(filing) is some(report) { reports.push(report) }
+  }
+
   reports
 }
 
-pub fn Model.owed_again(self, year: FilingYear) -> List<ModelCard> {
-  @cards_in(year).filter(card => @filed_lines(card).size == 2 and not @is_exempt(card))
+pub fn Model.owed_again(self, filing: Filing) -> List<ModelCard> {
+  @cards_in(filing).filter(card => @times_filed(card) == 2 and not @is_exempt(filing.state, card))
 }
 
-fn Model.unfiled(self, year: FilingYear) -> List<ModelLine>? {
-  if @exported.get(year) is some(held) { return copy held }
+// The years with a report, from this rule's to the next one's.
+pub fn Model.years_reached(self, state: State, start: Start) -> List<Int> {
+  next = Start.all.first_where(other => @rules.has((state, other)) and other.date > start.date)
+  FilingYear.all
+    .filter(year => @drafted.has(Filing { state, year }))
+    .map(year => year.value)
+    .filter(year => start.year <= year <= (next?.year else 9999))
+}
+
+pub fn Model.unfiled(self, filing: Filing) -> ModelReport? {
+  if not @drafted.has(filing) { return none }
+  if @exported.get(filing) is some(held) { return copy held }
 
   var lines = List<ModelLine>()
-  for card in @cards_in(year) {
-    times_filed = @filed_lines(card).size
-    if times_filed == 0 and not @is_exempt(card) {
-      lines.push(ModelLine { card, cents: card.cents })
-    }
-
-    if times_filed == 1 and @is_exempt(card) { lines.push(ModelLine { card, cents: -card.cents }) }
+  for card in @cards_in(filing) {
+    (times_filed, is_exempt) = (@times_filed(card), @is_exempt(filing.state, card))
+    if times_filed == 0 and not is_exempt { lines.push(ModelLine { card, cents: card.cents }) }
+    if times_filed == 1 and is_exempt { lines.push(ModelLine { card, cents: -card.cents }) }
   }
 
-  if lines.is_empty() and @filed.any(report => report.0 == year) { none } else { lines }
+  number = @filed.count(report => report.filing == filing)
+  if lines.is_empty() and number > 0 { return none }
+  ModelReport { filing, number, status: "draft", lines }
 }
 
-fn Model.cards_in(self, year: FilingYear) -> List<ModelCard> {
-  ModelCard.all.filter(card => @cards.has(card) and card.dormant_on.starts_with("{year.value}"))
+fn Model.cards_in(self, filing: Filing) -> List<ModelCard> {
+  ModelCard.all.filter(card => {
+    @cards.get(card) == some(filing.state) and card.dormant_on.starts_with("{filing.year.value}")
+  })
 }
 
-fn Model.filed_lines(self, card: ModelCard) -> List<ModelLine> {
-  @filed.flat_map(report => report.1.filter(line => line.card == card))
+fn Model.times_filed(self, card: ModelCard) -> Int {
+  @filed.count(report => report.lines.any(line => line.card == card))
 }
 
-fn Model.is_exempt(self, card: ModelCard) -> Bool {
-  in_effect = Start.all.filter(start => @rules.has(start) and start.date <= card.dormant_on)
-  match @rules[in_effect.last() else return false] {
+fn Model.is_exempt(self, state: State, card: ModelCard) -> Bool {
+  in_effect =
+    Start.all.filter(start => @rules.has((state, start)) and start.date <= card.dormant_on)
+  match @rules[(state, in_effect.last() else return false)] {
     :nothing => false
+    :everything => true
     :promotional => card.is_promotional
     :small => card.cents < 100
-    :never_expiring => true
+    :never_expiring => card.expires_on is none
+    :expiring_soon => card.expires_on is some(day) and day < "2028-01-01"
   }
 }
