@@ -1,9 +1,11 @@
 // These tests run the real server beside an empty database, on a simulated network and clock.
+import error
 import json
 import keys { FakeKeys }
 import random
+import sql
 import tasks
-import server/db { Schema }
+import server/db { Db, Schema }
 import server/scenarios { Reply, TestClient, anonymous, as_user, becomes_true }
 import server/test_db
 import ./model {
@@ -500,6 +502,62 @@ test "an export that races a rule either holds what was reviewed, or is refused"
   })
 }
 
+test "a report that's filed and reopened at once ends up as just one of those" {
+  set_time_limit(5m)
+  with_server(() => {
+    _ = load([card("A", 500, "2024-05-01")])
+    (id, files) = (draft(2024), each(0, 1))
+    _ = act("export", id)
+    _ = save_rule("2024-01-01", "true")
+    statuses = simulate(only: [], () => tasks.map_index(2, i => {
+      act(if i == files { "file" } else { "reopen" }, id).status()
+    }))
+
+    if statuses[files] == 200 {
+      expect statuses[1 - files] == 409 and summaries(2024) == ["A 500 = 500", "A -500 = -500"]
+    } else {
+      expect statuses[files] == 404 and statuses[1 - files] == 200 and summaries(2024) == [" = 0"]
+    }
+  })
+}
+
+test "a card that's removed as its report is exported is either on it or gone" {
+  set_time_limit(5m)
+  with_server(() => {
+    _ = load([card("A", 500, "2024-05-01")])
+    (id, exports) = (draft(2024), each(0, 1))
+    statuses = simulate(only: [], () => tasks.map_index(2, i => {
+      if i == exports {
+        act("export", id).status()
+      } else {
+        admin().delete("/states/DE/cards/A").status()
+      }
+    }))
+
+    if statuses[exports] == 200 {
+      expect statuses[1 - exports] == 409 and summaries(2024) == ["A 500 = 500"]
+    } else {
+      expect statuses[exports] == 404
+        and statuses[1 - exports] == 204
+        and summaries(2024) == [" = 0"]
+    }
+  })
+}
+
+test "a card that's loaded as its year is first drafted is on that draft" {
+  set_time_limit(5m)
+  with_server(() => {
+    drafts_at = each(0, 1)
+    simulate(only: [], () => {
+      _ = tasks.map_index(2, i => {
+        if i == drafts_at { draft(2024) } else { load([card("A", 500, "2024-05-01")]).status() }
+      })
+    })
+
+    expect summaries(2024) == ["A 500 = 500"]
+  })
+}
+
 test "whatever fails, a rule is saved with its amendment or not at all" {
   set_time_limit(5m)
   with_server(() => {
@@ -525,6 +583,63 @@ test "filing again after a lost reply doesn't file the next amendment" {
     _ = simulate(only: [:lost_reply], () => act("file", original))
     expect act("file", original).status() == 200
     expect drafts() == ["DE 2024 #1: A -500 = -500"]
+  })
+}
+
+// ## Rows that another program writes
+
+fn write_directly(statement: sql.Statement) {
+  with Db = test_db.of_scene() { _ = db.execute(statement) }
+}
+
+// Delaware's 2024 has remitted A and claimed it back. Its 2023 and New York's 2024 have drafts.
+fn refund_a_card() {
+  _ = load([card("A", 500, "2024-05-01")])
+  _ = export_and_file(draft(2024))
+  _ = export_and_file(save_rule("2024-01-01", "true").int_at("years.0.unfiled.id"))
+  _ = draft(2023)
+  _ = draft(2024, "NY")
+}
+
+test "the database refuses a second remittance or refund, under any state or year" {
+  with_server(() => {
+    refund_a_card()
+    for (state, year) in [("DE", 2024), ("DE", 2023), ("NY", 2024)] {
+      expect write_directly(
+        "insert into remittance values ('A', {state}, {year}, 0, 500)"
+      ) fails error.Error { status: 409, .. }
+      expect write_directly(
+        "insert into refund values ('A', {state}, {year}, 0, -500)"
+      ) fails error.Error { status: 409, .. }
+    }
+
+    expect write_directly("delete from card where number = 'A'") fails error.Error {
+      status: 409,
+      ..,
+    }
+
+    expect count_cards() == 1 and summaries(2024) == ["A 500 = 500", "A -500 = -500"]
+  })
+}
+
+test "a stored year that breaks a rule can't be exported or amended" {
+  with_server(() => {
+    refund_a_card()
+    match each(0..4) {
+      0 => write_directly("update report set total_cents = 499 where total_cents = 500")
+      1 => write_directly(
+        "update report set reportable_cents = 499, total_cents = 499 where total_cents = 500"
+      )
+      2 => {
+        write_directly("update refund set cents = -400")
+        write_directly("update report set refund_cents = -400, total_cents = -400 where number = 1")
+      }
+      else => write_directly("update report set status = 'draft' where total_cents = 500")
+    }
+
+    amendment = admin().get("/reports?state=DE&year=2024").int_at("items.1.id")
+    expect act("export", amendment).status() == 500
+    expect load([card("B", 200, "2024-06-01")]).status() == 500 and count_cards() == 1
   })
 }
 
