@@ -75,3 +75,69 @@ test "any comparison is either refused or decided" (card: Card) {
     }
   }
 }
+
+// ## Against README.md's words
+
+// Whether `a` and `b` are in this order, where none is a date that a card doesn't have.
+fn plainly_compare(a: Int?, operator: Str, b: Int?) -> Bool {
+  (some(left), some(right)) = (a, b) else return operator == "!="
+  match operator {
+    "=" => left == right
+    "!=" => left != right
+    "<" => left < right
+    "<=" => left <= right
+    ">" => left > right
+    else => left >= right
+  }
+}
+
+const operators: List<Text> = ["=", "!=", "<", "<=", ">", ">="]
+
+test "a balance compares with an amount on either side of it" {
+  (operator, cents) = (each(operators), each(-1, 0, 499, 500, 501, 1 << 40))
+  expect parse("balance_cents {operator} {cents}").matches(plain_card())
+    == plainly_compare(500, operator, cents)
+  expect parse("{cents} {operator} balance_cents").matches(plain_card())
+    == plainly_compare(cents, operator, 500)
+}
+
+test "each of a card's dates compares with a date, and with its other dates" {
+  days = ["0001-01-01", "2019-02-02", "2019-02-03", "2024-05-01", "2024-05-02", "9999-12-31"]
+  expires_on: Int? = each(none, some(3), some(4))
+  card = Card { ..plain_card(), expires_on: expires_on.map(at => day(days[at])) }
+
+  // Each field, and the place of its date in `days`.
+  fields: List<(Text, Int?)> = [("issued_on", 2), ("dormant_on", 3), ("expires_on", expires_on)]
+  for (field, place) in fields {
+    for operator in operators {
+      for at, text in days {
+        expect parse("{field} {operator} {text}").matches(card)
+          == plainly_compare(place, operator, at)
+      }
+
+      expect parse("{field} {operator} dormant_on").matches(card)
+        == plainly_compare(place, operator, 3)
+    }
+
+    expect parse("{field} in ({days[2]}, {days[4]})").matches(card) == (place is some(2 | 4))
+    expect parse("{field} = null").matches(card) == (place is none)
+    expect parse("{field} != null").matches(card) == (place is not none)
+  }
+}
+
+test "`not` binds before `and`, and `and` before `or`" {
+  (promo, small, lasts) = (each(false, true), each(false, true), each(false, true))
+  card = Card {
+    ..plain_card(),
+    is_promotional: promo,
+    balance_cents: if small { 499 } else { 500 },
+    expires_on: if lasts { none } else { day("2030-01-01") },
+  }
+
+  (p, s, l) = ("is_promotional", "balance_cents < 500", "expires_on = null")
+  expect parse("{p} or {s} and {l}").matches(card) == (promo or (small and lasts))
+  expect parse("{p} and {s} or {l}").matches(card) == ((promo and small) or lasts)
+  expect parse("({p} or {s}) and {l}").matches(card) == ((promo or small) and lasts)
+  expect parse("not {s} and {p}").matches(card) == (promo and not small)
+  expect parse("not ({s} or {p})").matches(card) == (not small and not promo)
+}
