@@ -49,6 +49,11 @@ claim never uses Db.write except [
 ]
 
 fn add_routes(edit router: http.Router<Text>) {
+  // Every route but the health check needs a token, including any that's added later.
+  claim before http.Router.adds(_, route, _) {
+    route.entry is :credential | :staff or route.text.ends_with(" /healthz")
+  }
+
   // Every write to cards, rules and reports is safe to repeat as it is.
   router.ignore_idempotency_keys()
 
