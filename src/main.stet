@@ -33,6 +33,9 @@ claim never uses drafting.update except [
 // Reopening lets an exported report's cards be remitted again, so staff have to ask for it.
 claim never uses drafting.reopen except [reports.reopen_report]
 
+// A report only leaves as a CSV by the route that holds it.
+claim never uses reports.to_sheet except [reports.export_report]
+
 // Each of these claims that it goes on to redraft the years that it reaches.
 claim never uses access.rules_to_change except [rules.save_rule, rules.withdraw_rule]
 claim never uses access.cards_to_change except [cards.load_cards, cards.remove_card]

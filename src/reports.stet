@@ -128,6 +128,13 @@ fn lock_report(edit tx: Tx, id: Int) -> (LockedState, Year) {
 }
 
 fn export_report(_: SignedIn<Text>, edit tx: Tx, id: Int) -> http.Response {
+  // The report is held before it's read for its CSV, so no change can come between the two.
+  claim before lines_of(report) {
+    drafting.export(_, _, _, id) returned _
+      and last find_report(_, id) returned found
+      and report == found
+  }
+
   (locked, year) = lock_report(edit tx, id)
   drafting.export(edit tx, locked, year, id)
 
