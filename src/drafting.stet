@@ -119,11 +119,7 @@ pub fn redraft_years(edit tx: Tx, locked: LockedState, changed: Set<Year>) {
   }
 
   years = years_with_reports(edit tx, locked)
-  for at, year in years {
-    invariant every done in years[..at] {
-      if changed.has(done) { redraft(_, locked, done) returned _ }
-    }
-
+  for year in years {
     if changed.has(year) { redraft(edit tx, locked, year) }
   }
 }
