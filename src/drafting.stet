@@ -34,7 +34,7 @@ fn tables_of(edit ledger: Ledger, edit tables: db_group.Tables) {
 
 // Brings the year's draft up to date with its cards and the state's rules.
 pub fn redraft(edit tx: Tx, locked: LockedState, year: Year) {
-  claim if succeeds { update returned _ }
+  claim if succeeds { update returned _ and update.calls.size == 1 }
 
   // It saves the verdicts of this state's rules on this year's cards, and takes a new id.
   claim before update(_, saved_state, saved_year, change) {
@@ -65,7 +65,9 @@ pub fn export(edit tx: Tx, locked: LockedState, year: Year, id: Int) {
 pub fn reopen(edit tx: Tx, locked: LockedState, year: Year, id: Int) {
   claim before update(_, _, _, change) { change == :reopen(id) or change is :redraft(_, _) }
   claim before redraft { update(_, locked, year, :reopen(id)) returned _ }
-  claim if succeeds { redraft(_, locked, year) returned _ }
+  claim if succeeds {
+    redraft(_, locked, year) returned _ and update.calls.size == 2
+  }
 
   update(edit tx, locked, year, :reopen(id))
   redraft(edit tx, locked, year)
@@ -80,7 +82,9 @@ pub fn file(edit tx: Tx, locked: LockedState, year: Year, id: Int, account_id: I
     update(_, locked, year, :file(id, account_id, today)) returned _
   }
 
-  claim if succeeds { redraft(_, locked, year) returned _ }
+  claim if succeeds {
+    redraft(_, locked, year) returned _ and update.calls.size == 2
+  }
 
   update(edit tx, locked, year, :file(id, account_id, today))
   redraft(edit tx, locked, year)
