@@ -586,6 +586,21 @@ test "filing again after a lost reply doesn't file the next amendment" {
   })
 }
 
+test "reopening again after a lost reply doesn't take back a later export" {
+  with_server(() => {
+    _ = load([card("A", 500, "2024-05-01"), card("B", 200, "2024-06-01")])
+    first = draft(2024)
+    _ = act("export", first)
+    sent = act("reopen", first).int_at("unfiled.id")
+    _ = act("export", sent)
+    _ = save_rule("2024-01-01", "balance_cents < 300")
+
+    _ = act("reopen", first)
+    expect act("file", sent).status() == 200
+    expect summaries(2024) == ["A 500, B 200 = 700", "B -200 = -200"]
+  })
+}
+
 // ## Rows that another program writes
 
 fn write_directly(statement: sql.Statement) {
