@@ -63,13 +63,22 @@ pub fn export(edit tx: Tx, locked: LockedState, year: Year, id: Int) {
 
 // This and `file` end a hold, so they draft whatever changed during it.
 pub fn reopen(edit tx: Tx, locked: LockedState, year: Year, id: Int) {
-  claim before update(_, _, _, change) { change == :reopen(id) or change is :redraft(_, _) }
-  claim before redraft { update(_, locked, year, :reopen(id)) returned _ }
+  claim before update(_, _, _, change) {
+    change is :redraft(_, _)
+      or (last db_group.next_id returned fresh and change == :reopen(id, fresh))
+  }
+
+  claim before redraft {
+    any update(_, saved_state, saved_year, change) returned _ {
+      saved_state == locked and saved_year == year and change is :reopen(_, _)
+    }
+  }
+
   claim if succeeds {
     redraft(_, locked, year) returned _ and update.calls.size == 2
   }
 
-  update(edit tx, locked, year, :reopen(id))
+  update(edit tx, locked, year, :reopen(id, db_group.next_id(edit tx, "report (id)")))
   redraft(edit tx, locked, year)
 }
 

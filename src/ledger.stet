@@ -119,7 +119,7 @@ spec fn Ledger.has_report(self, id: Int, status: Status) -> Bool {
 pub type Change =
   | redraft(cards: Verdicts, new_id: Int)
   | export(id: Int)
-  | reopen(id: Int)
+  | reopen(id: Int, new_id: Int)
   | file(id: Int, account_id: Int, today: Date)
 
 // Every change that's saved goes through here, so these are proved of each route's change.
@@ -167,7 +167,7 @@ pub fn apply(edit ledger: Ledger, change: Change) {
   claim every number, was in (old ledger).reports {
     if succeeds and (old ledger).is_valid() and was.status is :exported {
       ledger.reports.get(number) is some(now) and match now.status {
-        :draft => change is :reopen(id) and id == was.id
+        :draft => change is :reopen(id, _) and id == was.id
         :exported => now == was
         :filed => change is :file(id, _, _) and id == was.id
       }
@@ -197,6 +197,13 @@ pub fn apply(edit ledger: Ledger, change: Change) {
     }
   }
 
+  // Reopening uses up the id that it names, so a repeat of it can't take back a later export.
+  claim every _, now in ledger.reports {
+    if succeeds and (old ledger).is_valid() and change is :reopen(id, new_id) and new_id != id {
+      now.status is :filed or now.id != id
+    }
+  }
+
   // Doing nothing would keep all of those rules, so the rest say that each change does its job.
   claim if change is :redraft(cards, _) and (old ledger).is_valid() {
     succeeds and ledger.is_redrafted(old ledger, cards)
@@ -210,7 +217,7 @@ pub fn apply(edit ledger: Ledger, change: Change) {
     }
   }
 
-  claim if change is :reopen(id) {
+  claim if change is :reopen(id, _) {
     if succeeds {
       ledger.has_report(id, :draft)
     } else {
@@ -229,7 +236,7 @@ pub fn apply(edit ledger: Ledger, change: Change) {
   match change {
     :redraft(cards, new_id) => ledger.redraft(cards, new_id)
     :export(id) => ledger.export(id)
-    :reopen(id) => ledger.reopen(id)
+    :reopen(id, _) => ledger.reopen(id)
     :file(id, account_id, today) => ledger.file(id, account_id, today)
   }
 }
