@@ -13,7 +13,7 @@
 4. A rule never touches a card that went dormant before the rule's effective date.
 5. When a rule changes, every filed year that it reaches gets a draft of exactly the cards that it changes.
 6. What I exported is what gets recorded as filed, and a filed report never changes.
-7. A draft gets a new id when its lines change, and its old id gets 404. Nobody can export a draft that changed after they reviewed it.
+7. A draft gets a new id when its lines change or it's reopened, and its old id gets 404. Nobody can export a draft that changed after they reviewed it, and a repeated reopen can't take back a later export.
 8. Only reopening turns an exported report back into a draft.
 
 ## Other rules
@@ -28,4 +28,4 @@
 - A state holds at most 250,000 cards for one year, and a condition at most 2,000 bytes.
 - A condition with an amount such as `5.00` is refused, since it could be meant as dollars.
 - Every account may read and change all cards, rules and reports. Only an admin manages accounts.
-- Any write to cards, rules or reports is safe to repeat, and the idempotency-key header is ignored.
+- The idempotency-key header is ignored. A repeated export, file or reopen does no harm, however late it comes. Nor does a repeated write to a card or a rule, unless that card or rule has been changed in between: then the last request wins.

@@ -16,7 +16,7 @@ pub Status is Json
 pub Status is Row
 
 pub data Report {
-  id: Int,  // A draft gets a new id whenever its lines change.
+  id: Int,  // A draft gets a new id when its lines change, or it's reopened.
   status: Status,
   reportable_cents: Int,
   refund_cents: Int,  // Negative, like the lines that it adds up.
@@ -47,7 +47,7 @@ pub data Verdict { cents: Cents, is_exempt: Bool }
 pub type Verdicts = Map<Text, Verdict>
 
 pub fn no_such_report() -> error.Error {
-  error.new(404, "There's no such report. A draft gets a new id when its lines change.")
+  error.new(404, "There's no such report. A draft gets a new id when it changes or is reopened.")
 }
 
 // ## What's always true of a ledger
@@ -174,13 +174,18 @@ pub fn apply(edit ledger: Ledger, change: Change) {
     }
   }
 
-  // An id stands for one set of lines. A report that's new, or whose lines change, takes the new
-  // id.
+  // An id stands for one set of lines. A report that's new, reopened or whose lines change takes
+  // the new id.
   claim every number, now in ledger.reports {
     if succeeds and (old ledger).is_valid() {
       if (old ledger).reports.get(number) is some(was)
           and has_same_lines(number, old ledger, ledger) {
-        now.id == was.id
+        now.id
+          == if change is :reopen(id, new_id) and id == was.id and was.status is not :filed {
+            new_id
+          } else {
+            was.id
+          }
       } else {
         change is :redraft(_, new_id) and now.id == new_id
       }
@@ -217,9 +222,9 @@ pub fn apply(edit ledger: Ledger, change: Change) {
     }
   }
 
-  claim if change is :reopen(id, _) {
+  claim if change is :reopen(id, new_id) {
     if succeeds {
-      ledger.has_report(id, :draft)
+      ledger.has_report(new_id, :draft)
     } else {
       (old ledger).has_report(id, :filed) or not (old ledger).has_report(id, :exported)
     }
@@ -236,7 +241,7 @@ pub fn apply(edit ledger: Ledger, change: Change) {
   match change {
     :redraft(cards, new_id) => ledger.redraft(cards, new_id)
     :export(id) => ledger.export(id)
-    :reopen(id, _) => ledger.reopen(id)
+    :reopen(id, new_id) => ledger.reopen(id, new_id)
     :file(id, account_id, today) => ledger.file(id, account_id, today)
   }
 }
@@ -453,13 +458,13 @@ fn Ledger.export(edit self, id: Int) {
 }
 
 // Takes back an export that never went to the state.
-fn Ledger.reopen(edit self, id: Int) {
+fn Ledger.reopen(edit self, id: Int, new_id: Int) {
   edit report = @reports[@number_of(id)]
   if report.status is :filed {
     fail error.conflict("That report has been filed.", code: "filed")
   }
 
-  report.status = :draft
+  report = Report { ..report, id: new_id, status: :draft }
 }
 
 fn Ledger.file(edit self, id: Int, account_id: Int, today: Date) {

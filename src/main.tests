@@ -283,10 +283,12 @@ test "an export is a CSV of the report's lines and totals" {
 test "only an exported report can be filed, and filing is final" {
   with_server(() => {
     _ = load([card("A", 500, "2024-05-01")])
-    id = draft(2024)
+    var id = draft(2024)
     expect act("file", id).text_at("code") == "not_exported"
     _ = act("export", id)
-    expect act("reopen", id).text_at("unfiled.status") == "draft"
+    reopened = act("reopen", id)
+    expect reopened.text_at("unfiled.status") == "draft" and act("file", id).status() == 404
+    id = reopened.int_at("unfiled.id")
     expect act("file", id).text_at("code") == "not_exported"
 
     expect export_and_file(id).json_at("unfiled") == "null"
@@ -595,7 +597,7 @@ test "reopening again after a lost reply doesn't take back a later export" {
     _ = act("export", sent)
     _ = save_rule("2024-01-01", "balance_cents < 300")
 
-    _ = act("reopen", first)
+    expect act("reopen", first).status() == 404
     expect act("file", sent).status() == 200
     expect summaries(2024) == ["A 500, B 200 = 700", "B -200 = -200"]
   })
@@ -747,11 +749,17 @@ fn compare_reports(model: Model) -> Map<Int, ModelReport> {
   by_id
 }
 
-// A report keeps its id while it keeps its lines. Otherwise it takes one that was never used, and
-// the old one can't be exported.
-fn compare_ids(was: Map<Int, ModelReport>, now: Map<Int, ModelReport>, used: Set<Int>) {
+// A report keeps its id while it keeps its lines, unless it's reopened. Otherwise it takes one that
+// was never used, and the old one can't be exported.
+fn compare_ids(
+  was: Map<Int, ModelReport>,
+  now: Map<Int, ModelReport>,
+  used: Set<Int>,
+  reopened: ModelReport?,
+) {
   for id, report in now {
-    expect if was.values().has(report) { was.get(id) == some(report) } else { not used.has(id) }
+    is_kept = was.values().has(report) and reopened != some(report)
+    expect if is_kept { was.get(id) == some(report) } else { not used.has(id) }
   }
 
   for id, _ in was {
@@ -774,7 +782,11 @@ fn compare_with_model(set_up: [Action], actions: [Action]) {
 
       used_ids.extend(reports.keys())
       was = replace(edit reports, compare_reports(model))
-      compare_ids(was, reports, used_ids)
+      reopened = if action is :reopen(filing) { model.unfiled(filing) } else { none }
+      compare_ids(was, reports, used_ids, reopened.map(report => ModelReport {
+        ..report,
+        status: "",
+      }))
     }
   })
 }
