@@ -5,57 +5,15 @@ The year is one batch of the largest size, unless an argument gives the number o
 copy of the server files each report at the same moment as the first."""
 import csv
 import io
-import json
 import os
 import subprocess
 import sys
 import time
-import urllib.error
-import urllib.request
 from concurrent.futures import ThreadPoolExecutor
 
-TOKEN = "the admin token for this script"
-PORT = int(os.environ["PORT"])
-BATCH, QUOTA = 10_000, 250_000
+from served import BATCH, PORT, QUOTA, call, card, server, wait_until_up
+
 CARDS = int(sys.argv[1]) if len(sys.argv) > 1 else BATCH
-
-
-def call(method, path, body=None, port=PORT, expected=200):
-    request = urllib.request.Request(
-        f"http://127.0.0.1:{port}{path}",
-        data=None if body is None else json.dumps(body).encode(),
-        headers={"authorization": f"Bearer {TOKEN}", "content-type": "application/json"},
-        method=method,
-    )
-    started = time.monotonic()
-    try:
-        response = urllib.request.urlopen(request, timeout=600)
-    except urllib.error.HTTPError as refusal:
-        response = refusal
-    text = response.read().decode()
-    print(f"{time.monotonic() - started:5.1f}s {method} {path}", flush=True)
-    assert response.status == expected, (response.status, text[:500])
-    return json.loads(text) if "json" in response.headers.get("content-type", "") else text
-
-
-def wait_until_up(port):
-    for _ in range(600):
-        try:
-            return call("GET", "/states", port=port)
-        except OSError:
-            time.sleep(0.1)
-    raise AssertionError("the server didn't start")
-
-
-def card(state, index):
-    return {
-        "number": f"{state}{index:062}",
-        "balance_cents": 1_000_000_000 - index,
-        "is_promotional": index % 5 == 0,
-        "issued_on": "2015-01-01",
-        "dormant_on": "2024-05-01",
-        "expires_on": "2030-01-01",
-    }
 
 
 def export_and_file(report, expected_lines):
@@ -96,11 +54,8 @@ def run(state, count):
     assert len(call("GET", f"/reports?state={state}")["items"]) == 2
 
 
-servers = [
-    subprocess.Popen([os.environ["PROGRAM"]], env={**os.environ, "PORT": str(port), "ADMIN_TOKEN": TOKEN})
-    for port in [PORT, PORT + 1]
-]
-try:
+# The copies start together, so that their migrations race.
+with server(PORT), server(PORT + 1):
     wait_until_up(PORT)
     wait_until_up(PORT + 1)
     run("DE", CARDS)
@@ -110,7 +65,3 @@ try:
         started = time.monotonic()
         run("NY", 2 * BATCH)
         assert time.monotonic() - started < 60
-finally:
-    for server in servers:
-        server.terminate()
-        server.wait()

@@ -1,0 +1,62 @@
+"""What the scripts share: starting the built server, and calling it."""
+import contextlib
+import json
+import os
+import subprocess
+import time
+import urllib.error
+import urllib.request
+
+TOKEN = "the admin token for this script"
+PORT = int(os.environ["PORT"])
+BATCH, QUOTA = 10_000, 250_000
+
+
+def call(method, path, body=None, port=PORT, expected=200):
+    request = urllib.request.Request(
+        f"http://127.0.0.1:{port}{path}",
+        data=None if body is None else json.dumps(body).encode(),
+        headers={"authorization": f"Bearer {TOKEN}", "content-type": "application/json"},
+        method=method,
+    )
+    started = time.monotonic()
+    try:
+        response = urllib.request.urlopen(request, timeout=600)
+    except urllib.error.HTTPError as refusal:
+        response = refusal
+    text = response.read().decode()
+    print(f"{time.monotonic() - started:5.1f}s {method} {path}", flush=True)
+    assert response.status == expected, (method, path, response.status, text[:500])
+    return json.loads(text) if "json" in response.headers.get("content-type", "") else text
+
+
+def wait_until_up(port=PORT):
+    for _ in range(600):
+        try:
+            return call("GET", "/states", port=port)
+        except OSError:
+            time.sleep(0.1)
+    raise AssertionError("the server didn't start")
+
+
+@contextlib.contextmanager
+def server(port=PORT, **settings):
+    process = subprocess.Popen(
+        [os.environ["PROGRAM"]], env={**os.environ, "PORT": str(port), "ADMIN_TOKEN": TOKEN, **settings}
+    )
+    try:
+        yield process
+    finally:
+        process.terminate()
+        process.wait()
+
+
+def card(state, index):
+    return {
+        "number": f"{state}{index:062}",
+        "balance_cents": 1_000_000_000 - index,
+        "is_promotional": index % 5 == 0,
+        "issued_on": "2015-01-01",
+        "dormant_on": "2024-05-01",
+        "expires_on": "2030-01-01",
+    }
