@@ -1,0 +1,74 @@
+#!/usr/bin/env python3
+"""Makes the built server wait as it does on large years, with no large year to load."""
+import contextlib
+import os
+import signal
+import subprocess
+import time
+from concurrent.futures import ThreadPoolExecutor
+
+from served import call, card, server, wait_until_up
+
+PSQL = ["psql", "-XAtq", os.environ["DATABASE_URL"]]
+
+
+@contextlib.contextmanager
+def holding(lock):
+    with subprocess.Popen(PSQL, stdin=subprocess.PIPE, stdout=subprocess.PIPE, text=True) as session:
+        print(f"begin; {lock};\n\\echo held", file=session.stdin, flush=True)
+        assert "held\n" in session.stdout
+        yield
+
+
+def wait_until_blocked(count):
+    query = "select count(*) from pg_stat_activity where datname = current_database() and wait_event_type = 'Lock'"
+    for _ in range(600):
+        if int(subprocess.check_output(PSQL + ["-c", query])) >= count:
+            return
+        time.sleep(0.1)
+    raise AssertionError(f"fewer than {count} requests reached the lock")
+
+
+def exported_report(state):
+    call("POST", f"/states/{state}/cards", {"cards": [card(state, 0)]})
+    report = call("POST", f"/states/{state}/years/2024/draft")["unfiled"]["id"]
+    call("POST", f"/reports/{report}/export")
+    return f"/reports/{report}"
+
+
+def each_kind_of_write(states):
+    """Returns the arguments of `call` for a write to each route, in each of eight states."""
+    call("POST", f"/states/{states[1]}/cards", {"cards": [card(states[1], 0)]})
+    call("PUT", f"/states/{states[3]}/rules/2024-01-01", {"exempt_if": "true"})
+    return [
+        dict(method="POST", path=f"/states/{states[0]}/cards", body={"cards": [card(states[0], 0)]}),
+        dict(method="DELETE", path=f"/states/{states[1]}/cards/{card(states[1], 0)['number']}", expected=204),
+        dict(method="PUT", path=f"/states/{states[2]}/rules/2024-01-01", body={"exempt_if": "true"}),
+        dict(method="DELETE", path=f"/states/{states[3]}/rules/2024-01-01"),
+        dict(method="POST", path=f"/states/{states[4]}/years/2024/draft"),
+        dict(method="POST", path=f"{exported_report(states[5])}/export"),
+        dict(method="POST", path=f"{exported_report(states[6])}/reopen"),
+        dict(method="POST", path=f"{exported_report(states[7])}/file"),
+    ]
+
+
+def a_busy_core_fails_no_request(process, states):
+    """To Postgres, a server that's stopped is like one that's computing."""
+    requests = each_kind_of_write(states) + [dict(method="GET", path=f"/states/{states[0]}/years/2024")]
+    with ThreadPoolExecutor(len(requests)) as pool:
+        with holding("lock table state"):
+            replies = [pool.submit(call, **request) for request in requests]
+            wait_until_blocked(len(requests))
+            process.send_signal(signal.SIGSTOP)
+        try:
+            time.sleep(10)
+        finally:
+            process.send_signal(signal.SIGCONT)
+        for reply in replies:
+            reply.result()
+
+
+with server() as process:
+    wait_until_up()
+    states = call("GET", "/states")["items"]
+    a_busy_core_fails_no_request(process, states[:8])
