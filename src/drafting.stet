@@ -14,10 +14,10 @@ import ./rulebook { Rulebook }
 // A year is drafted in memory, so its size has a quota.
 pub const max_cards_a_year = 250_000
 
+pub const time_limit = 10m
+
 // For a route that works through whole years, or waits for one that does.
-pub fn route_limits() -> http.Options {
-  http.Options { time_limit: 10m, cpu: 20s, memory: 2 << 30 }
-}
+pub fn route_limits() -> http.Options { http.Options { time_limit, cpu: 20s, memory: 2 << 30 } }
 
 fn update(edit tx: Tx, locked: LockedState, year: Year, change: Change) {
   key = db_group.key([copy locked.code, "{year}"])

@@ -86,6 +86,9 @@ fn main() {
   // Each write locks its state first (`access.lock_state`). A large year takes seconds to draft, so
   // waiting for a lock is cheaper than running it again after a conflict.
   var opened = db.open_from_settings(db.all_read_committed())
+
+  // A draft computes for seconds between its statements, and so do the others on its core.
+  opened.idle_transaction_timeout = drafting.time_limit
   opened.migrate<database.Migrations>()
 
   // Up to four cores serve requests. They share what's created above, and the database's
