@@ -68,7 +68,30 @@ def a_busy_core_fails_no_request(process, states):
             reply.result()
 
 
+def go_on_beside(lock, waiting, others):
+    """Each of `others` is answered while the requests in `waiting` wait for the lock."""
+    with ThreadPoolExecutor(len(waiting) + 1) as pool:
+        with holding(lock):
+            replies = [pool.submit(call, **request) for request in waiting]
+            wait_until_blocked(1)
+            time.sleep(2)
+            for request in others:
+                pool.submit(call, **request).result(timeout=15)
+            assert not any(reply.done() for reply in replies)
+        for reply in replies:
+            reply.result()
+
+
+def loads_for_a_busy_state_hold_up_nobody_else():
+    go_on_beside(
+        "select from state where code = 'NY' for update",
+        [dict(method="POST", path="/states/NY/cards", body={"cards": [card("NY", i)]}) for i in range(20)],
+        [dict(method="GET", path="/reports"), dict(method="POST", path="/states/TX/years/2024/draft")],
+    )
+
+
 with server() as process:
     wait_until_up()
     states = call("GET", "/states")["items"]
     a_busy_core_fails_no_request(process, states[:8])
+    loads_for_a_busy_state_hold_up_nobody_else()
