@@ -90,8 +90,37 @@ def loads_for_a_busy_state_hold_up_nobody_else():
     )
 
 
+def no_write_holds_up_others_while_it_waits():
+    filed = exported_report("NY")
+    call("POST", f"{filed}/file")
+    go_on_beside(
+        "select from state where code = 'NY' for update",
+        20 * [
+            dict(method="POST", path="/states/NY/cards", body={"cards": []}),
+            dict(method="DELETE", path="/states/NY/cards/NONE", expected=404),
+            dict(method="PUT", path="/states/NY/rules/2024-01-01", body={"exempt_if": "false"}),
+            dict(method="DELETE", path="/states/NY/rules/2000-01-01", expected=404),
+            dict(method="POST", path="/states/NY/years/2024/draft"),
+            dict(method="POST", path=f"{filed}/export"),
+            dict(method="POST", path=f"{filed}/reopen", expected=409),
+            dict(method="POST", path=f"{filed}/file"),
+        ],
+        [dict(method="GET", path="/reports"), dict(method="POST", path="/states/TX/years/2024/draft")],
+    )
+
+
+def reads_go_on_while_every_state_is_busy(states):
+    go_on_beside(
+        "select from state for update",
+        [dict(method="POST", path=f"/states/{state}/years/2023/draft") for state in states],
+        [dict(method="GET", path="/reports"), dict(method="GET", path="/states/NY/years/2024")],
+    )
+
+
 with server() as process:
     wait_until_up()
     states = call("GET", "/states")["items"]
     a_busy_core_fails_no_request(process, states[:8])
     loads_for_a_busy_state_hold_up_nobody_else()
+    no_write_holds_up_others_while_it_waits()
+    reads_go_on_while_every_state_is_busy(states)
