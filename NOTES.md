@@ -26,7 +26,7 @@
 - A card's number is unique across all states, and has only capital letters, digits and hyphens. Its balance is 1 cent to $10 million. Its dormancy date can't be before it was issued, or after today in UTC.
 - A batch of cards is loaded whole or not at all. A card that's sent again is skipped if it's the same, and refused if it differs. To correct one, remove it and load it again. Once it's on a filed report, it can't be corrected.
 - A state holds at most 250,000 cards for one year, and a condition at most 2,000 bytes.
-- A write may take 10 minutes, including its wait for the state's other writes. A copy of the server that freezes in the middle of one holds up that state's writes for as long.
+- A state's writes take turns, and each copy of the server works on eight states at most. A write may take 10 minutes, including its wait. A copy of the server that freezes in the middle of one holds up that state's writes for as long.
 - A condition with an amount such as `5.00` is refused, since it could be meant as dollars.
 - Every account may read and change all cards, rules and reports. Only an admin manages accounts.
 - The idempotency-key header is ignored. A repeated export, file or reopen does no harm, however late it comes. Nor does a repeated write to a card or a rule, unless that card or rule has been changed in between: then the last request wins.

@@ -8,6 +8,8 @@ import sql { Row }
 import server/auth
 import server/db { Tx }
 import server/http { SignedIn, Staff }
+import server/marks
+import server/slots
 import server/tables
 
 // ## Callers
@@ -72,8 +74,26 @@ pub fn require_state(edit tx: Tx, code: Str) {
 // commits.
 pub check LockedState { pub code: Text }
 
-// Waits for the state's other writes. Fails with 404 unless there's a state with this code.
-pub fn lock_state(edit tx: Tx, code: Str) -> LockedState {
+// Half of the database's connections, so that the rest are free for reads.
+const max_states_at_once = 8
+
+// Waits for the state's other writes, and then runs `change` in one transaction. Fails with 404
+// unless there's a state with this code.
+pub fn change_state<R: Owned>(
+  code: Str,
+  change: pure fn(edit Tx, LockedState) -> R fails error.Error allowing marks.InTx,
+) -> R {
+  // A wait for the lock holds a connection, so this copy's writes queue here first.
+  in_turn("state {code}", 1, () => in_turn("any state", max_states_at_once, () => {
+    db.transaction(tx => change(edit tx, lock_state(edit tx, code)))
+  }))
+}
+
+fn in_turn<R>(queue: Str, at_once: Int, work: fn() -> R fails error.Error) -> R {
+  slots.run_when_free(queue, () => at_once, forever, work) else fail error.unavailable(code: "busy")
+}
+
+fn lock_state(edit tx: Tx, code: Str) -> LockedState {
   found = tx.one<Text>("select code from {States.rows()} where code = {code} for update")
   LockedState { code: error.found(found) }
 }

@@ -15,8 +15,8 @@ import ./ledger { Status }
 pub fn add_routes(edit router: http.Router<Text>) {
   router.query("GET /states/:state/cards", list_cards)
   router.with(http.Options { ..drafting.route_limits(), max_body: 4 << 20 }, group => {
-    group.change("POST /states/:state/cards", load_cards)
-    group.change("DELETE /states/:state/cards/:number", remove_card)
+    group.write("POST /states/:state/cards", load_cards)
+    group.write("DELETE /states/:state/cards/:number", remove_card)
   })
 }
 
@@ -38,24 +38,29 @@ data CardInState is Row { state: Text, card: Card }
 
 // Loads all of the cards or none. A card that's already there is skipped if nothing about it
 // differs.
-fn load_cards(_: SignedIn<Text>, edit tx: Tx, state: Str, new: NewCards) -> Loaded {
-  claim if succeeds and result.added > 0 {
-    after access.cards_to_change(changed) returned _ {
-      any drafting.redraft_years(_, redrafted, years) returned _ {
-        redrafted == changed and every card in new.cards { years.has(card.dormant_on.year) }
-      }
-    }
-  }
+fn load_cards(_: SignedIn<Text>, state: Str, new: NewCards) -> Loaded {
+  claim if succeeds { last insert_cards(_, _, new.cards) returned _ }
 
   today = time.date(Clock.now())
   for index, card in new.cards { check_dates(card, index, today) }
 
-  locked = access.lock_state(edit tx, state)
-  rows = new.cards.map(card => CardInState { state, card })
+  access.change_state(state, (tx, locked) => insert_cards(edit tx, locked, new.cards))
+}
+
+fn insert_cards(edit tx: Tx, locked: LockedState, cards: [Card]) -> Loaded {
+  claim if succeeds and result.added > 0 {
+    after access.cards_to_change(changed) returned _ {
+      any drafting.redraft_years(_, redrafted, years) returned _ {
+        redrafted == changed and every card in cards { years.has(card.dormant_on.year) }
+      }
+    }
+  }
+
+  rows = cards.map(card => CardInState { state: locked.code, card })
   added = tx.insert_all_new_and_count(access.cards_to_change(locked), "number", rows)
-  if added < rows.size { check_stored_as_sent(edit tx, locked, new.cards) }
+  if added < rows.size { check_stored_as_sent(edit tx, locked, cards) }
   if added > 0 {
-    years = Set.of(new.cards.map(card => card.dormant_on.year))
+    years = Set.of(cards.map(card => card.dormant_on.year))
     check_quota(edit tx, locked, years.keys())
     drafting.redraft_years(edit tx, locked, years)
   }
@@ -98,10 +103,16 @@ fn check_quota(edit tx: Tx, locked: LockedState, years: [Year]) {
   }
 }
 
+fn remove_card(_: SignedIn<Text>, state: Str, number: CardNumber) {
+  claim if succeeds { last delete_card(_, _, number) returned _ }
+
+  access.change_state(state, (tx, locked) => delete_card(edit tx, locked, number))
+}
+
 // A card that may have gone to the state stays, or it could be loaded again and remitted twice.
-fn remove_card(_: SignedIn<Text>, edit tx: Tx, state: Str, number: CardNumber) {
+fn delete_card(edit tx: Tx, locked: LockedState, number: CardNumber) {
   claim if succeeds {
-    last find_card(_, state, number) returned card
+    last find_card(_, locked.code, number) returned card
       and after access.cards_to_change(changed) returned _ {
         any drafting.redraft_years(_, redrafted, years) returned _ {
           redrafted == changed and years.has(card.dormant_on.year)
@@ -109,8 +120,7 @@ fn remove_card(_: SignedIn<Text>, edit tx: Tx, state: Str, number: CardNumber) {
       }
   }
 
-  locked = access.lock_state(edit tx, state)
-  card = find_card(edit tx, state, number)
+  card = find_card(edit tx, locked.code, number)
   status = tx.one<Status>("""
     select report.status from {access.remittances()}
     join {access.reports()} on (report.state, report.year, report.number)

@@ -10,6 +10,7 @@ import server/config
 import server/db { Db }
 import server/db_group
 import server/http
+import server/slots { SlotTable, Slots }
 import ./access { Role }
 import ./accounts
 import ./cards
@@ -34,20 +35,20 @@ claim never uses drafting.update except [
 claim never uses drafting.reopen except [reports.reopen_report]
 
 // A report only leaves as a CSV by the route that holds it.
-claim never uses reports.to_sheet except [reports.export_report]
+claim never uses reports.to_sheet except [reports.hold_and_download]
 
 // Each of these claims that it goes on to redraft the years that it reaches.
-claim never uses access.rules_to_change except [rules.save_rule, rules.withdraw_rule]
-claim never uses access.cards_to_change except [cards.load_cards, cards.remove_card]
+claim never uses access.rules_to_change except [rules.put_rule, rules.drop_rule]
+claim never uses access.cards_to_change except [cards.insert_cards, cards.delete_card]
 
 // No other statement writes.
 claim never uses Db.write except [
   accounts.add_account,
   accounts.replace_token,
-  cards.load_cards,
-  cards.remove_card,
-  rules.save_rule,
-  rules.withdraw_rule,
+  cards.insert_cards,
+  cards.delete_card,
+  rules.put_rule,
+  rules.drop_rule,
   drafting.update,
 ]
 
@@ -83,26 +84,28 @@ fn main() {
   // Check the settings first, since a migration can't be undone.
   http_config.validate(host)
 
-  // Each write locks its state first (`access.lock_state`). A large year takes seconds to draft, so
-  // waiting for a lock is cheaper than running it again after a conflict.
+  // Each write locks its state first (`access.change_state`). A large year takes seconds to draft,
+  // so waiting for a lock is cheaper than running it again after a conflict.
   var opened = db.open_from_settings(db.all_read_committed())
 
   // A draft computes for seconds between its statements, and so do the others on its core.
   opened.idle_transaction_timeout = drafting.time_limit
   opened.migrate<database.Migrations>()
 
-  // Up to four cores serve requests. They share what's created above, and the database's
-  // connections.
-  cores.each(config.core_count(port), _ => {
-    with Db = opened {
-      http.serve(
-        host,
-        port,
-        http_config,
-        request => access.sign_in(request, admin_token),
-        http.json_errors,
-        add_routes,
-      )
-    }
-  })
+  // Up to four cores serve requests. They share what's created above, the database's connections
+  // and each state's queue.
+  with Slots = SlotTable.new() {
+    cores.each(config.core_count(port), _ => {
+      with Db = opened {
+        http.serve(
+          host,
+          port,
+          http_config,
+          request => access.sign_in(request, admin_token),
+          http.json_errors,
+          add_routes,
+        )
+      }
+    })
+  }
 }

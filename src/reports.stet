@@ -18,10 +18,10 @@ pub fn add_routes(edit router: http.Router<Text>) {
   router.query("GET /reports/:id/lines", list_lines)
   router.with(drafting.route_limits(), group => {
     group.query("GET /states/:state/years/:year", show_year)
-    group.change("POST /states/:state/years/:year/draft", draft_year)
-    group.change("POST /reports/:id/export", export_report)
-    group.change("POST /reports/:id/reopen", reopen_report)
-    group.change("POST /reports/:id/file", file_report)
+    group.write("POST /states/:state/years/:year/draft", draft_year)
+    group.write("POST /reports/:id/export", export_report)
+    group.write("POST /reports/:id/reopen", reopen_report)
+    group.write("POST /reports/:id/file", file_report)
   })
 }
 
@@ -115,19 +115,26 @@ fn show_year(_: SignedIn<Text>, edit tx: Tx, state: Str, year: Year) -> YearView
   view_year(edit tx, state, year)
 }
 
-fn draft_year(_: SignedIn<Text>, edit tx: Tx, state: Str, year: Year) -> YearView {
-  drafting.redraft(edit tx, access.lock_state(edit tx, state), year)
-  view_year(edit tx, state, year)
+fn draft_year(_: SignedIn<Text>, state: Str, year: Year) -> YearView {
+  access.change_state(state, (tx, locked) => {
+    drafting.redraft(edit tx, locked, year)
+    view_year(edit tx, state, year)
+  })
 }
 
-// Returns the report's state and year. It may be replaced during the wait for the lock, so the
+// Returns the report's state and year. It may be replaced during the wait for that state, so the
 // ledger looks for its id again.
-fn lock_report(edit tx: Tx, id: Int) -> (LockedState, Year) {
-  report = find_report(edit tx, id)
-  (access.lock_state(edit tx, report.state), report.year)
+fn locate_report(id: Int) -> (Text, Year) {
+  report = db.snapshot(tx => find_report(edit tx, id))
+  (report.state, report.year)
 }
 
-fn export_report(_: SignedIn<Text>, edit tx: Tx, id: Int) -> http.Response {
+fn export_report(_: SignedIn<Text>, id: Int) -> http.Response {
+  (state, year) = locate_report(id)
+  access.change_state(state, (tx, locked) => hold_and_download(edit tx, locked, year, id))
+}
+
+fn hold_and_download(edit tx: Tx, locked: LockedState, year: Year, id: Int) -> http.Response {
   // The report is held before it's read for its CSV, so no change can come between the two.
   claim before lines_of(report) {
     drafting.export(_, _, _, id) returned _
@@ -135,7 +142,6 @@ fn export_report(_: SignedIn<Text>, edit tx: Tx, id: Int) -> http.Response {
       and report == found
   }
 
-  (locked, year) = lock_report(edit tx, id)
   drafting.export(edit tx, locked, year, id)
 
   report = find_report(edit tx, id)
@@ -167,14 +173,19 @@ fn write_row(edit sheet: csv.Writer, report: ReportView, details: [Text], cents:
   sheet.end_row()
 }
 
-fn reopen_report(_: SignedIn<Text>, edit tx: Tx, id: Int) -> YearView {
-  (locked, year) = lock_report(edit tx, id)
-  drafting.reopen(edit tx, locked, year, id)
-  view_year(edit tx, locked.code, year)
+fn reopen_report(_: SignedIn<Text>, id: Int) -> YearView {
+  (state, year) = locate_report(id)
+  access.change_state(state, (tx, locked) => {
+    drafting.reopen(edit tx, locked, year, id)
+    view_year(edit tx, state, year)
+  })
 }
 
-fn file_report(caller: SignedIn<Text>, edit tx: Tx, id: Int) -> YearView {
-  (locked, year) = lock_report(edit tx, id)
-  drafting.file(edit tx, locked, year, id, access.account_id(caller), time.date(Clock.now()))
-  view_year(edit tx, locked.code, year)
+fn file_report(caller: SignedIn<Text>, id: Int) -> YearView {
+  (state, year) = locate_report(id)
+  account_id = access.account_id(caller)
+  access.change_state(state, (tx, locked) => {
+    drafting.file(edit tx, locked, year, id, account_id, time.date(Clock.now()))
+    view_year(edit tx, state, year)
+  })
 }

@@ -17,8 +17,8 @@ import ./reports { YearView }
 pub fn add_routes(edit router: http.Router<Text>) {
   router.query("GET /states/:state/rules", list_rules)
   router.with(drafting.route_limits(), group => {
-    group.change("PUT /states/:state/rules/:effective_on", save_rule)
-    group.change("DELETE /states/:state/rules/:effective_on", withdraw_rule)
+    group.write("PUT /states/:state/rules/:effective_on", save_rule)
+    group.write("DELETE /states/:state/rules/:effective_on", withdraw_rule)
   })
 }
 
@@ -56,13 +56,27 @@ data NewRule is Json { exempt_if: ConditionText }
 // `years` are the filing years that the change reaches, of those that have a report.
 data RuleChange is Json { rule: Rule, years: List<YearView> }
 
+fn save_rule(caller: SignedIn<Text>, state: Str, effective_on: Day, new: NewRule) -> RuleChange {
+  claim if succeeds {
+    last put_rule(_, _, effective_on, new.exempt_if, _) returned _
+  }
+
+  _ = condition.parse(new.exempt_if) catch e { fail error.with_field(e, "exempt_if") }
+
+  author = access.account_id(caller)
+  access.change_state(
+    state,
+    (tx, locked) => put_rule(edit tx, locked, effective_on, new.exempt_if, author),
+  )
+}
+
 // Replaces any rule that the state has with the same effective date.
-fn save_rule(
-  caller: SignedIn<Text>,
+fn put_rule(
   edit tx: Tx,
-  state: Str,
-  effective_on: Day,
-  new: NewRule,
+  locked: LockedState,
+  effective_on: Date,
+  exempt_if: Str,
+  author: Int,
 ) -> RuleChange {
   claim if succeeds {
     after access.rules_to_change(changed) returned _ {
@@ -70,37 +84,39 @@ fn save_rule(
     }
   }
 
-  _ = condition.parse(new.exempt_if) catch e { fail error.with_field(e, "exempt_if") }
-
-  locked = access.lock_state(edit tx, state)
   unchanged = tx.one<Rule>("""
-    select * from {access.rules(state)}
-    where effective_on = {effective_on} and ended_at is null and exempt_if = {new.exempt_if}
+    select * from {access.rules(locked.code)}
+    where effective_on = {effective_on} and ended_at is null and exempt_if = {exempt_if}
     """)
   if unchanged is some(rule) {
     return RuleChange { rule, years: amend(edit tx, locked, effective_on) }
   }
 
-  author = access.account_id(caller)
   _ = end_rule(edit tx, locked, effective_on, author)
   rule = row.required(tx.execute_one<Rule>("""
     insert into {access.rules_to_change(locked)} (state, effective_on, exempt_if, saved_by)
-    values ({state}, {effective_on}, {new.exempt_if}, {author}) returning *
+    values ({locked.code}, {effective_on}, {exempt_if}, {author}) returning *
     """))
 
   RuleChange { rule, years: amend(edit tx, locked, effective_on) }
 }
 
+fn withdraw_rule(caller: SignedIn<Text>, state: Str, effective_on: Day) -> RuleChange {
+  claim if succeeds { last drop_rule(_, _, effective_on, _) returned _ }
+
+  author = access.account_id(caller)
+  access.change_state(state, (tx, locked) => drop_rule(edit tx, locked, effective_on, author))
+}
+
 // The rule before it, if there is one, governs its cards again.
-fn withdraw_rule(caller: SignedIn<Text>, edit tx: Tx, state: Str, effective_on: Day) -> RuleChange {
+fn drop_rule(edit tx: Tx, locked: LockedState, effective_on: Date, author: Int) -> RuleChange {
   claim if succeeds {
     after access.rules_to_change(changed) returned _ {
       drafting.redraft_reached(_, changed, effective_on) returned _
     }
   }
 
-  locked = access.lock_state(edit tx, state)
-  rule = error.found(end_rule(edit tx, locked, effective_on, access.account_id(caller)))
+  rule = error.found(end_rule(edit tx, locked, effective_on, author))
   RuleChange { rule, years: amend(edit tx, locked, effective_on) }
 }
 
