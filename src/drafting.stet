@@ -20,6 +20,10 @@ pub const time_limit = 10m
 pub fn route_limits() -> http.Options { http.Options { time_limit, cpu: 20s, memory: 2 << 30 } }
 
 fn update(edit tx: Tx, locked: LockedState, year: Year, change: Change) {
+  // The ledger's rules are proved of `apply`, so no change may skip it or outlive its refusal.
+  claim before apply(_, applied) { identical(applied, change) }
+  claim if succeeds { last apply returned _ }
+
   key = db_group.key([copy locked.code, "{year}"])
   _ = db_group.update(edit tx, key, Ledger {}, tables_of, Ledger.is_valid, ledger => {
     apply(edit ledger, change)

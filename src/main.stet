@@ -34,6 +34,11 @@ claim never uses drafting.update except [
 // Reopening lets an exported report's cards be remitted again, so staff have to ask for it.
 claim never uses drafting.reopen except [reports.reopen_report]
 
+// Exporting says that staff reviewed a report, and filing that they sent it. Neither is a side
+// effect of anything else.
+claim never uses drafting.export except [reports.hold_and_download]
+claim never uses drafting.file except [reports.file_report]
+
 // A report only leaves as a CSV by the route that holds it.
 claim never uses reports.to_sheet except [reports.hold_and_download]
 

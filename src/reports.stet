@@ -130,6 +130,9 @@ fn locate_report(id: Int) -> (Text, Year) {
 }
 
 fn export_report(_: SignedIn<Text>, id: Int) -> http.Response {
+  claim before drafting.export(_, _, _, exported) { exported == id }
+  claim if succeeds { last hold_and_download returned _ }
+
   (state, year) = locate_report(id)
   access.change_state(state, (tx, locked) => hold_and_download(edit tx, locked, year, id))
 }
@@ -174,6 +177,9 @@ fn write_row(edit sheet: csv.Writer, report: ReportView, details: [Text], cents:
 }
 
 fn reopen_report(_: SignedIn<Text>, id: Int) -> YearView {
+  claim before drafting.reopen(_, _, _, reopened) { reopened == id }
+  claim if succeeds { last drafting.reopen returned _ }
+
   (state, year) = locate_report(id)
   access.change_state(state, (tx, locked) => {
     drafting.reopen(edit tx, locked, year, id)
@@ -182,6 +188,9 @@ fn reopen_report(_: SignedIn<Text>, id: Int) -> YearView {
 }
 
 fn file_report(caller: SignedIn<Text>, id: Int) -> YearView {
+  claim before drafting.file(_, _, _, filed, _, _) { filed == id }
+  claim if succeeds { last drafting.file returned _ }
+
   (state, year) = locate_report(id)
   account_id = access.account_id(caller)
   access.change_state(state, (tx, locked) => {
