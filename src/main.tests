@@ -375,6 +375,15 @@ test "a new rule drafts an amendment for each filed year that it reaches" {
   })
 }
 
+test "a rule doesn't reach a year that the next rule governs from its first day" {
+  with_server(() => {
+    _ = load([card("A", 500, "2024-05-01")])
+    _ = export_and_file(draft(2024))
+    _ = save_rule("2024-01-01", "true")
+    expect save_rule("2023-01-01", "false").json_at("years") == "[]"
+  })
+}
+
 test "a rule that changes before the original is filed redrafts the original" {
   with_server(() => {
     _ = load([
