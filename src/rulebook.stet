@@ -79,6 +79,8 @@ fn governing_date(rules: Rulebook, day: Date) -> Date? {
 // A rule reaches from the year of its own effective date to the year of the next rule's. It needn't
 // be in `rules`, since it may have just been withdrawn.
 pub fn reaches(rules: Rulebook, effective_on: Date, year: Year) -> Bool {
+  claim result == (any day: Date { day.year == year and governs(rules, effective_on, day) })
+
   effective_on.year <= year
     and not rules.any((other, _) => other > effective_on and other.year < year)
 }
