@@ -20,7 +20,7 @@
 - A year with no report gets no amendment. To bring in a year that was filed before this service, load its cards and its rules of the time, then draft, export and file it.
 - A card that no rule governs is reportable.
 - A year has at most one unfiled report, which every change to its cards or rules redrafts. So a card that's loaded late goes on an amendment.
-- A rule change's reply lists the years with a report from the rule's own year to the next rule's. That includes the next rule's year even if it starts on January 1.
+- A rule change's reply lists each year that has a report and a day that the rule governs. The year's `unfiled` report has all that's due, whichever change caused it.
 - While a report is exported, changes to its year wait. They're drafted when it's filed or reopened. Reopen only a report that never went to the state, or its cards could be remitted again.
 - An original may have no lines. An amendment with none is dropped.
 - A card's number is unique across all states, and has only capital letters, digits and hyphens. Its balance is 1 cent to $10 million. Its dormancy date can't be before it was issued, or after today in UTC.

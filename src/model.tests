@@ -121,13 +121,13 @@ pub fn Model.owed_again(self, filing: Filing) -> List<ModelCard> {
   @cards_in(filing).filter(card => @times_filed(card) == 2 and not @is_exempt(filing.state, card))
 }
 
-// The years with a report, from this rule's to the next one's.
+// The years with a report that end on or after this rule's date, and begin before the next one's.
 pub fn Model.years_reached(self, state: State, start: Start) -> List<Int> {
   next = Start.all.first_where(other => @rules.has((state, other)) and other.date > start.date)
   FilingYear.all
     .filter(year => @drafted.has(Filing { state, year }))
     .map(year => year.value)
-    .filter(year => start.year <= year <= (next?.year else 9999))
+    .filter(year => start.year <= year and "{year}-01-01" < (next?.date else "9999-12-31"))
 }
 
 pub fn Model.unfiled(self, filing: Filing) -> ModelReport? {

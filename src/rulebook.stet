@@ -76,13 +76,13 @@ fn governing_date(rules: Rulebook, day: Date) -> Date? {
   latest
 }
 
-// A rule reaches from the year of its own effective date to the year of the next rule's. It needn't
-// be in `rules`, since it may have just been withdrawn.
+// A rule reaches each year in which it governs a day. It needn't be in `rules`, since it may have
+// just been withdrawn.
 pub fn reaches(rules: Rulebook, effective_on: Date, year: Year) -> Bool {
   claim result == (any day: Date { day.year == year and governs(rules, effective_on, day) })
 
-  effective_on.year <= year
-    and not rules.any((other, _) => other > effective_on and other.year < year)
+  first_day = max(effective_on, Date { year, month: 1, day: 1 })
+  first_day.year == year and not rules.any((other, _) => effective_on < other <= first_day)
 }
 
 // Say that the rule of one date is saved, replaced or withdrawn.
