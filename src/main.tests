@@ -5,7 +5,9 @@ import keys { FakeKeys }
 import random
 import sql
 import tasks
+import server/access_test { Customer }
 import server/db { Db, Schema }
+import server/request_search
 import server/scenarios { Reply, TestClient, anonymous, as_user, becomes_true }
 import server/test_db
 import ./model {
@@ -453,6 +455,36 @@ test "a card that's claimed back and then reportable again is flagged, and goes 
   })
 }
 
+test "each list is the same a page at a time" {
+  with_server(() => {
+    _ = load([card("A", 500, "2024-05-01"), card("B", 200, "2024-06-01")])
+    _ = export_and_file(draft(2024))
+    _ = save_rule("2024-01-01", "true")
+    _ = save_rule("2024-01-01", "balance_cents < 300")
+    _ = save_rule("2020-01-01", "false")
+    _ = load([card("A1", 400, "2024-07-01"), card("C", 400, "2024-07-01")])
+    _ = draft(2023, "NY")
+    for list in [
+      "/states/DE/cards?",
+      "/states/DE/rules?include_ended=true&",
+      "/reports?",
+      "/reports/{draft(2024)}/lines?",
+    ] {
+      whole = admin().get("{list}limit=1000")
+      expect whole.int_at("items.size") >= 3
+
+      var after = ""
+      for i in 0..whole.int_at("items.size") {
+        page = admin().get("{list}limit=1&after={after}")
+        expect page.json_at("items.0") == whole.json_at("items.{i}")
+        after = json.parse(page.body).at("next").opt_text() else ""
+      }
+
+      expect after == ""
+    }
+  })
+}
+
 // ## Races and faults
 
 fn summaries(year: Int) -> List<Text> {
@@ -667,6 +699,41 @@ test "a stored year that breaks a rule can't be exported or amended" {
     expect act("export", amendment).status() == 500
     expect load([card("B", 200, "2024-06-01")]).status() == 500 and count_cards() == 1
   })
+}
+
+// ## Generated requests
+
+// Staff share everything but the accounts, so a name only keeps one set-up's rows from clashing
+// with another's.
+fn set_up_staff(name: Str) -> Customer {
+  member = add_staff(name)
+  state = if name == access_test.names[0] { "DE" } else { "NY" }
+  _ = load([card("{state}-A", 500, "2024-05-01"), card("{state}-B", 200, "2023-06-01")], state)
+  _ = export_and_file(draft(2024, state))
+  _ = act("export", save_rule("2024-01-01", "true", state).int_at("years.0.unfiled.id"))
+  _ = draft(2023, state)
+
+  spare = card("{state}-C", 100, "2023-07-01").replace("}", `,"expires_on":"2030-01-01"}`)
+  _ = load([spare], state)
+  _ = admin().delete("/states/{state}/cards/{state}-C")
+  _ = load([spare], state)
+
+  Customer {
+    people: [member],
+    staff: [admin()],
+    staff_only: ["/accounts/*"],
+    never_changes: [([member], "select id, name, role, token_hash::text from account")],
+  }
+}
+
+test "compliance staff can't manage accounts, and a forged token signs nobody in" {
+  set_time_limit(5m)
+  access_test.run(with_server, set_up_staff, [:shared("/*")], read_rows: test_db.rows)
+}
+
+test "no request gets a 500" (seed: request_search.Seed) {
+  set_time_limit(5m)
+  request_search.run(with_server, seed, set_up_staff)
 }
 
 // ## Against a model
