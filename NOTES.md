@@ -5,6 +5,10 @@
 - **What if a card is remitted, claimed back, and then made reportable again?** The state is owed the money, but the spec says that a card on a filed report never reappears as newly reportable. So it goes on no report, and its year lists it under `owed_again` for staff to settle with the state.
 - **Is a refund paid by the state, or taken off the amendment?** Here a refund claim is a negative line, so the report's total already has it taken off. Each report also has its two subtotals, for a state that wants the claim made apart.
 - **Does a new rule replace one that has a later effective date?** Here it doesn't. Each rule governs until the next effective date, in whatever order they were saved.
+- **Should staff be able to take back an export on their own word?** Here any account can reopen one. If it had gone to the state after all, its cards go out again on the next export, and nothing records the first. Reopening could be for admins alone, or an export could be final.
+- **Are `6006-4912` and `60064912` one card?** Here they're two, as are `0012` and `12`, so a card that's loaded both ways is remitted twice. If hyphens or leading zeros mean nothing in the issuer's numbers, they should be ignored.
+- **Does a card with no `expires_on` never expire?** Here it doesn't, so a feed that leaves the field out makes its cards exempt under `expires_on = null`. The field could be required, with an explicit null. An expiry before the issue date is accepted too.
+- **May a year be filed before it has ended?** Here any year up to 9999 can be drafted and filed, and an original can't be removed. Cards that go dormant in it later go on an amendment.
 
 ## Rules that must always hold
 1. No card is remitted twice. A card on a filed report never comes back as newly reportable.
@@ -28,5 +32,6 @@
 - A state holds at most 250,000 cards for one year, and a condition at most 2,000 bytes.
 - A state's writes take turns, and each copy of the server works on eight states at most. A write may take 10 minutes, including its wait. A copy of the server that freezes in the middle of one holds up that state's writes for as long.
 - A condition with an amount such as `5.00` is refused, since it could be meant as dollars.
-- Every account may read and change all cards, rules and reports. Only an admin manages accounts.
-- The idempotency-key header is ignored. A repeated export, file or reopen does no harm, however late it comes. Nor does a repeated write to a card or a rule, unless that card or rule has been changed in between: then the last request wins.
+- Every account may read and change all cards, rules and reports. Only an admin manages accounts. A write that's waiting for its turn still runs if its token is replaced.
+- Account 1 is the admin of ADMIN_TOKEN. A token that's made for it works beside that setting, and changing one doesn't end the other.
+- The idempotency-key header is ignored. An export, file or reopen that succeeded does no harm if it's repeated, however late. Nor does a repeated write to a card or a rule, unless that card or rule has been changed in between: then the last request wins.
