@@ -523,15 +523,22 @@ test "a first draft that races a rule follows that rule" {
   })
 }
 
+// An export looks its report up before it joins the state's queue, so it only wins a race against a
+// write that starts a little later.
+fn lag(reads: Int) {
+  for _ in 0..reads { _ = admin().get("/reports") }
+}
+
 test "an export that races a rule either holds what was reviewed, or is refused" {
   set_time_limit(5m)
   with_server(() => {
     _ = load([card("A", 500, "2024-05-01"), card("B", 200, "2024-06-01")])
-    (reviewed, first) = (draft(2024), each(0, 1))
+    (reviewed, first, reads) = (draft(2024), each(0, 1), each(0, 1))
     replies = simulate(only: [], () => tasks.map_index(2, i => {
       if i == first {
         act("export", reviewed)
       } else {
+        lag(reads)
         save_rule("2024-01-01", "balance_cents < 300")
       }
     }))
@@ -568,11 +575,12 @@ test "a card that's removed as its report is exported is either on it or gone" {
   set_time_limit(5m)
   with_server(() => {
     _ = load([card("A", 500, "2024-05-01")])
-    (id, exports) = (draft(2024), each(0, 1))
+    (id, exports, reads) = (draft(2024), each(0, 1), each(0, 1))
     statuses = simulate(only: [], () => tasks.map_index(2, i => {
       if i == exports {
         act("export", id).status()
       } else {
+        lag(reads)
         admin().delete("/states/DE/cards/A").status()
       }
     }))
