@@ -741,7 +741,7 @@ test "compliance staff can't manage accounts, and a forged token signs nobody in
 
 test "no request gets a 500" (seed: request_search.Seed) {
   set_time_limit(5m)
-  request_search.run(with_server, seed, set_up_staff)
+  request_search.run(with_server, seed, set_up_staff, requests: 250)
 }
 
 // ## Against a model
