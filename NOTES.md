@@ -1,14 +1,9 @@
 # Notes
 
 ## Open questions about the spec
-- **Which filing year is a card in?** The spec doesn't say. Here it's the calendar year of the card's dormancy date, in every state. Many states end their year on June 30 instead.
-- **What if a card is remitted, claimed back, and then made reportable again?** The state is owed the money, but the spec says that a card on a filed report never reappears as newly reportable. So it goes on no report, and its year lists it under `owed_again` for staff to settle with the state.
-- **Is a refund paid by the state, or taken off the amendment?** Here a refund claim is a negative line, so the report's total already has it taken off. Each report also has its two subtotals, for a state that wants the claim made apart.
-- **Does a new rule replace one that has a later effective date?** Here it doesn't. Each rule governs until the next effective date, in whatever order they were saved.
 - **Should staff be able to take back an export on their own word?** Here any account can reopen one. If it had gone to the state after all, its cards go out again on the next export, and nothing records the first. Reopening could be for admins alone, or an export could be final.
 - **Are `6006-4912` and `60064912` one card?** Here they're two, as are `0012` and `12`, so a card that's loaded both ways is remitted twice. If hyphens or leading zeros mean nothing in the issuer's numbers, they should be ignored.
 - **Does a card with no `expires_on` never expire?** Here it doesn't, so a feed that leaves the field out makes its cards exempt under `expires_on = null`. The field could be required, with an explicit null. An expiry before the issue date is accepted too.
-- **May a year be filed before it has ended?** Here any year up to 9999 can be drafted and filed, and an original can't be removed. Cards that go dormant in it later go on an amendment.
 
 ## Rules that must always hold
 1. No card is remitted twice. A card on a filed report never comes back as newly reportable.
@@ -21,6 +16,11 @@
 8. Only reopening turns an exported report back into a draft.
 
 ## Other rules
+- A card's filing year is the calendar year of its dormancy date, in every state.
+- A year that hasn't begun, in UTC, can't be drafted: it gets 400, and no report is made. The current year may be drafted and filed, and cards that go dormant in it later go on an amendment.
+- A card that was remitted and claimed back never goes on a report again. If it's made reportable again, its year lists it under `owed_again` for staff to settle with the state.
+- A refund is a negative line, so the report's total already has it taken off. Each report also has its two subtotals.
+- A rule governs until the next effective date, in whatever order the rules were saved.
 - A year with no report gets no amendment. To bring in a year that was filed before this service, load its cards and its rules of the time, then draft, export and file it.
 - A card that no rule governs is reportable.
 - A year has at most one unfiled report, which every change to its cards or rules redrafts. So a card that's loaded late goes on an amendment.
