@@ -485,6 +485,55 @@ test "each list is the same a page at a time" {
   })
 }
 
+// ## One card under any spelling
+
+fn usual_card(number: Str, cents: Int) -> Text {
+  card(number, cents, "2024-03-01").replace("2015-01-01", "2019-03-01")
+}
+
+fn card_numbers(state: Str = "DE") -> List<Text> {
+  page = admin().get("/states/{state}/cards")
+  List.filled_by(page.int_at("items.size"), i => page.text_at("items.{i}.number"))
+}
+
+test "a card that was remitted goes on no amendment under another spelling" {
+  with_server(() => {
+    _ = load([usual_card("6006-4912", 2500)])
+    _ = export_and_file(draft(2024))
+    again = ["60064912", "060064912", "0-6006-49-12"].map(number => usual_card(number, 2500))
+    expect load(again).body == `{"added":0,"already_loaded":3}`
+    expect admin().get("/states/DE/years/2024").json_at("unfiled") == "null"
+    expect card_numbers() == ["6006-4912"]
+  })
+}
+
+test "another spelling can't have other details or another state, and can't remove the card" {
+  with_server(() => {
+    _ = load([usual_card("0012", 500)])
+    for refused in [load([usual_card("12", 600)]), load([usual_card("1-2", 500)], "NY")] {
+      expect refused.status() == 409 and refused.text_at("code") == "card_differs"
+    }
+
+    expect load(["120", "A012", "A12"].map(number => usual_card(number, 500))).int_at("added") == 3
+    expect admin().delete("/states/DE/cards/12").status() == 404
+    expect admin().delete("/states/DE/cards/0012").status() == 204
+    expect load([usual_card("12", 600)]).int_at("added") == 1
+  })
+}
+
+test "two spellings in a batch are one card, which has the first" {
+  with_server(() => {
+    one_of_two = `{"added":1,"already_loaded":1}`
+    expect load([usual_card("77-1", 300), usual_card("771", 300)]).body == one_of_two
+    expect card_numbers() == ["77-1"]
+
+    refused = load([usual_card("9", 100), usual_card("88-1", 300), usual_card("881", 301)])
+    expect refused.status() == 409 and refused.text_at("field") == "cards[2].number"
+    expect card_numbers() == ["77-1"]
+    expect load([usual_card("0", 100), usual_card("0-0", 100)]).body == one_of_two
+  })
+}
+
 // ## Races and faults
 
 fn summaries(year: Int) -> List<Text> {
