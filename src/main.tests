@@ -11,7 +11,8 @@ import server/request_search
 import server/scenarios { Reply, TestClient, anonymous, as_user, becomes_true }
 import server/test_db
 import ./model {
-  Action, Exemption, Filing, FilingYear, Model, ModelCard, ModelReport, Start, State, all_filings,
+  Action, Exemption, Filing, FilingYear, Model, ModelCard, ModelReport, Spelling, Start, State,
+  all_filings,
 }
 
 with scenarios
@@ -534,6 +535,39 @@ test "two spellings in a batch are one card, which has the first" {
   })
 }
 
+// Every number of up to four characters, if there were only these four.
+fn short_numbers() -> List<Text> {
+  var numbers: List<Text> = ["0", "1", "A"]
+  for _ in 0..3 {
+    longer = numbers.flat_map(number => ["0", "1", "A", "-"].map(last => "{number}{last}"))
+    for number in longer { _ = numbers.push_unique(number) }
+  }
+
+  numbers
+}
+
+// Two of those numbers are one card just if their digits have the same value in base 16.
+fn value_of(number: Str) -> Int {
+  Int(number.replace("-", "").parse_digits(16) else panic("it has only hex digits"))
+}
+
+test "each card is remitted once, under the first of all the ways to spell it" {
+  with_server(() => {
+    numbers = if each(false, true) { short_numbers().reversed() } else { short_numbers() }
+    cards = numbers.map(number => usual_card(number, value_of(number) + 1))
+    for batch in cards.chunks(each(7, cards.size)) { expect load(batch).status() == 200 }
+
+    var first = Map<Int, Text>()
+    for number in numbers { _ = first.get_or_insert(value_of(number), number) }
+    expect card_numbers() == first.values().sorted()
+
+    id = draft(2024)
+    expect admin().get("/reports/{id}").int_at("total_cents") == first.keys().sum(v => v + 1)
+    _ = export_and_file(id)
+    expect load(cards).int_at("already_loaded") == cards.size and drafts().is_empty()
+  })
+}
+
 // ## Races and faults
 
 fn summaries(year: Int) -> List<Text> {
@@ -658,6 +692,22 @@ test "a card that's loaded as its year is first drafted is on that draft" {
   })
 }
 
+test "when two states load one card at once, in any spellings, only one remits it" {
+  set_time_limit(5m)
+  with_server(() => {
+    (states, numbers) = (["DE", "NY"], ["12", each("12", "1-2", "012")])
+    for state in states { _ = draft(2024, state) }
+    replies = simulate(only: [], () => tasks.map_index(2, i => {
+      load([usual_card(numbers[i], 500)], states[i])
+    }))
+
+    winner = if replies[0].status() == 200 { 0 } else { 1 }
+    expect replies[1 - winner].text_at("code") == "card_differs"
+    expect summary(draft(2024, states[winner])) == "{numbers[winner]} 500 = 500"
+    expect count_cards(states[1 - winner]) == 0
+  })
+}
+
 test "whatever fails, a rule is saved with its amendment or not at all" {
   set_time_limit(5m)
   with_server(() => {
@@ -737,6 +787,17 @@ test "the database refuses a second remittance or refund, under any state or yea
   })
 }
 
+test "the database refuses a second spelling of a card, in any state" {
+  with_server(() => {
+    _ = load([usual_card("12", 500)])
+    (number, state) = (each("1-2", "0-012"), each("DE", "NY"))
+    expect write_directly("""
+      insert into card (number, state, balance_cents, is_promotional, issued_on, dormant_on)
+      values ({number}, {state}, 500, false, '2019-03-01', '2024-03-01')
+      """) fails error.Error { status: 409, .. }
+  })
+}
+
 test "a stored year that breaks a rule can't be exported or amended" {
   with_server(() => {
     refund_a_card()
@@ -795,10 +856,8 @@ test "no request gets a 500" (seed: request_search.Seed) {
 
 // ## Against a model
 
-fn number_of(card: ModelCard) -> Text { card.name.upper_ascii() }
-
-fn json_of(one: ModelCard) -> Text {
-  plain = card(number_of(one), one.cents, one.dormant_on, one.is_promotional)
+fn json_of(one: ModelCard, spelling: Spelling) -> Text {
+  plain = card(one.number(spelling), one.cents, one.dormant_on, one.is_promotional)
   expires_on = one.expires_on else return plain
   "{plain.trim_suffix("}")},\"expires_on\":\"{expires_on}\"}"
 }
@@ -813,8 +872,9 @@ fn perform(action: Action) -> Reply {
   match action {
     :save(state, start, exemption) => save_rule(start.date, exemption.exempt_if, state.code)
     :withdraw(state, start) => admin().delete("/states/{state.code}/rules/{start.date}")
-    :load(state, one) => load([json_of(one)], state.code)
-    :remove(state, one) => admin().delete("/states/{state.code}/cards/{number_of(one)}")
+    :load(state, one, spelling) => load([json_of(one, spelling)], state.code)
+    :remove(state, one, spelling) =>
+      admin().delete("/states/{state.code}/cards/{one.number(spelling)}")
     :draft(filing) => admin().post("{year_path(filing)}/draft", "")
     :export(filing) => act_on("export", filing)
     :reopen(filing) => act_on("reopen", filing)
@@ -826,10 +886,8 @@ fn perform(action: Action) -> Reply {
 fn csv_of(report: ModelReport) -> Text {
   (reportable, refunds) =
     (report.lines.filter(line => line.cents > 0), report.lines.filter(line => line.cents < 0))
-  rows = reportable.map(
-    line => "reportable,{number_of(line.card)},{line.card.dormant_on},{line.cents}"
-  )
-    + refunds.map(line => "refund,{number_of(line.card)},{line.card.dormant_on},{line.cents}")
+  rows = reportable.map(line => "reportable,{line.number},{line.card.dormant_on},{line.cents}")
+    + refunds.map(line => "refund,{line.number},{line.card.dormant_on},{line.cents}")
     + [
       "total_reportable,,,{reportable.sum(line => line.cents)}",
       "total_refund,,,{refunds.sum(line => line.cents)}",
@@ -869,14 +927,14 @@ fn compare_reports(model: Model) -> Map<Int, ModelReport> {
     expect listed.at("refund_cents").int() == lines.sum(line => min(line.cents, 0))
 
     id = listed.at("id").int()
-    cards = lines.map(line => "{number_of(line.card)} {line.cents}").join(", ")
+    cards = lines.map(line => "{line.number} {line.cents}").join(", ")
     expect summary(id) == "{cards} = {lines.sum(line => line.cents)}"
     by_id[id] = ModelReport { ..report, status: "" }
   }
 
   for filing in all_filings() {
     expect admin().get(year_path(filing)).json_at("owed_again")
-      == json.encode(model.owed_again(filing).map(one => number_of(one)))
+      == json.encode(model.owed_again(filing))
   }
 
   by_id
@@ -928,7 +986,7 @@ fn compare_with_model(set_up: [Action], actions: [Action]) {
 // has no reports.
 fn filed_years(elsewhere: [ModelCard]) -> List<Action> {
   loads = ModelCard.all.map(one => {
-    Action.load(if elsewhere.has(one) { :new_york } else { :delaware }, one)
+    Action.load(if elsewhere.has(one) { :new_york } else { :delaware }, one, :plain)
   })
 
   loads + FilingYear.all.flat_map(year => {
@@ -962,15 +1020,16 @@ fn long_history(seed: u64) -> List<Action> {
     (start, one) =
       (Start.all[rng.below(Start.all.size)], ModelCard.all[rng.below(ModelCard.all.size)])
     filing = Filing { state, year: FilingYear.all[rng.below(FilingYear.all.size)] }
-    match rng.below(19) {
+    spelling = Spelling.all[rng.below(Spelling.all.size)]
+    match rng.below(21) {
       0..=3 => Action.save(state, start, Exemption.all[rng.below(Exemption.all.size)])
       4 | 5 => :withdraw(state, start)
-      6..=8 => :load(state, one)
-      9 => :remove(state, one)
-      10 | 11 => :draft(filing)
-      12 | 13 => :export(filing)
-      14 => :reopen(filing)
-      15 => :file(filing)
+      6..=8 => :load(state, one, spelling)
+      9..=11 => :remove(state, one, spelling)
+      12 | 13 => :draft(filing)
+      14 | 15 => :export(filing)
+      16 => :reopen(filing)
+      17 => :file(filing)
       else => :export_and_file(filing)
     }
   })

@@ -16,6 +16,17 @@ pub table ModelCard | cents: Int | dormant_on: Str | is_promotional: Bool | expi
   g                 | 700        | "2022-01-01"    | false                | none
 }
 
+// Ways to write one card's number.
+pub table Spelling | prefix: Str | suffix: Str {
+  plain            | ""          | ""
+  padded           | "00"        | ""
+  hyphenated       | "0-"        | "-"
+}
+
+pub fn ModelCard.number(self, spelling: Spelling) -> Text {
+  "{spelling.prefix}{@name.upper_ascii()}{spelling.suffix}"
+}
+
 // In order of date. If 2023 has no rule of its own, an earlier one spans all of it.
 pub table Start | date: Str    | year: Int {
   long_ago      | "2020-01-01" | 2020
@@ -51,20 +62,21 @@ pub fn all_filings() -> List<Filing> {
 pub type Action =
   | save(State, Start, Exemption)
   | withdraw(State, Start)
-  | load(State, ModelCard)
-  | remove(State, ModelCard)
+  | load(State, ModelCard, Spelling)
+  | remove(State, ModelCard, Spelling)
   | draft(Filing)
   | export(Filing)
   | reopen(Filing)
   | file(Filing)
   | export_and_file(Filing)
 
-pub data ModelLine { card: ModelCard, cents: Int }
+pub data LoadedAs { state: State, spelling: Spelling }
+pub data ModelLine { card: ModelCard, number: Text, cents: Int }
 pub data ModelReport { filing: Filing, number: Int, status: Text, lines: List<ModelLine> }
 
 pub data Model {
   rules: Map<(State, Start), Exemption> = Map(),
-  cards: Map<ModelCard, State> = Map(),
+  cards: Map<ModelCard, LoadedAs> = Map(),
   drafted: Set<Filing> = Set(),
   filed: List<ModelReport> = [],
   exported: Map<Filing, ModelReport> = Map(),
@@ -75,9 +87,11 @@ pub fn Model.apply(edit self, action: Action) -> Int? {
   match action {
     :save(state, start, exemption) => @rules[(state, start)] = exemption
     :withdraw(state, start) => if @rules.swap_remove((state, start)) is none { return 404 }
-    :load(state, card) => if @cards.get_or_insert(card, state) != state { return 409 }
-    :remove(state, card) => {
-      if @cards.get(card) != some(state) { return 404 }
+    :load(state, card, spelling) => {
+      if @cards.get_or_insert(card, LoadedAs { state, spelling }).state != state { return 409 }
+    }
+    :remove(state, card, spelling) => {
+      if @cards.get(card) != some(LoadedAs { state, spelling }) { return 404 }
       is_exported = @exported.any((_, report) => report.lines.any(line => line.card == card))
       if is_exported or @times_filed(card) > 0 { return 409 }
       _ = @cards.swap_remove(card)
@@ -117,8 +131,10 @@ pub fn Model.reports(self) -> List<ModelReport> {
   reports
 }
 
-pub fn Model.owed_again(self, filing: Filing) -> List<ModelCard> {
-  @cards_in(filing).filter(card => @times_filed(card) == 2 and not @is_exempt(filing.state, card))
+pub fn Model.owed_again(self, filing: Filing) -> List<Text> {
+  @cards_in(filing)
+    .filter(card => @times_filed(card) == 2 and not @is_exempt(filing.state, card))
+    .map(card => @number_of(card))
 }
 
 // The years with a report that end on or after this rule's date, and begin before the next one's.
@@ -137,8 +153,9 @@ pub fn Model.unfiled(self, filing: Filing) -> ModelReport? {
   var lines = List<ModelLine>()
   for card in @cards_in(filing) {
     (times_filed, is_exempt) = (@times_filed(card), @is_exempt(filing.state, card))
-    if times_filed == 0 and not is_exempt { lines.push(ModelLine { card, cents: card.cents }) }
-    if times_filed == 1 and is_exempt { lines.push(ModelLine { card, cents: -card.cents }) }
+    line = ModelLine { card, number: @number_of(card), cents: card.cents }
+    if times_filed == 0 and not is_exempt { lines.push(line) }
+    if times_filed == 1 and is_exempt { lines.push(ModelLine { ..line, cents: -card.cents }) }
   }
 
   number = @filed.count(report => report.filing == filing)
@@ -146,11 +163,15 @@ pub fn Model.unfiled(self, filing: Filing) -> ModelReport? {
   ModelReport { filing, number, status: "draft", lines }
 }
 
+// In order of number.
 fn Model.cards_in(self, filing: Filing) -> List<ModelCard> {
-  ModelCard.all.filter(card => {
-    @cards.get(card) == some(filing.state) and card.dormant_on.starts_with("{filing.year.value}")
-  })
+  ModelCard.all
+    .filter(card => @cards.get(card)?.state == some(filing.state))
+    .filter(card => card.dormant_on.starts_with("{filing.year.value}"))
+    .sorted_by(card => @number_of(card))
 }
+
+fn Model.number_of(self, card: ModelCard) -> Text { card.number(@cards[card].spelling) }
 
 fn Model.times_filed(self, card: ModelCard) -> Int {
   @filed.count(report => report.lines.any(line => line.card == card))
