@@ -2,11 +2,11 @@
 
 ## Open questions about the spec
 - **Should staff be able to take back an export on their own word?** Here any account can reopen one. If it had gone to the state after all, its cards go out again on the next export, and nothing records the first. Reopening could be for admins alone, or an export could be final.
-- **Are `6006-4912` and `60064912` one card?** Here they're two, as are `0012` and `12`, so a card that's loaded both ways is remitted twice. If hyphens or leading zeros mean nothing in the issuer's numbers, they should be ignored.
+- **What should become of two spellings of a card that were stored before they counted as one?** The ticket keeps both as they are, so each goes on its year's report, and the card is remitted twice unless staff remove one before it's exported. README.md has a query that finds them. Drafting could hold one back instead, if the owner says which.
 - **Does a card with no `expires_on` never expire?** Here it doesn't, so a feed that leaves the field out makes its cards exempt under `expires_on = null`. The field could be required, with an explicit null. An expiry before the issue date is accepted too.
 
 ## Rules that must always hold
-1. No card is remitted twice. A card on a filed report never comes back as newly reportable.
+1. No card is remitted twice, however its number is spelt, even when two states load it at once. The one limit is the question above. A card on a filed report never comes back as newly reportable.
 2. A card that becomes exempt after it was remitted is listed for a refund of what was remitted, once. No other card is.
 3. Every report's total is the sum of its lines, in whole cents.
 4. A rule never touches a card that went dormant before the rule's effective date.
@@ -27,8 +27,9 @@
 - A rule change's reply lists each year that has a report and a day that the rule governs. The year's `unfiled` report has all that's due, whichever change caused it.
 - While a report is exported, changes to its year wait. They're drafted when it's filed or reopened. Reopen only a report that never went to the state, or its cards could be remitted again.
 - An original may have no lines. An amendment with none is dropped.
-- A card's number is unique across all states, and has only capital letters, digits and hyphens. Its balance is 1 cent to $10 million. Its dormancy date can't be before it was issued, or after today in UTC.
-- A batch of cards is loaded whole or not at all. A card that's sent again is skipped if it's the same, and refused if it differs. To correct one, remove it and load it again. Once it's on a filed report, it can't be corrected.
+- A card's number has only capital letters, digits and hyphens. Its balance is 1 cent to $10 million. Its dormancy date can't be before it was issued, or after today in UTC.
+- A batch of cards is loaded whole or not at all. A card that's sent again is skipped if its state and details are the same, and refused if they differ. To correct one, remove it and load it again. Once it's on a filed report, it can't be corrected.
+- Where an old database has several spellings of a card, one that's sent again is compared with its own spelling if that's stored, and otherwise may match any of them.
 - A state holds at most 250,000 cards for one year, and a condition at most 2,000 bytes.
 - A state's writes take turns, and each copy of the server works on eight states at most. A write may take 10 minutes, including its wait. A copy of the server that freezes in the middle of one holds up that state's writes for as long.
 - A condition with an amount such as `5.00` is refused, since it could be meant as dollars.

@@ -105,6 +105,7 @@ Cards is tables.Shared {
   name = "card"
   fixed = [
     "number", "state", "balance_cents", "is_promotional", "issued_on", "dormant_on", "expires_on",
+    "duplicate",
   ]
 }
 

@@ -13,6 +13,12 @@ pub type CardNumber = Text
       and it.bytes.all(byte => number_characters.has(byte)),
     "must be 1 to 64 capital letters, digits and hyphens, with no hyphen first"
 
+// Two numbers are one card if they have the same key. The index card_by_key works it out in SQL.
+pub fn key_of(number: CardNumber) -> Text {
+  unbroken = number.replace("-", "")
+  unbroken[unbroken.bytes.skip(0, "0")..]
+}
+
 // Up to ten million dollars, so that a full year's total is exact in any JSON reader.
 pub const max_cents = 1_000_000_000
 pub type Cents = Int where 1 <= it <= max_cents

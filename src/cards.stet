@@ -8,7 +8,7 @@ import server/http { SignedIn }
 import server/owned
 import server/verbs { Verbs }
 import ./access { LockedState }
-import ./card { Card, CardNumber }
+import ./card { Card, CardNumber, key_of }
 import ./drafting
 import ./ledger { Status }
 
@@ -36,8 +36,8 @@ data NewCards is Json { cards: Batch }
 data Loaded is Json { added: Int, already_loaded: Int }
 data CardInState is Row { state: Text, card: Card }
 
-// Loads all of the cards or none. A card that's already there is skipped if nothing about it
-// differs.
+// Loads all of the cards or none. A card that's already there is skipped if nothing but its
+// spelling differs.
 fn load_cards(_: SignedIn<Text>, state: Str, new: NewCards) -> Loaded {
   claim if succeeds { last insert_cards(_, _, new.cards) returned _ }
 
@@ -56,16 +56,21 @@ fn insert_cards(edit tx: Tx, locked: LockedState, cards: [Card]) -> Loaded {
     }
   }
 
-  rows = cards.map(card => CardInState { state: locked.code, card })
-  added = tx.insert_all_new_and_count(access.cards_to_change(locked), "number", rows)
-  if added < rows.size { check_stored_as_sent(edit tx, locked, cards) }
+  // The index skips a card that's earlier in the batch, or that another state is loading now. It
+  // wouldn't skip one that's only stored as an old duplicate, so look first.
+  stored = stored_by_key(edit tx, cards)
+  rows = cards
+    .filter(card => not stored.has(key_of(card.number)))
+    .map(card => CardInState { state: locked.code, card })
+  added = tx.insert_all(access.cards_to_change(locked), rows, on_conflict: "do nothing")
+  if added < cards.size { check_stored_as_sent(edit tx, locked, cards) }
   if added > 0 {
     years = Set.of(cards.map(card => card.dormant_on.year))
     check_quota(edit tx, locked, years.keys())
     drafting.redraft_years(edit tx, locked, years)
   }
 
-  Loaded { added, already_loaded: rows.size - added }
+  Loaded { added, already_loaded: cards.size - added }
 }
 
 fn check_dates(card: Card, index: Int, today: Date) {
@@ -79,12 +84,27 @@ fn check_dates(card: Card, index: Int, today: Date) {
   }
 }
 
+// Finds these cards in any state. Only an old database has several spellings under one key.
+fn stored_by_key(edit tx: Tx, cards: [Card]) -> Map<Text, List<CardInState>> {
+  keys = cards.map(card => key_of(card.number))
+  stored = tx.all<CardInState>("""
+    select * from {access.all_cards()} where ltrim(replace(number, '-', ''), '0') = any({keys})
+    """)
+  stored.group_by(row => key_of(row.card.number))
+}
+
+// A card is compared with its own spelling if that's stored, and otherwise may match any.
+fn is_among(spellings: [CardInState], state: Str, card: Card) -> Bool {
+  own = spellings.filter(row => row.card.number == card.number)
+  (if own.is_empty() { spellings } else { own }).any(row => {
+    row.state == state and row.card == Card { ..card, number: row.card.number }
+  })
+}
+
 fn check_stored_as_sent(edit tx: Tx, locked: LockedState, sent: [Card]) {
-  numbers: List<Text> = sent.map(card => Text(card.number))
-  stored = tx.all<CardInState>("select * from {access.all_cards()} where number = any({numbers})")
-  by_number = Map.of(stored, row => (row.card.number, row))
+  stored = stored_by_key(edit tx, sent)
   for index, card in sent {
-    if by_number.get(card.number) != some(CardInState { state: locked.code, card }) {
+    if not is_among(stored.get(key_of(card.number)) else [], locked.code, card) {
       clash =
         error.conflict("is loaded with other details, or in another state", code: "card_differs")
       fail error.with_field(clash, "cards[{index}].number")

@@ -99,5 +99,23 @@ pub Migrations is db.Schema {
         create index refund_by_year on refund (state, year, card)
         """,
     ),
+    // The index is on `card.key_of(number)`. A new card's `duplicate` is always 0, so no key can be
+    // loaded twice. Only spellings that were stored beside another before this step count from 1.
+    // Until Postgres has statistics on the key, it reads the whole table to look up a batch.
+    db.step(
+      "index_card_by_key",
+      """
+        alter table card add column duplicate bigint not null default 0;
+        update card set duplicate = spelling.rank - 1
+        from (
+          select number,
+            rank() over (partition by ltrim(replace(number, '-', ''), '0') order by number)
+          from card
+        ) spelling
+        where spelling.number = card.number and spelling.rank > 1;
+        create unique index card_by_key on card (ltrim(replace(number, '-', ''), '0'), duplicate);
+        analyze card
+        """,
+    ),
   ]
 }

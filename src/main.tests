@@ -819,6 +819,49 @@ test "a stored year that breaks a rule can't be exported or amended" {
   })
 }
 
+// ## Rows that an earlier release left
+
+// The server runs the later migrations as it starts.
+fn with_old_rows(rows: Sql, scene: fn()) {
+  test_db.run(main, database.Migrations.steps[..7], inserts: [rows], scene)
+}
+
+// Delaware has filed two spellings of one card. A second card is in two states, and on no report.
+const old_spellings: Sql = """
+  insert into card (number, state, balance_cents, is_promotional, issued_on, dormant_on) values
+    ('0012', 'DE', 500, false, '2019-03-01', '2024-03-01'),
+    ('12', 'DE', 600, false, '2019-03-01', '2024-03-01'),
+    ('7-7', 'NY', 100, false, '2019-03-01', '2024-03-01'),
+    ('77', 'TX', 100, false, '2019-03-01', '2024-03-01');
+  insert into report (state, year, number, status, reportable_cents, refund_cents, total_cents)
+    values ('DE', 2024, 0, 'filed', 1100, 0, 1100);
+  insert into remittance values ('0012', 'DE', 2024, 0, 500), ('12', 'DE', 2024, 0, 600)
+  """
+
+test "two spellings that were already stored both stay, and gain no third" {
+  with_old_rows(old_spellings, () => {
+    again = [usual_card("0012", 500), usual_card("12", 600), usual_card("1-2", each(500, 600))]
+    expect load(again).body == `{"added":0,"already_loaded":3}`
+    for differs in [usual_card("12", 500), usual_card("1-2", 700)] {
+      expect load([differs]).text_at("code") == "card_differs"
+    }
+
+    expect card_numbers() == ["0012", "12"]
+    _ = save_rule("2024-01-01", "balance_cents > 500")
+    expect summaries(2024) == ["0012 500, 12 600 = 1100", "12 -600 = -600"]
+  })
+}
+
+test "when one of two old spellings is removed, the other still stands for the card" {
+  with_old_rows(old_spellings, () => {
+    (removed, kept) = each(("NY/cards/7-7", "TX"), ("TX/cards/77", "NY"))
+    expect admin().delete("/states/{removed}").status() == 204
+    expect load([usual_card("077", 100)]).text_at("code") == "card_differs"
+    expect load([usual_card("077", 100)], kept).int_at("already_loaded") == 1
+    expect count_cards(kept) == 1
+  })
+}
+
 // ## Generated requests
 
 // Staff share everything but the accounts, so a name only keeps one set-up's rows from clashing
