@@ -8,7 +8,7 @@ import tasks
 import server/access_test { Customer }
 import server/db { Db, Schema }
 import server/request_search
-import server/scenarios { Reply, TestClient, anonymous, as_user, becomes_true }
+import server/scenarios { Reply, TestClient, anonymous, as_user, becomes_true, kill, start }
 import server/test_db
 import ./model {
   Action, Exemption, Filing, FilingYear, Model, ModelCard, ModelReport, Spelling, Start, State,
@@ -334,6 +334,34 @@ test "nothing but reopening ends an export's hold" {
     expect act("reopen", draft(2023)).status() == 200
     expect draft(2024) == id and admin().get("/reports/{id}").body == held
     expect act("export", id).body == exported
+  })
+}
+
+fn reopened_in(year: Int) -> Text { admin().get("/states/DE/years/{year}").json_at("reopened") }
+
+test "only an admin reopens an export, and that stays on record" {
+  with_server(() => {
+    _ = load([usual_card("A", 500), usual_card("B", 200)])
+    id = draft(2024)
+    _ = act("export", id)
+    held = admin().get("/states/DE/years/2024")
+    expect add_staff("ann").post("/reports/{id}/reopen", "").status() == 403
+    expect admin().get("/states/DE/years/2024").body == held.body
+    expect held.text_at("unfiled.status") == "exported" and held.int_at("unfiled.id") == id
+    expect reopened_in(2024) == "[]"
+
+    _ = save_rule("2024-01-01", "balance_cents < 300")
+    reopened = act("reopen", id)
+    record = "[\{\"id\":{id},\"total_cents\":700,\"reopened_by\":1,\"reopened_on\":\"2027-03-01\"}]"
+    expect reopened.int_at("unfiled.total_cents") == 500 and reopened.json_at("reopened") == record
+    expect act("reopen", id).status() == 404
+
+    again = act("reopen", reopened.int_at("unfiled.id"))
+    expect again.status() == 200
+    expect export_and_file(again.int_at("unfiled.id")).json_at("reopened") == record
+    kill()
+    start([])
+    expect reopened_in(2024) == record and reopened_in(2023) == "[]"
   })
 }
 
