@@ -8,11 +8,13 @@ import tasks
 import server/access_test { Customer }
 import server/db { Db, Schema }
 import server/request_search
-import server/scenarios { Reply, TestClient, anonymous, as_user, becomes_true, kill, start }
+import server/scenarios {
+  Reply, TestClient, anonymous, as_user, becomes_true, kill, move_clock, start,
+}
 import server/test_db
 import ./model {
-  Action, Exemption, Filing, FilingYear, Model, ModelCard, ModelReport, Spelling, Start, State,
-  all_filings,
+  Account, Action, Exemption, Filing, FilingYear, Model, ModelCard, ModelReport, Spelling, Start,
+  State, all_filings,
 }
 
 with scenarios
@@ -31,8 +33,8 @@ fn with_token(name: Str, token: Str) -> TestClient {
 
 fn admin() -> TestClient { with_token("admin", admin_token) }
 
-fn add_staff(name: Str) -> TestClient {
-  body = json.object().text("name", name).text("role", "compliance").finish()
+fn add_staff(name: Str, role: Str = "compliance") -> TestClient {
+  body = json.object().text("name", name).text("role", role).finish()
   id = admin().post("/accounts", body).int_at("id")
   with_token(name, admin().post("/accounts/{id}/token", "").text_at("token"))
 }
@@ -339,6 +341,16 @@ test "nothing but reopening ends an export's hold" {
 
 fn reopened_in(year: Int) -> Text { admin().get("/states/DE/years/{year}").json_at("reopened") }
 
+// An entry of `reopened`, for the admin of ADMIN_TOKEN.
+fn reopening(id: Int, total_cents: Int, day: Str) -> Text {
+  json.object()
+    .put("id", id)
+    .put("total_cents", total_cents)
+    .put("reopened_by", 1)
+    .put("reopened_on", day)
+    .finish()
+}
+
 test "only an admin reopens an export, and that stays on record" {
   with_server(() => {
     _ = load([usual_card("A", 500), usual_card("B", 200)])
@@ -352,7 +364,7 @@ test "only an admin reopens an export, and that stays on record" {
 
     _ = save_rule("2024-01-01", "balance_cents < 300")
     reopened = act("reopen", id)
-    record = "[\{\"id\":{id},\"total_cents\":700,\"reopened_by\":1,\"reopened_on\":\"2027-03-01\"}]"
+    record = "[{reopening(id, 700, "2027-03-01")}]"
     expect reopened.int_at("unfiled.total_cents") == 500 and reopened.json_at("reopened") == record
     expect act("reopen", id).status() == 404
 
@@ -362,6 +374,28 @@ test "only an admin reopens an export, and that stays on record" {
     kill()
     start([])
     expect reopened_in(2024) == record and reopened_in(2023) == "[]"
+  })
+}
+
+test "each reopening is listed in order with its own day, even once its amendment is dropped" {
+  with_server(() => {
+    _ = load([usual_card("A", 500)])
+    _ = export_and_file(draft(2024))
+    first = save_rule("2024-01-01", "true").int_at("years.0.unfiled.id")
+    _ = act("export", first)
+    second = act("reopen", first).int_at("unfiled.id")
+    _ = act("export", second)
+
+    move_clock(15h)  // It's now just after midnight in UTC.
+    _ = save_rule("2024-01-01", "false")
+    expect act("reopen", second).json_at("unfiled") == "null"
+
+    record = reopened_in(2024)
+    expect record
+      == "[{reopening(first, -500, "2027-03-01")},{reopening(second, -500, "2027-03-02")}]"
+    expect admin().post("/states/DE/years/2024/draft", "").json_at("reopened") == record
+    expect save_rule("2024-01-01", "true").json_at("years.0.reopened") == record
+    expect admin().delete("/states/DE/rules/2024-01-01").json_at("years.0.reopened") == record
   })
 }
 
@@ -751,6 +785,38 @@ test "whatever fails, a rule is saved with its amendment or not at all" {
   })
 }
 
+test "whatever fails, a reopening is saved with its record or not at all" {
+  set_time_limit(5m)
+  with_server(() => {
+    _ = load([usual_card("A", 500)])
+    id = draft(2024)
+    _ = act("export", id)
+    _ = simulate(() => act("reopen", id))
+    expect becomes_true(5m, () => admin().get("/states").end is :status(200))
+
+    record = "[{reopening(id, 500, "2027-03-01")}]"
+    is_held = admin().get("/states/DE/years/2024").text_at("unfiled.status") == "exported"
+    expect reopened_in(2024) == if is_held { "[]" } else { record }
+    expect act("reopen", id).status() == if is_held { 200 } else { 404 }
+    expect reopened_in(2024) == record
+  })
+}
+
+test "two admins who reopen one export at once leave one record, which names the winner" {
+  set_time_limit(5m)
+  with_server(() => {
+    (admins, id) = ([admin(), add_staff("bo", "admin")], draft(2024))
+    _ = act("export", id)
+    statuses = simulate(only: [], () => tasks.map_index(2, i => {
+      admins[i].post("/reports/{id}/reopen", "").status()
+    }))
+
+    year = admin().get("/states/DE/years/2024")
+    expect statuses.sorted() == [200, 404] and year.int_at("reopened.size") == 1
+    expect statuses[year.int_at("reopened.0.reopened_by") - 1] == 200
+  })
+}
+
 test "filing again after a lost reply doesn't file the next amendment" {
   set_time_limit(5m)
   with_server(() => {
@@ -823,6 +889,18 @@ test "the database refuses a second spelling of a card, in any state" {
       insert into card (number, state, balance_cents, is_promotional, issued_on, dormant_on)
       values ({number}, {state}, 500, false, '2019-03-01', '2024-03-01')
       """) fails error.Error { status: 409, .. }
+  })
+}
+
+test "the database refuses to take back an export without a record" {
+  with_server(() => {
+    _ = act("export", draft(2024))
+    expect write_directly("update report set status = 'draft'") fails error.Error {
+      status: 500,
+      ..,
+    }
+
+    expect drafts().is_empty()
   })
 }
 
@@ -910,12 +988,12 @@ fn set_up_staff(name: Str) -> Customer {
   Customer {
     people: [member],
     staff: [admin()],
-    staff_only: ["/accounts/*"],
+    staff_only: ["/accounts/*", "/reports/:id/reopen"],
     never_changes: [([member], "select id, name, role, token_hash::text from account")],
   }
 }
 
-test "compliance staff can't manage accounts, and a forged token signs nobody in" {
+test "compliance staff can't manage accounts or reopen, and a forged token signs nobody in" {
   set_time_limit(5m)
   access_test.run(with_server, set_up_staff, [:shared("/*")], read_rows: test_db.rows)
 }
@@ -935,11 +1013,9 @@ fn json_of(one: ModelCard, spelling: Spelling) -> Text {
 
 fn year_path(filing: Filing) -> Text { "/states/{filing.state.code}/years/{filing.year.value}" }
 
-fn act_on(action: Str, filing: Filing) -> Reply {
-  act(action, admin().get(year_path(filing)).int_at("unfiled.id"))
-}
+fn unfiled_id(filing: Filing) -> Int { admin().get(year_path(filing)).int_at("unfiled.id") }
 
-fn perform(action: Action) -> Reply {
+fn perform(action: Action, clients: Map<Account, TestClient>) -> Reply {
   match action {
     :save(state, start, exemption) => save_rule(start.date, exemption.exempt_if, state.code)
     :withdraw(state, start) => admin().delete("/states/{state.code}/rules/{start.date}")
@@ -947,10 +1023,10 @@ fn perform(action: Action) -> Reply {
     :remove(state, one, spelling) =>
       admin().delete("/states/{state.code}/cards/{one.number(spelling)}")
     :draft(filing) => admin().post("{year_path(filing)}/draft", "")
-    :export(filing) => act_on("export", filing)
-    :reopen(filing) => act_on("reopen", filing)
-    :file(filing) => act_on("file", filing)
-    :export_and_file(filing) => export_and_file(admin().get(year_path(filing)).int_at("unfiled.id"))
+    :export(filing) => act("export", unfiled_id(filing))
+    :reopen(filing, account) => clients[account].post("/reports/{unfiled_id(filing)}/reopen", "")
+    :file(filing) => act("file", unfiled_id(filing))
+    :export_and_file(filing) => export_and_file(unfiled_id(filing))
   }
 }
 
@@ -1004,8 +1080,15 @@ fn compare_reports(model: Model) -> Map<Int, ModelReport> {
   }
 
   for filing in all_filings() {
-    expect admin().get(year_path(filing)).json_at("owed_again")
-      == json.encode(model.owed_again(filing))
+    year = admin().get(year_path(filing))
+    expect year.json_at("owed_again") == json.encode(model.owed_again(filing))
+
+    record = model.reopened.filter(entry => entry.filing == filing)
+    expect year.int_at("reopened.size") == record.size
+    for i, entry in record {
+      expect year.int_at("reopened.{i}.total_cents") == entry.total_cents
+      expect year.int_at("reopened.{i}.reopened_by") == entry.by.id
+    }
   }
 
   by_id
@@ -1032,19 +1115,29 @@ fn compare_ids(
 // Nothing is compared until the set-up is done.
 fn compare_with_model(set_up: [Action], actions: [Action]) {
   with_server(() => {
+    var clients = Map.of_pairs([(Account.first_admin, admin())])
+    for account in Account.all[1..] { clients[account] = add_staff(account.name, account.role) }
+
     var model = Model {}, used_ids = Set<Int>()
-    for action in set_up { expect model.apply(action) == some(perform(action).status()) }
+    for action in set_up {
+      expect model.apply(action) == some(perform(action, clients).status())
+    }
 
     var reports = compare_reports(model)
     for action in actions {
       status = model.apply(action) else continue
-      reply = perform(action)
+      reply = perform(action, clients)
       expect reply.status() == status
       if status == 200 { compare_reply(reply, action, model) }
 
       used_ids.extend(reports.keys())
       was = replace(edit reports, compare_reports(model))
-      reopened = if action is :reopen(filing) { model.unfiled(filing) } else { none }
+      reopened = if action is :reopen(filing, _) and status == 200 {
+        model.unfiled(filing)
+      } else {
+        none
+      }
+
       compare_ids(was, reports, used_ids, reopened.map(report => ModelReport {
         ..report,
         status: "",
@@ -1092,15 +1185,15 @@ fn long_history(seed: u64) -> List<Action> {
       (Start.all[rng.below(Start.all.size)], ModelCard.all[rng.below(ModelCard.all.size)])
     filing = Filing { state, year: FilingYear.all[rng.below(FilingYear.all.size)] }
     spelling = Spelling.all[rng.below(Spelling.all.size)]
-    match rng.below(21) {
+    match rng.below(23) {
       0..=3 => Action.save(state, start, Exemption.all[rng.below(Exemption.all.size)])
       4 | 5 => :withdraw(state, start)
       6..=8 => :load(state, one, spelling)
       9..=11 => :remove(state, one, spelling)
       12 | 13 => :draft(filing)
       14 | 15 => :export(filing)
-      16 => :reopen(filing)
-      17 => :file(filing)
+      16..=18 => :reopen(filing, Account.all[rng.below(Account.all.size)])
+      19 => :file(filing)
       else => :export_and_file(filing)
     }
   })
@@ -1114,8 +1207,8 @@ test "the service agrees with a plain model through years of changes" {
 }
 
 // A change to the model or to the weights could otherwise leave them too shallow to find anything.
-test "the long histories reach second amendments, refunds in both states, and cards owed again" {
-  var reports = List<ModelReport>(), owed_again = 0
+test "the long histories reach second amendments, refunds, reopenings and cards owed again" {
+  var reports = List<ModelReport>(), owed_again = 0, reopeners = Set<Account>()
   for seed in seeds {
     var model = Model {}
     for action in long_history(seed) {
@@ -1123,8 +1216,11 @@ test "the long histories reach second amendments, refunds in both states, and ca
       reports.append(model.reports())
       owed_again += all_filings().sum(filing => model.owed_again(filing).size)
     }
+
+    reopeners.extend(model.reopened.map(entry => entry.by))
   }
 
+  expect reopeners == Set.of([Account.first_admin, :second_admin])
   expect owed_again > 0 and reports.any(report => report.number >= 2 and report.status == "filed")
   for state in State.all {
     expect reports.any(

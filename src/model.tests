@@ -51,6 +51,13 @@ pub table FilingYear | value: Int {
   third              | 2024
 }
 
+// In order of id. The first is the admin of ADMIN_TOKEN.
+pub table Account | id: Int | role: Str {
+  first_admin     | 1       | "admin"
+  second_admin    | 2       | "admin"
+  clerk           | 3       | "compliance"
+}
+
 pub data Filing { state: State, year: FilingYear }
 
 // In order of state and year.
@@ -66,13 +73,14 @@ pub type Action =
   | remove(State, ModelCard, Spelling)
   | draft(Filing)
   | export(Filing)
-  | reopen(Filing)
+  | reopen(Filing, Account)
   | file(Filing)
   | export_and_file(Filing)
 
 pub data LoadedAs { state: State, spelling: Spelling }
 pub data ModelLine { card: ModelCard, number: Text, cents: Int }
 pub data ModelReport { filing: Filing, number: Int, status: Text, lines: List<ModelLine> }
+pub data ModelReopening { filing: Filing, total_cents: Int, by: Account }
 
 pub data Model {
   rules: Map<(State, Start), Exemption> = Map(),
@@ -80,6 +88,7 @@ pub data Model {
   drafted: Set<Filing> = Set(),
   filed: List<ModelReport> = [],
   exported: Map<Filing, ModelReport> = Map(),
+  reopened: List<ModelReopening> = [],
 }
 
 // Returns the status that the service should answer with, or none if the action is skipped.
@@ -102,9 +111,13 @@ pub fn Model.apply(edit self, action: Action) -> Int? {
       ..try @unfiled(filing),
       status: "exported",
     }
-    :reopen(filing) => {
+    :reopen(filing, account) => {
       _ = try @unfiled(filing)
-      _ = @exported.swap_remove(filing)
+      if account.role != "admin" { return 403 }
+      if @exported.swap_remove(filing) is some(report) {
+        total_cents = report.lines.sum(line => line.cents)
+        @reopened.push(ModelReopening { filing, total_cents, by: account })
+      }
     }
     :file(filing) => {
       report = try @unfiled(filing)
