@@ -1,7 +1,6 @@
 # Notes
 
 ## Open questions about the spec
-- **Should staff be able to take back an export on their own word?** Here any account can reopen one. If it had gone to the state after all, its cards go out again on the next export, and nothing records the first. Reopening could be for admins alone, or an export could be final.
 - **What should become of two spellings of a card that were stored before they counted as one?** The ticket keeps both as they are, so each goes on its year's report, and the card is remitted twice unless staff remove one before it's exported. README.md has a query that finds them. Drafting could hold one back instead, if the owner says which.
 - **Does a card with no `expires_on` never expire?** Here it doesn't, so a feed that leaves the field out makes its cards exempt under `expires_on = null`. The field could be required, with an explicit null. An expiry before the issue date is accepted too.
 
@@ -13,7 +12,7 @@
 5. When a rule changes, every filed year that it reaches gets a draft of exactly the cards that it changes.
 6. What I exported is what gets recorded as filed, and a filed report never changes.
 7. A draft gets a new id when its lines change or it's reopened, and its old id gets 404. Nobody can export a draft that changed after they reviewed it, and a repeated reopen can't take back a later export.
-8. Only reopening turns an exported report back into a draft.
+8. An exported report only becomes a draft again when an admin reopens it by its id, and each time is on record. An entry is saved with its reopening or not at all, and never changes or goes.
 
 ## Other rules
 - A card's filing year is the calendar year of its dormancy date, in every state.
@@ -26,6 +25,7 @@
 - A year has at most one unfiled report, which every change to its cards or rules redrafts. So a card that's loaded late goes on an amendment.
 - A rule change's reply lists each year that has a report and a day that the rule governs. The year's `unfiled` report has all that's due, whichever change caused it.
 - While a report is exported, changes to its year wait. They're drafted when it's filed or reopened. Reopen only a report that never went to the state, or its cards could be remitted again.
+- Reopening a draft gives it a new id, and adds nothing to `reopened`. Exports that were taken back before that record was kept aren't in it.
 - An original may have no lines. An amendment with none is dropped.
 - A card's number has only capital letters, digits and hyphens. Its balance is 1 cent to $10 million. Its dormancy date can't be before it was issued, or after today in UTC.
 - A batch of cards is loaded whole or not at all. A card that's sent again is skipped if its state and details are the same, and refused if they differ. To correct one, remove it and load it again. Once it's on a filed report, it can't be corrected.
@@ -33,6 +33,6 @@
 - A state holds at most 250,000 cards for one year, and a condition at most 2,000 bytes.
 - A state's writes take turns, and each copy of the server works on eight states at most. A write may take 10 minutes, including its wait. A copy of the server that freezes in the middle of one holds up that state's writes for as long.
 - A condition with an amount such as `5.00` is refused, since it could be meant as dollars.
-- Every account may read and change all cards, rules and reports. Only an admin manages accounts. A write that's waiting for its turn still runs if its token is replaced.
+- Every account may read and change all cards, rules and reports. Only an admin manages accounts, or reopens a report, even one that isn't exported. A write that's waiting for its turn still runs if its token is replaced.
 - Account 1 is the admin of ADMIN_TOKEN. A token that's made for it works beside that setting, and changing one doesn't end the other.
 - The idempotency-key header is ignored. An export, file or reopen that succeeded does no harm if it's repeated, however late. Nor does a repeated write to a card or a rule, unless that card or rule has been changed in between: then the last request wins.

@@ -132,7 +132,7 @@ pub fn rules_to_change(locked: LockedState) -> sql.Writable<Rules, sql.Everyone>
   Rules.rows().where("state = {locked.code}")
 }
 
-// These three can only be read here. drafting.stet changes them, a whole year at a time.
+// These four can only be read here. drafting.stet changes them, a whole year at a time.
 pub type Reports {}
 Reports is tables.Shared { name = "report" }
 
@@ -142,6 +142,10 @@ Remittances is tables.Shared { name = "remittance" }
 pub type Refunds {}
 Refunds is tables.Shared { name = "refund" }
 
+pub type Reopenings {}
+Reopenings is tables.Shared { name = "reopening" }
+
 pub fn reports() -> sql.Rows<Reports> { Reports.rows().read_only() }
 pub fn remittances() -> sql.Rows<Remittances> { Remittances.rows().read_only() }
 pub fn refunds() -> sql.Rows<Refunds> { Refunds.rows().read_only() }
+pub fn reopenings() -> sql.Rows<Reopenings> { Reopenings.rows().read_only() }

@@ -1,6 +1,7 @@
 // The tables.
 import server/db
 import server/db_group
+import server/db_rules
 
 pub type Migrations {}
 
@@ -115,6 +116,31 @@ pub Migrations is db.Schema {
         where spelling.number = card.number and spelling.rank > 1;
         create unique index card_by_key on card (ltrim(replace(number, '-', ''), '0'), duplicate);
         analyze card
+        """,
+    ),
+    // It doesn't refer to `report`, whose row takes a new id, and goes if it's left with no lines.
+    db.step(
+      "create_reopening",
+      """
+        create table reopening (
+          state text not null references state,
+          year bigint not null,
+          number bigint not null,
+          id bigint not null unique,
+          total_cents bigint not null,
+          reopened_by bigint not null references account,
+          reopened_on date not null,
+          primary key (state, year, number))
+        """,
+    ),
+    db_rules.on_update("reopening_never_changes", "reopening", "false"),
+    db_rules.on_delete("reopening_never_goes", "reopening", "false"),
+    db_rules.on_update(
+      "reopening_is_on_record",
+      "report",
+      """
+        old.status <> 'exported' or new.status <> 'draft'
+          or exists (select 1 from reopening where reopening.id = old.id)
         """,
     ),
   ]

@@ -34,6 +34,7 @@ fn tables_of(edit ledger: Ledger, edit tables: db_group.Tables) {
   tables.rows("report (state, year, number)", edit ledger.reports)
   tables.rows_by_text("remittance (state, year, card)", edit ledger.remittances)
   tables.rows_by_text("refund (state, year, card)", edit ledger.refunds)
+  tables.rows("reopening (state, year, number)", edit ledger.reopenings)
 }
 
 // Brings the year's draft up to date with its cards and the state's rules.
@@ -66,15 +67,15 @@ pub fn export(edit tx: Tx, locked: LockedState, year: Year, id: Int) {
 }
 
 // This and `file` end a hold, so they draft whatever changed during it.
-pub fn reopen(edit tx: Tx, locked: LockedState, year: Year, id: Int) {
+pub fn reopen(edit tx: Tx, locked: LockedState, year: Year, id: Int, account_id: Int, today: Date) {
   claim before update(_, _, _, change) {
     change is :redraft(_, _)
-      or (last db_group.next_id returned fresh and change == :reopen(id, fresh))
+      or (last db_group.next_id returned fresh and change == :reopen(id, fresh, account_id, today))
   }
 
   claim before redraft {
     any update(_, saved_state, saved_year, change) returned _ {
-      saved_state == locked and saved_year == year and change is :reopen(_, _)
+      saved_state == locked and saved_year == year and change is :reopen(_, _, _, _)
     }
   }
 
@@ -82,7 +83,8 @@ pub fn reopen(edit tx: Tx, locked: LockedState, year: Year, id: Int) {
     redraft(_, locked, year) returned _ and update.calls.size == 2
   }
 
-  update(edit tx, locked, year, :reopen(id, db_group.next_id(edit tx, "report (id)")))
+  new_id = db_group.next_id(edit tx, "report (id)")
+  update(edit tx, locked, year, :reopen(id, new_id, account_id, today))
   redraft(edit tx, locked, year)
 }
 

@@ -36,10 +36,16 @@ pub Line is Row
 // By card number.
 pub type Lines = Map<Text, Line>
 
+// An export that was taken back, with the id and the total that it had.
+pub data Reopening { id: Int, total_cents: Int, reopened_by: Int, reopened_on: Date }
+pub Reopening is Json
+pub Reopening is Row
+
 pub data Ledger {
   reports: Map<Int, Report> = Map(),  // By number. The original is 0, and amendments count from 1.
   remittances: Lines = Map(),
   refunds: Lines = Map(),
+  reopenings: Map<Int, Reopening> = Map(),  // Numbered from 0, oldest first.
 }
 
 // What today's rules make of a card.
@@ -53,7 +59,10 @@ pub fn no_such_report() -> error.Error {
 // ## What's always true of a ledger
 
 pub fn Ledger.is_valid(self) -> Bool {
-  @is_in_order() and @adds_up() and are_due(@refunds, @remittances)
+  @is_in_order()
+    and @adds_up()
+    and are_due(@refunds, @remittances)
+    and every number, _ in @reopenings { 0 <= number < @reopenings.size }
 }
 
 // Reports are numbered from 0, only the last may be unfiled, and every line is on one of them.
@@ -119,7 +128,7 @@ spec fn Ledger.has_report(self, id: Int, status: Status) -> Bool {
 pub type Change =
   | redraft(cards: Verdicts, new_id: Int)
   | export(id: Int)
-  | reopen(id: Int, new_id: Int)
+  | reopen(id: Int, new_id: Int, account_id: Int, today: Date)
   | file(id: Int, account_id: Int, today: Date)
 
 // Every change that's saved goes through here, so these are proved of each route's change.
@@ -167,11 +176,35 @@ pub fn apply(edit ledger: Ledger, change: Change) {
   claim every number, was in (old ledger).reports {
     if succeeds and (old ledger).is_valid() and was.status is :exported {
       ledger.reports.get(number) is some(now) and match now.status {
-        :draft => change is :reopen(id, _) and id == was.id
+        :draft => change is :reopen(id, _, _, _) and id == was.id
         :exported => now == was
         :filed => change is :file(id, _, _) and id == was.id
       }
     }
+  }
+
+  // An export that's taken back adds one entry to the end of the record.
+  claim every number, was in (old ledger).reports {
+    if succeeds
+        and (old ledger).is_valid()
+        and was.status is :exported
+        and not ledger.is_sent(number) {
+      change is :reopen(_, _, reopened_by, reopened_on)
+        and ledger.reopenings.size == (old ledger).reopenings.size + 1
+        and ledger.reopenings.get((old ledger).reopenings.size)
+          == some(Reopening { id: was.id, total_cents: was.total_cents, reopened_by, reopened_on })
+    }
+  }
+
+  // Nothing else adds one, and no entry ever changes or goes.
+  claim if succeeds and (old ledger).is_valid() and ledger.reopenings != (old ledger).reopenings {
+    any number, was in (old ledger).reports {
+      was.status is :exported and not ledger.is_sent(number)
+    }
+  }
+
+  claim every number, entry in (old ledger).reopenings {
+    if succeeds and (old ledger).is_valid() { ledger.reopenings.get(number) == some(entry) }
   }
 
   // An id stands for one set of lines. A report that's new, reopened or whose lines change takes
@@ -181,7 +214,7 @@ pub fn apply(edit ledger: Ledger, change: Change) {
       if (old ledger).reports.get(number) is some(was)
           and has_same_lines(number, old ledger, ledger) {
         now.id
-          == if change is :reopen(id, new_id) and id == was.id and was.status is not :filed {
+          == if change is :reopen(id, new_id, _, _) and id == was.id and was.status is not :filed {
             new_id
           } else {
             was.id
@@ -204,7 +237,10 @@ pub fn apply(edit ledger: Ledger, change: Change) {
 
   // Reopening uses up the id that it names, so a repeat of it can't take back a later export.
   claim every _, now in ledger.reports {
-    if succeeds and (old ledger).is_valid() and change is :reopen(id, new_id) and new_id != id {
+    if succeeds
+        and (old ledger).is_valid()
+        and change is :reopen(id, new_id, _, _)
+        and new_id != id {
       now.status is :filed or now.id != id
     }
   }
@@ -222,7 +258,7 @@ pub fn apply(edit ledger: Ledger, change: Change) {
     }
   }
 
-  claim if change is :reopen(id, new_id) {
+  claim if change is :reopen(id, new_id, _, _) {
     if succeeds {
       ledger.has_report(new_id, :draft)
     } else {
@@ -241,7 +277,7 @@ pub fn apply(edit ledger: Ledger, change: Change) {
   match change {
     :redraft(cards, new_id) => ledger.redraft(cards, new_id)
     :export(id) => ledger.export(id)
-    :reopen(id, new_id) => ledger.reopen(id, new_id)
+    :reopen(id, new_id, account_id, today) => ledger.reopen(id, new_id, account_id, today)
     :file(id, account_id, today) => ledger.file(id, account_id, today)
   }
 }
@@ -458,10 +494,19 @@ fn Ledger.export(edit self, id: Int) {
 }
 
 // Takes back an export that never went to the state.
-fn Ledger.reopen(edit self, id: Int, new_id: Int) {
+fn Ledger.reopen(edit self, id: Int, new_id: Int, account_id: Int, today: Date) {
   edit report = @reports[@number_of(id)]
   if report.status is :filed {
     fail error.conflict("That report has been filed.", code: "filed")
+  }
+
+  if report.status is :exported {
+    @reopenings[@reopenings.size] = Reopening {
+      id,
+      total_cents: report.total_cents,
+      reopened_by: account_id,
+      reopened_on: today,
+    }
   }
 
   report = Report { ..report, id: new_id, status: :draft }

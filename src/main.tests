@@ -904,6 +904,21 @@ test "the database refuses to take back an export without a record" {
   })
 }
 
+test "the database refuses to change or remove the record of a reopening" {
+  with_server(() => {
+    id = draft(2024)
+    _ = act("export", id)
+    _ = act("reopen", id)
+    expect write_directly("update reopening set total_cents = 1") fails error.Error {
+      status: 500,
+      ..,
+    }
+
+    expect write_directly("delete from reopening") fails error.Error { status: 500, .. }
+    expect reopened_in(2024) == "[{reopening(id, 0, "2027-03-01")}]"
+  })
+}
+
 test "a stored year that breaks a rule can't be exported or amended" {
   with_server(() => {
     refund_a_card()
@@ -965,6 +980,18 @@ test "when one of two old spellings is removed, the other still stands for the c
     expect load([usual_card("077", 100)]).text_at("code") == "card_differs"
     expect load([usual_card("077", 100)], kept).int_at("already_loaded") == 1
     expect count_cards(kept) == 1
+  })
+}
+
+const old_export: Sql = """
+  insert into report (state, year, number, status, reportable_cents, refund_cents, total_cents)
+  values ('DE', 2024, 0, 'exported', 0, 0, 0)
+  """
+
+test "a report that was already exported is reopened on the record" {
+  with_old_rows(old_export, () => {
+    expect reopened_in(2024) == "[]"
+    expect act("reopen", 1).json_at("reopened") == "[{reopening(1, 0, "2027-03-01")}]"
   })
 }
 
@@ -1179,13 +1206,14 @@ test "the service agrees with a plain model wherever a rule falls beside another
 // Most of it is in Delaware, so that its years get as far as a second amendment.
 fn long_history(seed: u64) -> List<Action> {
   var rng = random.new(seed)
-  List.filled_by(150, _ => {
+  var history = List<Action>()
+  for step in 0..200 {
     state: State = if rng.below(4) == 0 { :new_york } else { :delaware }
     (start, one) =
       (Start.all[rng.below(Start.all.size)], ModelCard.all[rng.below(ModelCard.all.size)])
     filing = Filing { state, year: FilingYear.all[rng.below(FilingYear.all.size)] }
     spelling = Spelling.all[rng.below(Spelling.all.size)]
-    match rng.below(23) {
+    action: Action = match rng.below(23) {
       0..=3 => Action.save(state, start, Exemption.all[rng.below(Exemption.all.size)])
       4 | 5 => :withdraw(state, start)
       6..=8 => :load(state, one, spelling)
@@ -1196,7 +1224,13 @@ fn long_history(seed: u64) -> List<Action> {
       19 => :file(filing)
       else => :export_and_file(filing)
     }
-  })
+
+    // By chance alone, few reopenings would find an export.
+    if action is :reopen(_, _) and step % 2 == 0 { history.push(:export(filing)) }
+    history.push(action)
+  }
+
+  history
 }
 
 const seeds: List<u64> = [1, 2, 3, 4]

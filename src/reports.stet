@@ -4,13 +4,13 @@ import json { Json }
 import sql { Row }
 import time { Date, Year }
 import server/db { Page, Tx }
-import server/http { SignedIn }
+import server/http { SignedIn, Staff }
 import server/owned
 import server/sheets
 import server/verbs { Verbs }
 import ./access { LockedState }
 import ./drafting
-import ./ledger { Status }
+import ./ledger { Reopening, Status }
 
 pub fn add_routes(edit router: http.Router<Text>) {
   router.query("GET /reports", list_reports)
@@ -99,7 +99,13 @@ fn list_lines(
 }
 
 // `unfiled` is the year's draft or exported report. It's none if there's nothing left to file.
-pub data YearView { year: Year, unfiled: ReportView?, owed_again: List<Text> }
+pub data YearView {
+  year: Year,
+  unfiled: ReportView?,
+  owed_again: List<Text>,
+  reopened: List<Reopening>,
+}
+
 pub YearView is Json { writes_null = true }
 
 pub fn view_year(edit tx: Tx, state: Str, year: Year) -> YearView {
@@ -107,7 +113,11 @@ pub fn view_year(edit tx: Tx, state: Str, year: Year) -> YearView {
     "select * from {access.reports()} where state = {state} and year = {year} and status <> 'filed'"
   )
 
-  YearView { year, unfiled, owed_again: drafting.owed_again(edit tx, state, year) }
+  reopened = tx.all<Reopening>(
+    "select * from {access.reopenings()} where state = {state} and year = {year} order by number"
+  )
+
+  YearView { year, unfiled, owed_again: drafting.owed_again(edit tx, state, year), reopened }
 }
 
 fn show_year(_: SignedIn<Text>, edit tx: Tx, state: Str, year: Year) -> YearView {
@@ -176,13 +186,14 @@ fn write_row(edit sheet: csv.Writer, report: ReportView, details: [Text], cents:
   sheet.end_row()
 }
 
-fn reopen_report(_: SignedIn<Text>, id: Int) -> YearView {
-  claim before drafting.reopen(_, _, _, reopened) { reopened == id }
+fn reopen_report(admin: Staff<Text>, id: Int) -> YearView {
+  claim before drafting.reopen(_, _, _, reopened, _, _) { reopened == id }
   claim if succeeds { last drafting.reopen returned _ }
 
   (state, year) = locate_report(id)
+  account_id = access.account_id(http.caller_of_staff(admin))
   access.change_state(state, (tx, locked) => {
-    drafting.reopen(edit tx, locked, year, id)
+    drafting.reopen(edit tx, locked, year, id, account_id, time.date(Clock.now()))
     view_year(edit tx, state, year)
   })
 }
