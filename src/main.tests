@@ -91,8 +91,11 @@ fn card(number: Str, cents: Int, dormant_on: Str, is_promotional: Bool = false) 
     .put("is_promotional", is_promotional)
     .put("issued_on", "2015-01-01")
     .put("dormant_on", dormant_on)
+    .put("expires_on", json.Tree.null)
     .finish()
 }
+
+fn expiring(card_json: Str, day: Str) -> Text { card_json.replace("null", "\"{day}\"") }
 
 fn load(cards: [Text], state: Str = "DE") -> Reply {
   admin().post("/states/{state}/cards", "\{\"cards\":[{cards.join(",")}]}")
@@ -153,6 +156,19 @@ test "a bad card is refused, along with the rest of its batch" {
 
     expect load([good], "XX").status() == 404 and admin().get("/states/de/cards").status() == 404
     expect count_cards() == 0
+  })
+}
+
+test "a card has to say when it expires, which can't be before it was issued" {
+  with_server(() => {
+    good = usual_card("A", 500)
+    silent = load([good, usual_card("B", 200).replace(`,"expires_on":null`, "")])
+    expect silent.status() == 400 and silent.text_at("field") == "cards[1].expires_on"
+    expect count_cards() == 0
+
+    early = load([expiring(good, "2019-02-28")])
+    expect early.status() == 400 and early.text_at("field") == "cards[0].expires_on"
+    expect load([expiring(good, "2019-03-01")]).int_at("added") == 1
   })
 }
 
@@ -1007,7 +1023,7 @@ fn set_up_staff(name: Str) -> Customer {
   _ = act("export", save_rule("2024-01-01", "true", state).int_at("years.0.unfiled.id"))
   _ = draft(2023, state)
 
-  spare = card("{state}-C", 100, "2023-07-01").replace("}", `,"expires_on":"2030-01-01"}`)
+  spare = expiring(card("{state}-C", 100, "2023-07-01"), "2030-01-01")
   _ = load([spare], state)
   _ = admin().delete("/states/{state}/cards/{state}-C")
   _ = load([spare], state)
@@ -1034,8 +1050,7 @@ test "no request gets a 500" (seed: request_search.Seed) {
 
 fn json_of(one: ModelCard, spelling: Spelling) -> Text {
   plain = card(one.number(spelling), one.cents, one.dormant_on, one.is_promotional)
-  expires_on = one.expires_on else return plain
-  "{plain.trim_suffix("}")},\"expires_on\":\"{expires_on}\"}"
+  if one.expires_on is some(day) { expiring(plain, day) } else { plain }
 }
 
 fn year_path(filing: Filing) -> Text { "/states/{filing.state.code}/years/{filing.year.value}" }
