@@ -41,6 +41,11 @@ data CardInState is Row { state: Text, card: Card }
 fn load_cards(_: SignedIn<Text>, state: Str, new: NewCards) -> Loaded {
   claim if succeeds { last insert_cards(_, _, new.cards) returned _ }
 
+  // No card is loaded that expires before it was issued.
+  claim before insert_cards(_, _, cards) {
+    every card in cards { (card.expires_on else card.issued_on) >= card.issued_on }
+  }
+
   today = time.date(Clock.now())
   for index, card in new.cards { check_dates(card, index, today) }
 

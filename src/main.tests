@@ -172,6 +172,40 @@ test "a card has to say when it expires, which can't be before it was issued" {
   })
 }
 
+// The fields are those that the list shows, so this covers any that's added later.
+test "no field of a card is filled in for a feed that leaves it out" {
+  with_server(() => {
+    _ = load([usual_card("A", 500)], "NY")
+    listed = admin().get("/states/NY/cards").json_at("items.0").replace(`"A"`, `"B"`)
+    members = listed[1..listed.size - 1].split(',').list()
+    for left_out in members {
+      rest = members.filter(member => member != left_out).join(",")
+      refused = load([usual_card("C", 100), "\{{rest}}"])
+      expect refused.status() == 400
+      expect refused.text_at("field") == "cards[1].{left_out.cut(':').0.trim_chars("\"")}"
+    }
+
+    expect count_cards() == 0 and load([listed]).int_at("added") == 1
+  })
+}
+
+test "a card is loaded as it was sent, unless it went dormant or expires before it was issued" {
+  with_server(() => {
+    days = ["2015-01-01", "2014-12-31", "2015-01-02", "2024-03-01"]
+    for dormant_on in days {
+      plain = card("A", 500, dormant_on)
+      for sent in days.map(day => expiring(plain, day)) + [plain] {
+        is_possible = not sent.contains("2014-12-31")
+        expect load([sent]).status() == if is_possible { 200 } else { 400 }
+        if is_possible {
+          expect admin().get("/states/DE/cards").json_at("items") == "[{sent}]"
+          _ = admin().delete("/states/DE/cards/A")
+        }
+      }
+    }
+  })
+}
+
 test "a card is corrected by removing it and loading it again" {
   with_server(() => {
     _ = load([card("A", 500, "2024-05-01")])
