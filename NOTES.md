@@ -2,7 +2,6 @@
 
 ## Open questions about the spec
 - **What should become of two spellings of a card that were stored before they counted as one?** The ticket keeps both as they are, so each goes on its year's report, and the card is remitted twice unless staff remove one before it's exported. README.md has a query that finds them. Drafting could hold one back instead, if the owner says which.
-- **Does a card with no `expires_on` never expire?** Here it doesn't, so a feed that leaves the field out makes its cards exempt under `expires_on = null`. The field could be required, with an explicit null. An expiry before the issue date is accepted too.
 
 ## Rules that must always hold
 1. No card is remitted twice, however its number is spelt, even when two states load it at once. The one limit is the question above. A card on a filed report never comes back as newly reportable.
@@ -28,6 +27,7 @@
 - Reopening a draft gives it a new id, and adds nothing to `reopened`. Exports that were taken back before that record was kept aren't in it.
 - An original may have no lines. An amendment with none is dropped.
 - A card's number has only capital letters, digits and hyphens. Its balance is 1 cent to $10 million. Its dormancy date can't be before it was issued, or after today in UTC.
+- A card needs `expires_on`, where null means never. It may expire on the day that it was issued, but no earlier. A card that was loaded before this rule stays as it is, but has to keep the rule if it's sent again.
 - A batch of cards is loaded whole or not at all. A card that's sent again is skipped if its state and details are the same, and refused if they differ. To correct one, remove it and load it again. Once it's on a filed report, it can't be corrected.
 - Where an old database has several spellings of a card, one that's sent again is compared with its own spelling if that's stored, and otherwise may match any of them.
 - A state holds at most 250,000 cards for one year, and a condition at most 2,000 bytes.

@@ -8,7 +8,7 @@ import server/http { SignedIn }
 import server/owned
 import server/verbs { Verbs }
 import ./access { LockedState }
-import ./card { Card, CardNumber, key_of }
+import ./card { Card, CardNumber, Cents, Day, key_of }
 import ./drafting
 import ./ledger { Status }
 
@@ -30,7 +30,25 @@ fn list_cards(
   tx.page<Card>(access.cards(state), "number", paging.page())
 }
 
-type Batch = List<Card> where it.size <= 10_000, "must have at most 10,000 cards"
+data SentCard is Json {
+  number: CardNumber,
+  balance_cents: Cents,
+  is_promotional: Bool,
+  issued_on: Day,
+  dormant_on: Day,
+  expires_on: Day??,  // None if it's left out, which mustn't be taken for a null.
+}
+
+spec fn is_as_sent(card: Card, sent: SentCard) -> Bool {
+  card.number == sent.number
+    and card.balance_cents == sent.balance_cents
+    and card.is_promotional == sent.is_promotional
+    and card.issued_on == sent.issued_on
+    and card.dormant_on == sent.dormant_on
+    and some(card.expires_on) == sent.expires_on
+}
+
+type Batch = List<SentCard> where it.size <= 10_000, "must have at most 10,000 cards"
 
 data NewCards is Json { cards: Batch }
 data Loaded is Json { added: Int, already_loaded: Int }
@@ -39,7 +57,11 @@ data CardInState is Row { state: Text, card: Card }
 // Loads all of the cards or none. A card that's already there is skipped if nothing but its
 // spelling differs.
 fn load_cards(_: SignedIn<Text>, state: Str, new: NewCards) -> Loaded {
-  claim if succeeds { last insert_cards(_, _, new.cards) returned _ }
+  claim if succeeds {
+    last insert_cards(_, _, cards) returned _
+      and cards.size == new.cards.size
+      and every index in 0..cards.size { is_as_sent(cards[index], new.cards[index]) }
+  }
 
   // No card is loaded that expires before it was issued.
   claim before insert_cards(_, _, cards) {
@@ -47,9 +69,15 @@ fn load_cards(_: SignedIn<Text>, state: Str, new: NewCards) -> Loaded {
   }
 
   today = time.date(Clock.now())
-  for index, card in new.cards { check_dates(card, index, today) }
+  var cards = List<Card>()
+  for index, sent in new.cards {
+    invariant cards.size == index
+      and every done in 0..index { is_as_sent(cards[done], new.cards[done]) }
 
-  access.change_state(state, (tx, locked) => insert_cards(edit tx, locked, new.cards))
+    cards.push(to_card(sent, index, today))
+  }
+
+  access.change_state(state, (tx, locked) => insert_cards(edit tx, locked, cards))
 }
 
 fn insert_cards(edit tx: Tx, locked: LockedState, cards: [Card]) -> Loaded {
@@ -78,15 +106,27 @@ fn insert_cards(edit tx: Tx, locked: LockedState, cards: [Card]) -> Loaded {
   Loaded { added, already_loaded: cards.size - added }
 }
 
-fn check_dates(card: Card, index: Int, today: Date) {
-  field = "cards[{index}].dormant_on"
-  if card.dormant_on < card.issued_on {
-    fail error.with_field(error.bad_request("can't be before issued_on"), field)
+fn to_card(sent: SentCard, index: Int, today: Date) -> Card {
+  SentCard { number, balance_cents, is_promotional, issued_on, dormant_on, expires_on: _ } = sent
+  if dormant_on < issued_on {
+    fail bad_field(index, "dormant_on", "can't be before issued_on")
   }
 
-  if card.dormant_on > today {
-    fail error.with_field(error.bad_request("can't be in the future"), field)
+  if dormant_on > today {
+    fail bad_field(index, "dormant_on", "can't be in the future")
   }
+
+  expires_on = sent.expires_on
+    else fail bad_field(index, "expires_on", "is required, and is null if the card never expires")
+  if expires_on is some(day) and day < issued_on {
+    fail bad_field(index, "expires_on", "can't be before issued_on")
+  }
+
+  Card { number, balance_cents, is_promotional, issued_on, dormant_on, expires_on }
+}
+
+fn bad_field(index: Int, field: Str, problem: error.Sentence) -> error.Error {
+  error.with_field(error.bad_request(problem), "cards[{index}].{field}")
 }
 
 // Finds these cards in any state. Only an old database has several spellings under one key.

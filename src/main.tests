@@ -1033,6 +1033,18 @@ test "when one of two old spellings is removed, the other still stands for the c
   })
 }
 
+const old_expiry: Sql = """
+  insert into card (number, state, balance_cents, is_promotional, issued_on, dormant_on, expires_on)
+  values ('A', 'DE', 500, false, '2019-03-01', '2024-03-01', '2019-02-28')
+  """
+
+test "a card that was already loaded keeps an expiry from before it was issued" {
+  with_old_rows(old_expiry, () => {
+    expect admin().get("/states/DE/cards").text_at("items.0.expires_on") == "2019-02-28"
+    expect summary(draft(2024)) == "A 500 = 500"
+  })
+}
+
 const old_export: Sql = """
   insert into report (state, year, number, status, reportable_cents, refund_cents, total_cents)
   values ('DE', 2024, 0, 'exported', 0, 0, 0)
