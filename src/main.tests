@@ -391,6 +391,22 @@ test "nothing but reopening ends an export's hold" {
 
 fn reopened_in(year: Int) -> Text { admin().get("/states/DE/years/{year}").json_at("reopened") }
 
+test "filing a report again leaves an exported amendment as it is" {
+  with_server(() => {
+    _ = load([usual_card("A", 500)])
+    original = draft(2024)
+    _ = export_and_file(original)
+    _ = load([usual_card("B", 200)])
+    amendment = draft(2024)
+    _ = act("export", amendment)
+
+    again = act("file", original)
+    expect again.status() == 200 and again.json_at("reopened") == "[]"
+    expect again.text_at("unfiled.status") == "exported" and again.int_at("unfiled.id") == amendment
+    expect act("file", amendment).status() == 200
+  })
+}
+
 // An entry of `reopened`, for the admin of ADMIN_TOKEN.
 fn reopening(id: Int, total_cents: Int, day: Str) -> Text {
   json.object()
