@@ -31,13 +31,18 @@ claim never uses drafting.update except [
   drafting.file,
 ]
 
-// Reopening lets an exported report's cards be remitted again, so staff have to ask for it.
+// Reopening lets an exported report's cards be remitted again, so an admin has to ask for it.
+// A function that's listed is let off whoever calls it, so the lists go all the way up to a route.
 claim never uses drafting.reopen except [reports.reopen_report]
+claim never uses reports.reopen_report except [reports.add_reopen_route]
 
 // Exporting says that staff reviewed a report, and filing that they sent it. Neither is a side
 // effect of anything else.
 claim never uses drafting.export except [reports.hold_and_download]
+claim never uses reports.hold_and_download except [reports.export_report]
+claim never uses reports.export_report except [reports.add_export_route]
 claim never uses drafting.file except [reports.file_report]
+claim never uses reports.file_report except [reports.add_file_route]
 
 // A report only leaves as a CSV by the route that holds it.
 claim never uses reports.to_sheet except [reports.hold_and_download]

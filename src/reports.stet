@@ -19,10 +19,31 @@ pub fn add_routes(edit router: http.Router<Text>) {
   router.with(drafting.route_limits(), group => {
     group.query("GET /states/:state/years/:year", show_year)
     group.write("POST /states/:state/years/:year/draft", draft_year)
-    group.write("POST /reports/:id/export", export_report)
-    group.write("POST /reports/:id/reopen", reopen_report)
-    group.write("POST /reports/:id/file", file_report)
+    add_export_route(edit group)
+    add_reopen_route(edit group)
+    add_file_route(edit group)
   })
+}
+
+// Each of these three adds just one route, since main.stet lets nothing else use its handler.
+fn add_export_route(edit router: http.Router<Text>) {
+  claim before http.Router.adds(_, route, _) { route.text == "POST /reports/:id/export" }
+
+  router.write("POST /reports/:id/export", export_report)
+}
+
+fn add_reopen_route(edit router: http.Router<Text>) {
+  claim before http.Router.adds(_, route, _) {
+    route.text == "POST /reports/:id/reopen" and route.entry is :staff
+  }
+
+  router.write("POST /reports/:id/reopen", reopen_report)
+}
+
+fn add_file_route(edit router: http.Router<Text>) {
+  claim before http.Router.adds(_, route, _) { route.text == "POST /reports/:id/file" }
+
+  router.write("POST /reports/:id/file", file_report)
 }
 
 pub data ReportView is Row {
