@@ -15,7 +15,7 @@
 
 ## Other rules
 - A card's filing year is the calendar year of its dormancy date, in every state.
-- A year that hasn't begun, in UTC, can't be drafted: it gets 400, and no report is made. The current year may be drafted and filed, and cards that go dormant in it later go on an amendment.
+- A year that hasn't begun, in UTC, can't be drafted: it gets 400, and no report is made. The current year may be drafted and filed, and cards that go dormant in it later go on an amendment. A report that a future year already had stays, and can still be exported and filed.
 - A card that was remitted and claimed back never goes on a report again. If it's made reportable again, its year lists it under `owed_again` for staff to settle with the state.
 - A refund is a negative line, so the report's total already has it taken off. Each report also has its two subtotals.
 - A rule governs until the next effective date, in whatever order the rules were saved.

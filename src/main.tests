@@ -296,6 +296,23 @@ test "an original has the state's reportable cards that went dormant in its year
   })
 }
 
+test "a year can be drafted and filed from its first day in UTC, and no sooner" {
+  with_server(() => {
+    for year in [2028, 2090] {
+      expect admin().post("/states/DE/years/{year}/draft", "").status() == 400
+    }
+
+    expect admin().post("/states/XX/years/2028/draft", "").status() == 404
+    expect admin().get("/reports").int_at("items.size") == 0
+    _ = export_and_file(draft(2027))
+
+    move_clock(24h * 305 + 14h + 50m)  // It's now ten minutes before 2028.
+    expect admin().post("/states/DE/years/2028/draft", "").status() == 400
+    move_clock(10m)
+    _ = export_and_file(draft(2028))
+  })
+}
+
 // ## Exporting and filing
 
 fn act(action: Str, id: Int) -> Reply { admin().post("/reports/{id}/{action}", "") }

@@ -1,5 +1,6 @@
 // Staff draft a year's original report. They review, export and file it, and its amendments.
 import csv
+import error
 import json { Json }
 import sql { Row }
 import time { Date, Year }
@@ -148,6 +149,8 @@ fn show_year(_: SignedIn<Text>, edit tx: Tx, state: Str, year: Year) -> YearView
 
 fn draft_year(_: SignedIn<Text>, state: Str, year: Year) -> YearView {
   access.change_state(state, (tx, locked) => {
+    if year > time.date(Clock.now()).year { fail error.bad_request("That year hasn't begun.") }
+
     drafting.redraft(edit tx, locked, year)
     view_year(edit tx, state, year)
   })
