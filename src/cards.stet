@@ -94,6 +94,7 @@ fn insert_cards(edit tx: Tx, locked: LockedState, cards: [Card]) -> Loaded {
   stored = stored_by_key(edit tx, cards)
   rows = cards
     .filter(card => not stored.has(key_of(card.number)))
+    .sorted_by(card => key_of(card.number))  // So that two states' loads can't deadlock.
     .map(card => CardInState { state: locked.code, card })
   added = tx.insert_all(access.cards_to_change(locked), rows, on_conflict: "do nothing")
   if added < cards.size { check_stored_as_sent(edit tx, locked, cards) }

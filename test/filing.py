@@ -11,7 +11,7 @@ import sys
 import time
 from concurrent.futures import ThreadPoolExecutor
 
-from served import BATCH, PORT, QUOTA, call, card, server, wait_until_up
+from served import BATCH, PORT, QUOTA, call, card, send, server, wait_until_up
 
 CARDS = int(sys.argv[1]) if len(sys.argv) > 1 else BATCH
 
@@ -38,7 +38,12 @@ def run(state, count):
         assert call("POST", f"/states/{state}/cards", {"cards": [card(state, count)]}, expected=409)["code"] == "year_full"
 
     call("POST", f"/states/{state}/years/2024/draft")
-    original = call("PUT", f"/states/{state}/rules/2020-01-01", {"exempt_if": "is_promotional"})["years"][0]["unfiled"]
+    taken_back = call("PUT", f"/states/{state}/rules/2020-01-01", {"exempt_if": "is_promotional"})["years"][0]["unfiled"]
+    call("POST", f"/reports/{taken_back['id']}/export")
+    year = call("POST", f"/reports/{taken_back['id']}/reopen")
+    assert [(entry["id"], entry["total_cents"]) for entry in year["reopened"]] == [(taken_back["id"], taken_back["total_cents"])]
+
+    original = year["unfiled"]
     assert len(call("GET", f"/reports/{original['id']}/lines")["items"]) == 1000
     export_and_file(original, {c["number"]: c["balance_cents"] for c in cards if not c["is_promotional"]})
 
@@ -54,10 +59,25 @@ def run(state, count):
     assert len(call("GET", f"/reports?state={state}")["items"]) == 2
 
 
+def race_to_load(states, spellings, order):
+    """Each copy loads the same full batch into its own state, and only one may get it."""
+    def load(i):
+        cards = [{**card("", index), "number": spellings[i].format(index)} for index in range(BATCH)]
+        return send("POST", f"/states/{states[i]}/cards", {"cards": cards[::order] if i else cards}, PORT + i)
+
+    with ThreadPoolExecutor() as pool:
+        replies = dict(pool.map(load, [0, 1]))
+    assert replies[200]["added"] == BATCH and replies[409]["code"] == "card_differs"
+    assert sorted(len(call("GET", f"/states/{state}/cards")["items"]) for state in states) == [0, 1000]
+
+
 # The copies start together, so that their migrations race.
 with server(PORT), server(PORT + 1):
     wait_until_up(PORT)
     wait_until_up(PORT + 1)
+    race_to_load(["AK", "AL"], ["A{}", "A{}"], order=1)
+    race_to_load(["CA", "CO"], ["B{}", "00B-{}"], order=1)
+    race_to_load(["FL", "GA"], ["C{}", "00C-{}"], order=-1)
     run("DE", CARDS)
     if CARDS == QUOTA:
         # Statistics that know nothing of a new state once made its queries take quadratic time.

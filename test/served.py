@@ -12,7 +12,7 @@ PORT = int(os.environ["PORT"])
 BATCH, QUOTA = 10_000, 250_000
 
 
-def call(method, path, body=None, port=PORT, expected=200):
+def send(method, path, body=None, port=PORT):
     request = urllib.request.Request(
         f"http://127.0.0.1:{port}{path}",
         data=None if body is None else json.dumps(body).encode(),
@@ -26,8 +26,13 @@ def call(method, path, body=None, port=PORT, expected=200):
         response = refusal
     text = response.read().decode()
     print(f"{time.monotonic() - started:5.1f}s {method} {path}", flush=True)
-    assert response.status == expected, (method, path, response.status, text[:500])
-    return json.loads(text) if "json" in response.headers.get("content-type", "") else text
+    return response.status, json.loads(text) if "json" in response.headers.get("content-type", "") else text
+
+
+def call(method, path, body=None, port=PORT, expected=200):
+    status, reply = send(method, path, body, port)
+    assert status == expected, (method, path, status, str(reply)[:500])
+    return reply
 
 
 def wait_until_up(port=PORT):
