@@ -1,10 +1,10 @@
 # Notes
 
 ## Open questions about the spec
-- **What should become of two spellings of a card that were stored before they counted as one?** The ticket keeps both as they are, so each goes on its year's report, and the card is remitted twice unless staff remove one before it's exported. README.md has a query that finds them. Drafting could hold one back instead, if the owner says which.
+None.
 
 ## Rules that must always hold
-1. No card is remitted twice, however its number is spelt, even when two states load it at once. The one limit is the question above. A card on a filed report never comes back as newly reportable.
+1. No card is remitted twice, however its number is spelt, even when two states load it at once. The one limit is that two spellings which were stored before they counted as one both stay, and drafting holds neither back. A card on a filed report never comes back as newly reportable.
 2. A card that becomes exempt after it was remitted is listed for a refund of what was remitted, once. No other card is.
 3. Every report's total is the sum of its lines, in whole cents.
 4. A rule never touches a card that went dormant before the rule's effective date.
@@ -12,16 +12,20 @@
 6. What I exported is what gets recorded as filed, and a filed report never changes.
 7. A draft gets a new id when its lines change or it's reopened, and its old id gets 404. Nobody can export a draft that changed after they reviewed it, and a repeated reopen can't take back a later export.
 8. An exported report only becomes a draft again when an admin reopens it by its id, and each time is on record. An entry is saved with its reopening or not at all, and never changes or goes.
+9. Every card is in exactly one filing year, and a report only lists cards that went dormant in its year's days.
+10. A year's days never change while it has an exported or filed report, even when requests race.
+11. No change of year end gets a card remitted twice or refunded twice.
 
 ## Other rules
-- A card's filing year is the calendar year of its dormancy date, in every state.
-- A year that hasn't begun, in UTC, can't be drafted: it gets 400, and no report is made. The current year may be drafted and filed, and cards that go dormant in it later go on an amendment. A report that a future year already had stays, and can still be exported and filed.
+- A card's filing year is the one of its state's years whose days include its dormancy date. A year ends on the last day of the month that its year end gives, or on December 31 if none governs it, and the next year starts on the day after.
+- A year end is saved or withdrawn whole or not at all, along with the cards that it moves and the drafts that they're on. `year_reported` comes before `year_full`.
+- A year whose first day hasn't come, in UTC, can't be drafted: it gets 400, and no report is made. The current year may be drafted and filed, and cards that go dormant in it later go on an amendment. A report that a future year already has stays, and can still be exported and filed, even if it's a change of year end that put the year in the future.
 - A card that was remitted and claimed back never goes on a report again. If it's made reportable again, its year lists it under `owed_again` for staff to settle with the state.
 - A refund is a negative line, so the report's total already has it taken off. Each report also has its two subtotals.
 - A rule governs until the next effective date, in whatever order the rules were saved.
-- A year with no report gets no amendment. To bring in a year that was filed before this service, load its cards and its rules of the time, then draft, export and file it.
+- A year with no report gets no amendment. To bring in a year that was filed before this service, load its cards, and its rules and year ends of the time, then draft, export and file it.
 - A card that no rule governs is reportable.
-- A year has at most one unfiled report, which every change to its cards or rules redrafts. So a card that's loaded late goes on an amendment.
+- A year has at most one unfiled report, which every change to its cards, rules or days redrafts. So a card that's loaded late goes on an amendment.
 - A rule change's reply lists each year that has a report and a day that the rule governs. The year's `unfiled` report has all that's due, whichever change caused it.
 - While a report is exported, changes to its year wait. They're drafted when it's filed or reopened. Reopen only a report that never went to the state, or its cards could be remitted again.
 - Reopening a draft gives it a new id, and adds nothing to `reopened`. Exports that were taken back before that record was kept aren't in it.
@@ -33,6 +37,6 @@
 - A state holds at most 250,000 cards for one year, and a condition at most 2,000 bytes.
 - A state's writes take turns, and each copy of the server works on eight states at most. A write may take 10 minutes, including its wait. A copy of the server that freezes in the middle of one holds up that state's writes for as long.
 - A condition with an amount such as `5.00` is refused, since it could be meant as dollars.
-- Every account may read and change all cards, rules and reports. Only an admin manages accounts, or reopens a report, even one that isn't exported. A write that's waiting for its turn still runs if its token is replaced.
+- Every account may read and change all cards, rules, year ends and reports. Only an admin manages accounts, or reopens a report, even one that isn't exported. A write that's waiting for its turn still runs if its token is replaced.
 - Account 1 is the admin of ADMIN_TOKEN. A token that's made for it works beside that setting, and changing one doesn't end the other.
-- The idempotency-key header is ignored. An export, file or reopen that succeeded does no harm if it's repeated, however late. Nor does a repeated write to a card or a rule, unless that card or rule has been changed in between: then the last request wins.
+- The idempotency-key header is ignored. An export, file or reopen that succeeded does no harm if it's repeated, however late. Nor does a repeated write to a card, a rule or a year end, unless that has been changed in between: then the last request wins.
