@@ -132,6 +132,17 @@ pub fn rules_to_change(locked: LockedState) -> sql.Writable<Rules, sql.Everyone>
   Rules.rows().where("state = {locked.code}")
 }
 
+pub type YearEnds {}
+
+YearEnds is tables.Shared {
+  name = "year_end"
+  fixed = ["state", "from_year"]
+}
+
+pub fn year_ends(state: Str) -> sql.Rows<YearEnds> {
+  YearEnds.rows().where("state = {state}").read_only()
+}
+
 // These four can only be read here. drafting.stet changes them, a whole year at a time.
 pub type Reports {}
 Reports is tables.Shared { name = "report" }

@@ -143,5 +143,15 @@ pub Migrations is db.Schema {
           or exists (select 1 from reopening where reopening.id = old.id)
         """,
     ),
+    db.step(
+      "create_year_end",
+      """
+        create table year_end (
+          state text not null references state,
+          from_year bigint not null check (from_year between 1900 and 2100),
+          end_month bigint not null check (end_month between 1 and 12),
+          primary key (state, from_year))
+        """,
+    ),
   ]
 }

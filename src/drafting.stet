@@ -1,11 +1,12 @@
 // Loads, changes and saves a filing year's ledger. Nothing else writes reports or their lines.
 import error
 import sql { Row }
-import time { Date, Year }
+import time { Date, Month, Year }
 import server/db { Tx }
 import server/db_group
 import server/http
 import ./access { LockedState }
+import ./calendar { Calendar, days_of }
 import ./card { Card }
 import ./condition
 import ./ledger { Change, Ledger, apply }
@@ -182,4 +183,11 @@ fn load_rulebook(edit tx: Tx, state: Str) -> Rulebook {
   }
 
   rules
+}
+
+data SavedYearEnd is Row { from_year: Year, end_month: Month }
+
+pub fn load_calendar(edit tx: Tx, state: Str) -> Calendar {
+  saved = tx.all<SavedYearEnd>("select * from {access.year_ends(state)}")
+  Map.of(saved, year_end => (year_end.from_year, year_end.end_month))
 }

@@ -19,6 +19,7 @@ import ./drafting
 import ./reports
 import ./rules
 import ./states
+import ./year_ends
 
 // A year is only saved by `drafting.update`, so every change keeps the rules of `ledger.apply`.
 // Each function that calls it claims which change it makes.
@@ -75,6 +76,7 @@ fn add_routes(edit router: http.Router<Text>) {
   states.add_routes(edit router)
   cards.add_routes(edit router)
   rules.add_routes(edit router)
+  year_ends.add_routes(edit router)
   reports.add_routes(edit router)
   router.health("/healthz", () => true)
 }

@@ -56,7 +56,7 @@ test "a stranger can use no route" {
   with_server(() => {
     for path in [
       "/states/DE/cards", "/states/DE/rules", "/states/DE/years/2024", "/reports", "/reports/1",
-      "/reports/1/lines",
+      "/reports/1/lines", "/states/DE/year-ends",
     ] {
       expect anonymous().get(path).status() == 401
     }
@@ -710,6 +710,52 @@ test "each card is remitted once, under the first of all the ways to spell it" {
     expect admin().get("/reports/{id}").int_at("total_cents") == first.keys().sum(v => v + 1)
     _ = export_and_file(id)
     expect load(cards).int_at("already_loaded") == cards.size and drafts().is_empty()
+  })
+}
+
+// ## Each state's own filing year
+
+fn set_year_end(from_year: Int, end_month: Int) {
+  write_directly("insert into year_end values ('DE', {from_year}, {end_month})")
+}
+
+fn year_ends_of(state: Str = "DE") -> Text {
+  admin().get("/states/{state}/year-ends").json_at("items")
+}
+
+// `at` is the path to a year in the reply, with its final dot.
+fn days_in(reply: Reply, at: Str = "") -> Text {
+  "{reply.text_at("{at}first_day")} to {reply.text_at("{at}last_day")}"
+}
+
+fn days_of_year(year: Int, state: Str = "DE") -> Text {
+  days_in(admin().get("/states/{state}/years/{year}"))
+}
+
+test "a state's year ends are listed in order, and give each of its years its days" {
+  with_server(() => {
+    set_year_end(2027, 12)
+    set_year_end(2020, 6)
+    expect year_ends_of() == `[{"from_year":2020,"end_month":6},{"from_year":2027,"end_month":12}]`
+    expect year_ends_of("NY") == "[]" and admin().get("/states/XX/year-ends").status() == 404
+
+    expect days_of_year(0) == "0000-01-01 to 0000-12-31"
+    expect days_of_year(2019) == "2019-01-01 to 2019-12-31"
+    expect days_of_year(2020) == "2020-01-01 to 2020-06-30"
+    expect days_of_year(2027) == "2026-07-01 to 2027-12-31"
+    expect days_of_year(2024, "NY") == "2024-01-01 to 2024-12-31"
+  })
+}
+
+test "every reply that shows a year has its days" {
+  with_server(() => {
+    set_year_end(2020, 6)
+    days = "2023-07-01 to 2024-06-30"
+    expect days_in(admin().post("/states/DE/years/2024/draft", "")) == days
+    expect days_in(save_rule("2024-01-01", "true"), "years.0.") == days
+    expect days_in(admin().delete("/states/DE/rules/2024-01-01"), "years.0.") == days
+    expect days_in(act("reopen", draft(2024))) == days
+    expect days_in(export_and_file(draft(2024))) == days
   })
 }
 

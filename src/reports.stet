@@ -10,6 +10,7 @@ import server/owned
 import server/sheets
 import server/verbs { Verbs }
 import ./access { LockedState }
+import ./calendar { days_of }
 import ./drafting
 import ./ledger { Reopening, Status }
 
@@ -123,6 +124,8 @@ fn list_lines(
 // `unfiled` is the year's draft or exported report. It's none if there's nothing left to file.
 pub data YearView {
   year: Year,
+  first_day: Date,
+  last_day: Date,
   unfiled: ReportView?,
   owed_again: List<Text>,
   reopened: List<Reopening>,
@@ -139,7 +142,9 @@ pub fn view_year(edit tx: Tx, state: Str, year: Year) -> YearView {
     "select * from {access.reopenings()} where state = {state} and year = {year} order by number"
   )
 
-  YearView { year, unfiled, owed_again: drafting.owed_again(edit tx, state, year), reopened }
+  days = days_of(drafting.load_calendar(edit tx, state), year)
+  owed_again = drafting.owed_again(edit tx, state, year)
+  YearView { year, first_day: days.first, last_day: days.last, unfiled, owed_again, reopened }
 }
 
 fn show_year(_: SignedIn<Text>, edit tx: Tx, state: Str, year: Year) -> YearView {
