@@ -1,4 +1,4 @@
-// Staff load each state's dormant cards. A card's filing year is the year that it went dormant.
+// Staff load each state's dormant cards. A card's filing year has the day that it went dormant.
 import error
 import json { Json }
 import sql { Row }
@@ -8,6 +8,7 @@ import server/http { SignedIn }
 import server/owned
 import server/verbs { Verbs }
 import ./access { LockedState }
+import ./calendar { year_of }
 import ./card { Card, CardNumber, Cents, Day, key_of }
 import ./drafting
 import ./ledger { Status }
@@ -52,7 +53,7 @@ type Batch = List<SentCard> where it.size <= 10_000, "must have at most 10,000 c
 
 data NewCards is Json { cards: Batch }
 data Loaded is Json { added: Int, already_loaded: Int }
-data CardInState is Row { state: Text, card: Card }
+data CardInState is Row { state: Text, year: Year, card: Card }
 
 // Loads all of the cards or none. A card that's already there is skipped if nothing but its
 // spelling differs.
@@ -82,12 +83,17 @@ fn load_cards(_: SignedIn<Text>, state: Str, new: NewCards) -> Loaded {
 
 fn insert_cards(edit tx: Tx, locked: LockedState, cards: [Card]) -> Loaded {
   claim if succeeds and result.added > 0 {
-    after access.cards_to_change(changed) returned _ {
-      any drafting.redraft_years(_, redrafted, years) returned _ {
-        redrafted == changed and every card in cards { years.has(card.dormant_on.year) }
+    any drafting.load_calendar(_, state) returned calendar {
+      state == locked.code and after access.cards_to_change(changed) returned _ {
+        any drafting.redraft_years(_, redrafted, years) returned _ {
+          redrafted == changed
+            and every card in cards { years.has(year_of(calendar, card.dormant_on)) }
+        }
       }
     }
   }
+
+  calendar = drafting.load_calendar(edit tx, locked.code)
 
   // The index skips a card that's earlier in the batch, or that another state is loading now. It
   // wouldn't skip one that's only stored as an old duplicate, so look first.
@@ -95,11 +101,11 @@ fn insert_cards(edit tx: Tx, locked: LockedState, cards: [Card]) -> Loaded {
   rows = cards
     .filter(card => not stored.has(key_of(card.number)))
     .sorted_by(card => key_of(card.number))  // So that two states' loads can't deadlock.
-    .map(card => CardInState { state: locked.code, card })
+    .map(card => CardInState { state: locked.code, year: year_of(calendar, card.dormant_on), card })
   added = tx.insert_all(access.cards_to_change(locked), rows, on_conflict: "do nothing")
   if added < cards.size { check_stored_as_sent(edit tx, locked, cards) }
   if added > 0 {
-    years = Set.of(cards.map(card => card.dormant_on.year))
+    years = Set.of(cards.map(card => year_of(calendar, card.dormant_on)))
     check_quota(edit tx, locked, years.keys())
     drafting.redraft_years(edit tx, locked, years)
   }
@@ -179,9 +185,11 @@ fn remove_card(_: SignedIn<Text>, state: Str, number: CardNumber) {
 fn delete_card(edit tx: Tx, locked: LockedState, number: CardNumber) {
   claim if succeeds {
     last find_card(_, locked.code, number) returned card
-      and after access.cards_to_change(changed) returned _ {
-        any drafting.redraft_years(_, redrafted, years) returned _ {
-          redrafted == changed and years.has(card.dormant_on.year)
+      and any drafting.load_calendar(_, state) returned calendar {
+        state == locked.code and after access.cards_to_change(changed) returned _ {
+          any drafting.redraft_years(_, redrafted, years) returned _ {
+            redrafted == changed and years.has(year_of(calendar, card.dormant_on))
+          }
         }
       }
   }
@@ -197,8 +205,9 @@ fn delete_card(edit tx: Tx, locked: LockedState, number: CardNumber) {
     fail error.conflict("That card is on an exported or filed report.", code: "card_reported")
   }
 
+  year = year_of(drafting.load_calendar(edit tx, locked.code), card.dormant_on)
   tx.must_change("delete from {access.cards_to_change(locked)} where number = {number}")
-  drafting.redraft_years(edit tx, locked, Set.of([card.dormant_on.year]))
+  drafting.redraft_years(edit tx, locked, Set.of([year]))
 }
 
 fn find_card(edit tx: Tx, state: Str, number: CardNumber) -> Card {

@@ -153,5 +153,8 @@ pub Migrations is db.Schema {
           primary key (state, from_year))
         """,
     ),
+    // A card's year now follows its state's year ends, so the server sets it. `remittance` still
+    // refers to it, so a card can't be on another year's report, or leave the year of its own.
+    db.step("set_card_year", "alter table card alter column year drop expression"),
   ]
 }

@@ -110,17 +110,23 @@ pub fn file(edit tx: Tx, locked: LockedState, year: Year, id: Int, account_id: I
 pub fn redraft_reached(edit tx: Tx, locked: LockedState, effective_on: Date) -> List<Year> {
   claim if succeeds {
     any load_rulebook(_, state) returned rules {
-      state == locked.code
-        and last years_with_reports(_, locked) returned years
-        and every year in years {
-          if rulebook.reaches(rules, effective_on, year) { redraft(_, locked, year) returned _ }
-        }
+      any load_calendar(_, calendar_state) returned calendar {
+        state == locked.code
+          and calendar_state == locked.code
+          and last years_with_reports(_, locked) returned years
+          and every year in years {
+            if rulebook.reaches(rules, effective_on, days_of(calendar, year)) {
+              redraft(_, locked, year) returned _
+            }
+          }
+      }
     }
   }
 
   rules = load_rulebook(edit tx, locked.code)
-  reached =
-    years_with_reports(edit tx, locked).filter(year => rulebook.reaches(rules, effective_on, year))
+  calendar = load_calendar(edit tx, locked.code)
+  reached = years_with_reports(edit tx, locked)
+    .filter(year => rulebook.reaches(rules, effective_on, days_of(calendar, year)))
   for at, year in reached {
     invariant every done in reached[..at] { redraft(_, locked, done) returned _ }
 
@@ -153,7 +159,18 @@ fn years_with_reports(edit tx: Tx, locked: LockedState) -> List<Year> {
 }
 
 fn load_cards(edit tx: Tx, state: Str, year: Year) -> List<Card> {
-  tx.all<Card>("select * from {access.cards(state)} where year = {year}")
+  claim if succeeds {
+    last load_calendar(_, state) returned calendar
+      and every card in result { days_of(calendar, year).has(card.dormant_on) }
+  }
+
+  days = days_of(load_calendar(edit tx, state), year)
+  cards = tx.all<Card>("select * from {access.cards(state)} where year = {year}")
+  if not cards.all(card => days.has(card.dormant_on)) {
+    fail error.new(500, "a card is stored under a year that doesn't have its day")
+  }
+
+  cards
 }
 
 // The cards that a filed report claimed back, and that today's rules make reportable. No amendment

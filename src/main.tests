@@ -633,8 +633,8 @@ test "each list is the same a page at a time" {
 
 // ## One card under any spelling
 
-fn usual_card(number: Str, cents: Int) -> Text {
-  card(number, cents, "2024-03-01").replace("2015-01-01", "2019-03-01")
+fn usual_card(number: Str, cents: Int, dormant_on: Str = "2024-03-01") -> Text {
+  card(number, cents, dormant_on).replace("2015-01-01", "2019-03-01")
 }
 
 fn card_numbers(state: Str = "DE") -> List<Text> {
@@ -756,6 +756,67 @@ test "every reply that shows a year has its days" {
     expect days_in(admin().delete("/states/DE/rules/2024-01-01"), "years.0.") == days
     expect days_in(act("reopen", draft(2024))) == days
     expect days_in(export_and_file(draft(2024))) == days
+  })
+}
+
+// Delaware's years end in June, and it has a card on each side of 2024's first day and of its last.
+fn load_june_years() {
+  set_year_end(2020, 6)
+  _ = load([
+    usual_card("A", 100, "2023-06-30"),
+    usual_card("B", 200, "2023-07-01"),
+    usual_card("C", 400, "2024-06-30"),
+    usual_card("D", 800, "2024-07-01"),
+  ])
+}
+
+fn years_in(reply: Reply) -> List<Int> {
+  List.filled_by(reply.int_at("years.size"), i => reply.int_at("years.{i}.year"))
+}
+
+test "a report has the cards that went dormant in its own state's year" {
+  with_server(() => {
+    load_june_years()
+    id = draft(2024)
+    expect days_of_year(2024) == "2023-07-01 to 2024-06-30" and summary(id) == "B 200, C 400 = 600"
+    expect act("export", id).body.contains("\r\nDE,2024,0,reportable,B,2023-07-01,200\r\n")
+
+    _ = load([usual_card("N", 1, "2024-07-01")], "NY")
+    expect summary(draft(2024, "NY")) == "N 1 = 1"
+  })
+}
+
+test "rules, late cards and what's owed again follow the state's years" {
+  with_server(() => {
+    load_june_years()
+    for year in 2023..=2025 { _ = export_and_file(draft(year)) }
+    expect years_in(save_rule("2024-07-01", "true")) == [2025]
+    expect years_in(save_rule("2023-07-01", "balance_cents < 300")) == [2024]
+    expect drafts() == ["DE 2024 #1: B -200 = -200", "DE 2025 #1: D -800 = -800"]
+
+    _ = load([usual_card("E", 1600, "2023-12-31"), usual_card("F", 3200, "2023-12-31")])
+    expect admin().delete("/states/DE/cards/F").status() == 204
+    amended = admin().get("/states/DE/years/2024")
+    expect amended.int_at("unfiled.total_cents") == 1400
+    expect admin().get("/states/DE/years/2023").json_at("unfiled") == "null"
+
+    _ = export_and_file(amended.int_at("unfiled.id"))
+    expect years_in(admin().delete("/states/DE/rules/2023-07-01")) == [2024]
+    expect admin().get("/states/DE/years/2024").json_at("owed_again") == `["B"]`
+  })
+}
+
+test "a year that ends in February has its leap day, and the next begins on March 1 in UTC" {
+  with_server(() => {
+    set_year_end(2020, 2)
+    _ = load([usual_card("A", 100, "2024-02-29"), usual_card("B", 200, "2024-03-01")])
+    expect days_of_year(2024) == "2023-03-01 to 2024-02-29"
+    expect summary(draft(2024)) == "A 100 = 100" and summary(draft(2025)) == "B 200 = 200"
+
+    move_clock(-(24h * 365 + 9h + 10m))  // It's now ten minutes before 2026-03-01.
+    expect admin().post("/states/DE/years/2027/draft", "").status() == 400
+    move_clock(10m)
+    expect admin().post("/states/DE/years/2027/draft", "").status() == 200
   })
 }
 
@@ -1015,8 +1076,8 @@ test "the database refuses a second spelling of a card, in any state" {
     _ = load([usual_card("12", 500)])
     (number, state) = (each("1-2", "0-012"), each("DE", "NY"))
     expect write_directly("""
-      insert into card (number, state, balance_cents, is_promotional, issued_on, dormant_on)
-      values ({number}, {state}, 500, false, '2019-03-01', '2024-03-01')
+      insert into card (number, state, balance_cents, is_promotional, issued_on, dormant_on, year)
+      values ({number}, {state}, 500, false, '2019-03-01', '2024-03-01', 2024)
       """) fails error.Error { status: 409, .. }
   })
 }
@@ -1045,6 +1106,21 @@ test "the database refuses to change or remove the record of a reopening" {
 
     expect write_directly("delete from reopening") fails error.Error { status: 500, .. }
     expect reopened_in(2024) == "[{reopening(id, 0, "2027-03-01")}]"
+  })
+}
+
+test "the database keeps a card in the year of its report" {
+  with_server(() => {
+    refund_a_card()
+    expect write_directly("update card set year = 2023") fails error.Error { status: 409, .. }
+  })
+}
+
+test "a card that's stored under the wrong year goes on no report" {
+  with_server(() => {
+    _ = load([usual_card("A", 500)])
+    write_directly("update card set year = 2023")
+    expect admin().post("/states/DE/years/2023/draft", "").status() == 500
   })
 }
 

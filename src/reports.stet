@@ -154,7 +154,8 @@ fn show_year(_: SignedIn<Text>, edit tx: Tx, state: Str, year: Year) -> YearView
 
 fn draft_year(_: SignedIn<Text>, state: Str, year: Year) -> YearView {
   access.change_state(state, (tx, locked) => {
-    if year > time.date(Clock.now()).year { fail error.bad_request("That year hasn't begun.") }
+    days = days_of(drafting.load_calendar(edit tx, state), year)
+    if days.first > time.date(Clock.now()) { fail error.bad_request("That year hasn't begun.") }
 
     drafting.redraft(edit tx, locked, year)
     view_year(edit tx, state, year)

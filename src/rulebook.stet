@@ -1,5 +1,6 @@
 // Which of a state's rules governs a card, and whether that makes it exempt.
-import time { Date, Year }
+import time { Date }
+import ./calendar { Days }
 import ./card { Card }
 import ./condition { Condition }
 import ./ledger { Verdict, Verdicts }
@@ -78,11 +79,11 @@ fn governing_date(rules: Rulebook, day: Date) -> Date? {
 
 // A rule reaches each year in which it governs a day. It needn't be in `rules`, since it may have
 // just been withdrawn.
-pub fn reaches(rules: Rulebook, effective_on: Date, year: Year) -> Bool {
-  claim result == (any day: Date { day.year == year and governs(rules, effective_on, day) })
+pub fn reaches(rules: Rulebook, effective_on: Date, year: Days) -> Bool {
+  claim result == (any day: Date { year.has(day) and governs(rules, effective_on, day) })
 
-  first_day = max(effective_on, Date { year, month: 1, day: 1 })
-  first_day.year == year and not rules.any((other, _) => effective_on < other <= first_day)
+  first_day = max(effective_on, year.first)
+  first_day <= year.last and not rules.any((other, _) => effective_on < other <= first_day)
 }
 
 // Say that the rule of one date is saved, replaced or withdrawn.
@@ -94,8 +95,10 @@ pub proof fn a_change_stays_in_reach(was: Rulebook, now: Rulebook, effective_on:
   // It doesn't touch a card that went dormant before that date.
   claim if card.dormant_on < effective_on { exempts(now, card) == exempts(was, card) }
 
-  // Any card that it does touch is in a year that it reaches.
-  claim if exempts(now, card) != exempts(was, card) {
-    reaches(now, effective_on, card.dormant_on.year)
+  // Any card that it does touch is in a year that it reaches, whatever that year's days are.
+  claim every year: Days {
+    if year.has(card.dormant_on) and exempts(now, card) != exempts(was, card) {
+      reaches(now, effective_on, year)
+    }
   }
 }

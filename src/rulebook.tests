@@ -1,3 +1,6 @@
+import time { Year }
+import ./calendar { days_of }
+
 fn day(text: Str) -> Date { Date.parse(text) else panic("not a date") }
 
 fn dormant_on(text: Str) -> Card {
@@ -24,10 +27,21 @@ test "a rule reaches from its own year to the next rule's" {
   saved = ["9999-12-31", "2025-07-01", "2020-01-01", "2022-12-31"]
   rules = Map.of(saved, date => (day(date), condition.parse("true")))
   years: List<Year> = [0, 2021, 2022, 2023, 2024, 2025, 2026, 9999]
-  expect years.filter(year => reaches(rules, day("2022-12-31"), year)) == [2022, 2023, 2024, 2025]
-  expect years.filter(year => reaches(rules, day("2022-12-30"), year)) == [2022]
-  expect years.filter(year => reaches(rules, day("9999-12-31"), year)) == [9999]
-  expect years.filter(year => reaches(Map(), day("2026-01-01"), year)) == [2026, 9999]
+  expect years.filter(year => reaches(rules, day("2022-12-31"), days_of(Map(), year)))
+    == [2022, 2023, 2024, 2025]
+  expect years.filter(year => reaches(rules, day("2022-12-30"), days_of(Map(), year))) == [2022]
+  expect years.filter(year => reaches(rules, day("9999-12-31"), days_of(Map(), year))) == [9999]
+  expect years.filter(year => reaches(Map(), day("2026-01-01"), days_of(Map(), year)))
+    == [2026, 9999]
+}
+
+test "a rule reaches a year by that year's own days" {
+  rules = Map.of(["2023-07-01", "2024-07-01"], date => (day(date), condition.parse("true")))
+  june: calendar.Calendar = Map.of_pairs([(2020, 6)])
+  years: List<Year> = [2022, 2023, 2024, 2025, 9999]
+  expect years.filter(year => reaches(rules, day("2023-06-30"), days_of(june, year))) == [2023]
+  expect years.filter(year => reaches(rules, day("2023-07-01"), days_of(june, year))) == [2024]
+  expect not years.any(year => reaches(rules, day("9999-07-01"), days_of(june, year)))
 }
 
 test "each card's verdict has its own balance" {
