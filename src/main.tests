@@ -56,7 +56,7 @@ test "a stranger can use no route" {
   with_server(() => {
     for path in [
       "/states/DE/cards", "/states/DE/rules", "/states/DE/years/2024", "/reports", "/reports/1",
-      "/reports/1/lines", "/states/DE/year-ends",
+      "/reports/1/lines", "/states/DE/year-ends", "/states/DE/years",
     ] {
       expect anonymous().get(path).status() == 401
     }
@@ -610,7 +610,11 @@ test "each list is the same a page at a time" {
     _ = save_rule("2020-01-01", "false")
     _ = load([card("A1", 400, "2024-07-01"), card("C", 400, "2024-07-01")])
     _ = draft(2023, "NY")
+    for year in [2022, 2026] { _ = draft(year) }
+    for from_year in 2030..=2032 { set_year_end(from_year, 6) }
     for list in [
+      "/states/DE/year-ends?",
+      "/states/DE/years?",
       "/states/DE/cards?",
       "/states/DE/rules?include_ended=true&",
       "/reports?",
@@ -774,11 +778,36 @@ fn years_in(reply: Reply) -> List<Int> {
   List.filled_by(reply.int_at("years.size"), i => reply.int_at("years.{i}.year"))
 }
 
+// Each listed year, with its number of cards and its status.
+fn listed_years(state: Str = "DE") -> List<Text> {
+  page = admin().get("/states/{state}/years")
+  List.filled_by(page.int_at("items.size"), i => {
+    (year, cards) = (page.int_at("items.{i}.year"), page.int_at("items.{i}.cards"))
+    "{year}: {cards} {page.text_at("items.{i}.status")}"
+  })
+}
+
+test "a state lists each year that has a card, exempt or not, or a report" {
+  with_server(() => {
+    expect listed_years().is_empty() and admin().get("/states/XX/years").status() == 404
+    _ = save_rule("2020-01-01", "true")
+    load_june_years()
+    _ = act("export", draft(2021))
+    _ = draft(2022, "NY")
+    expect listed_years()
+      == ["2021: 0 exported", "2023: 1 undrafted", "2024: 2 undrafted", "2025: 1 undrafted"]
+    expect listed_years("NY") == ["2022: 0 draft"]
+    expect admin().get("/states/DE/years").json_at("items.0")
+      == `{"year":2021,"first_day":"2020-07-01","last_day":"2021-06-30","cards":0,"status":"exported"}`
+  })
+}
+
 test "a report has the cards that went dormant in its own state's year" {
   with_server(() => {
     load_june_years()
     id = draft(2024)
     expect days_of_year(2024) == "2023-07-01 to 2024-06-30" and summary(id) == "B 200, C 400 = 600"
+    expect listed_years() == ["2023: 1 undrafted", "2024: 2 draft", "2025: 1 undrafted"]
     expect act("export", id).body.contains("\r\nDE,2024,0,reportable,B,2023-07-01,200\r\n")
 
     _ = load([usual_card("N", 1, "2024-07-01")], "NY")
@@ -803,6 +832,7 @@ test "rules, late cards and what's owed again follow the state's years" {
     _ = export_and_file(amended.int_at("unfiled.id"))
     expect years_in(admin().delete("/states/DE/rules/2023-07-01")) == [2024]
     expect admin().get("/states/DE/years/2024").json_at("owed_again") == `["B"]`
+    expect listed_years() == ["2023: 1 filed", "2024: 3 filed", "2025: 1 draft"]
   })
 }
 

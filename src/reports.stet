@@ -19,6 +19,7 @@ pub fn add_routes(edit router: http.Router<Text>) {
   router.query("GET /reports/:id", show_report)
   router.query("GET /reports/:id/lines", list_lines)
   router.with(drafting.route_limits(), group => {
+    group.query("GET /states/:state/years", list_years)
     group.query("GET /states/:state/years/:year", show_year)
     group.write("POST /states/:state/years/:year/draft", draft_year)
     add_export_route(edit group)
@@ -150,6 +151,49 @@ pub fn view_year(edit tx: Tx, state: Str, year: Year) -> YearView {
 fn show_year(_: SignedIn<Text>, edit tx: Tx, state: Str, year: Year) -> YearView {
   access.require_state(edit tx, state)
   view_year(edit tx, state, year)
+}
+
+// That of the year's latest report, if it has one.
+type YearStatus = undrafted | draft | exported | filed
+YearStatus is Json
+YearStatus is Row
+
+data YearCount is Row { year: Year, cards: Int, status: YearStatus }
+
+data YearSummary is Json {
+  year: Year,
+  first_day: Date,
+  last_day: Date,
+  cards: Int,
+  status: YearStatus,
+}
+
+// Lists each year that has a card or a report, so that no card is forgotten.
+fn list_years(
+  _: SignedIn<Text>,
+  edit tx: Tx,
+  state: Str,
+  paging: owned.Wanted<1000>,
+) -> Page<YearSummary> {
+  access.require_state(edit tx, state)
+  counts: sql.Rows<YearCount> = """
+    select year, coalesce(counted.cards, 0) as cards, coalesce(latest.status, 'undrafted') as status
+    from (select year, count(*) as cards from {access.cards(state)} group by year) counted
+    full join (
+      select distinct on (year) year, status from {access.reports()} where state = {state}
+      order by year, number desc
+    ) latest using (year)
+    """
+
+  page = tx.page<YearCount>(counts, "year", paging.page())
+  calendar = drafting.load_calendar(edit tx, state)
+  items = page.items.map(count => {
+    YearCount { year, cards, status } = count
+    days = days_of(calendar, year)
+    YearSummary { year, first_day: days.first, last_day: days.last, cards, status }
+  })
+
+  Page { items, next: page.next }
 }
 
 fn draft_year(_: SignedIn<Text>, state: Str, year: Year) -> YearView {
