@@ -69,9 +69,9 @@ pub fn require_state(edit tx: Tx, code: Str) {
   _ = error.found(tx.one<Text>("select code from {states()} where code = {code}"))
 }
 
-// A draft depends on its state's cards, rules and earlier reports. Changing any of those takes one
-// of these, so a state's writes take turns, and what one of them has read stays true until it
-// commits.
+// A draft depends on its state's cards, rules, year ends and earlier reports. Changing any of those
+// takes one of these, so a state's writes take turns, and what one of them has read stays true
+// until it commits.
 pub check LockedState { pub code: Text }
 
 // Half of the database's connections, so that the rest are free for reads.
@@ -100,7 +100,7 @@ fn lock_state(edit tx: Tx, code: Str) -> LockedState {
 
 pub type Cards {}
 
-// A card is never updated, since a filed report's export shows its details.
+// Only a card's year is ever updated, since a filed report's export shows its details.
 Cards is tables.Shared {
   name = "card"
   fixed = [
@@ -141,6 +141,10 @@ YearEnds is tables.Shared {
 
 pub fn year_ends(state: Str) -> sql.Rows<YearEnds> {
   YearEnds.rows().where("state = {state}").read_only()
+}
+
+pub fn year_ends_to_change(locked: LockedState) -> sql.Writable<YearEnds, sql.Everyone> {
+  YearEnds.rows().where("state = {locked.code}")
 }
 
 // These four can only be read here. drafting.stet changes them, a whole year at a time.

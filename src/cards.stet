@@ -8,7 +8,7 @@ import server/http { SignedIn }
 import server/owned
 import server/verbs { Verbs }
 import ./access { LockedState }
-import ./calendar { year_of }
+import ./calendar { Calendar, days_of, year_of }
 import ./card { Card, CardNumber, Cents, Day, key_of }
 import ./drafting
 import ./ledger { Status }
@@ -173,6 +173,26 @@ fn check_quota(edit tx: Tx, locked: LockedState, years: [Year]) {
   if overfull is some(year) {
     fail error.conflict("The state would have over {most} cards in {year}.", code: "year_full")
   }
+}
+
+// Follows a change of year end, which moves a card by one year at most.
+pub fn move_cards(edit tx: Tx, locked: LockedState, was: Calendar, now: Calendar) {
+  for year in years_with_cards(edit tx, locked) {
+    days = days_of(now, year)
+    if days == days_of(was, year) { continue }
+
+    tx.execute("""
+      update {access.cards_to_change(locked)}
+      set year = case when dormant_on < {days.first} then year - 1 else year + 1 end
+      where year = {year} and dormant_on not between {days.first} and {days.last}
+      """)
+  }
+
+  check_quota(edit tx, locked, years_with_cards(edit tx, locked))
+}
+
+fn years_with_cards(edit tx: Tx, locked: LockedState) -> List<Year> {
+  tx.all<Year>("select distinct year from {access.cards(locked.code)} order by year")
 }
 
 fn remove_card(_: SignedIn<Text>, state: Str, number: CardNumber) {

@@ -150,7 +150,31 @@ pub fn redraft_years(edit tx: Tx, locked: LockedState, changed: Set<Year>) {
   }
 }
 
-// Whatever changes the cards or the rules of one of these years redrafts it in the same
+// Follows a change of year end, once its cards have moved. Returns the years that it redrafted.
+pub fn redraft_moved(edit tx: Tx, locked: LockedState, was: Calendar, now: Calendar) -> List<Year> {
+  claim if succeeds {
+    last years_with_reports(_, locked) returned years and every year in years {
+      if days_of(was, year) != days_of(now, year) { redraft(_, locked, year) returned _ }
+    }
+  }
+
+  moved =
+    years_with_reports(edit tx, locked).filter(year => days_of(was, year) != days_of(now, year))
+
+  // The database only lets a card be on one draft, so it has to leave its old one first. One change
+  // moves all of its cards the same way.
+  takes_from_next = moved.any(year => days_of(now, year).last > days_of(was, year).last)
+  in_order = if takes_from_next { moved.reversed() } else { copy moved }
+  for at, year in in_order {
+    invariant every done in in_order[..at] { redraft(_, locked, done) returned _ }
+
+    redraft(edit tx, locked, year)
+  }
+
+  moved
+}
+
+// Whatever changes the cards, the rules or the days of one of these years redrafts it in the same
 // transaction, so a draft is never out of date. Any other year has nothing to amend yet.
 fn years_with_reports(edit tx: Tx, locked: LockedState) -> List<Year> {
   tx.all<Year>(

@@ -50,7 +50,15 @@ claim never uses reports.to_sheet except [reports.hold_and_download]
 
 // Each of these claims that it goes on to redraft the years that it reaches.
 claim never uses access.rules_to_change except [rules.put_rule, rules.drop_rule]
-claim never uses access.cards_to_change except [cards.insert_cards, cards.delete_card]
+
+claim never uses access.cards_to_change except [
+  cards.insert_cards,
+  cards.delete_card,
+  cards.move_cards,
+]
+
+claim never uses cards.move_cards except [year_ends.move_years]
+claim never uses access.year_ends_to_change except [year_ends.put_year_end, year_ends.drop_year_end]
 
 // No other statement writes.
 claim never uses Db.write except [
@@ -60,6 +68,8 @@ claim never uses Db.write except [
   cards.delete_card,
   rules.put_rule,
   rules.drop_rule,
+  year_ends.put_year_end,
+  year_ends.drop_year_end,
   drafting.update,
 ]
 
@@ -69,7 +79,7 @@ fn add_routes(edit router: http.Router<Text>) {
     route.entry is :credential | :staff or route.text.ends_with(" /healthz")
   }
 
-  // Every write to cards, rules and reports is safe to repeat as it is.
+  // Every write to cards, rules, year ends and reports is safe to repeat as it is.
   router.ignore_idempotency_keys()
 
   accounts.add_routes(edit router)

@@ -70,6 +70,8 @@ test "a stranger can use no route" {
 
     expect anonymous().put("/states/DE/rules/2024-01-01", "").status() == 401
     expect anonymous().delete("/states/DE/rules/2024-01-01").status() == 401
+    expect anonymous().put("/states/DE/year-ends/2024", "").status() == 401
+    expect anonymous().delete("/states/DE/year-ends/2024").status() == 401
     expect anonymous().delete("/states/DE/cards/A").status() == 401
   })
 }
@@ -719,8 +721,18 @@ test "each card is remitted once, under the first of all the ways to spell it" {
 
 // ## Each state's own filing year
 
+fn save_year_end(from_year: Int, end_month: Int, state: Str = "DE") -> Reply {
+  body = json.object().put("end_month", end_month).finish()
+  admin().put("/states/{state}/year-ends/{from_year}", body)
+}
+
+fn withdraw_year_end(from_year: Int, state: Str = "DE") -> Reply {
+  admin().delete("/states/{state}/year-ends/{from_year}")
+}
+
+// For a year end that changes no year that has a report.
 fn set_year_end(from_year: Int, end_month: Int) {
-  write_directly("insert into year_end values ('DE', {from_year}, {end_month})")
+  expect save_year_end(from_year, end_month).json_at("years") == "[]"
 }
 
 fn year_ends_of(state: Str = "DE") -> Text {
@@ -847,6 +859,141 @@ test "a year that ends in February has its leap day, and the next begins on Marc
     expect admin().post("/states/DE/years/2027/draft", "").status() == 400
     move_clock(10m)
     expect admin().post("/states/DE/years/2027/draft", "").status() == 200
+  })
+}
+
+test "any account saves, replaces and withdraws a year end" {
+  with_server(() => {
+    (ann, path) = (add_staff("ann"), "/states/DE/year-ends/{each(1900, 2100)}")
+    expect ann.put(path, `{"end_month":6}`).int_at("year_end.end_month") == 6
+    replaced = ann.put(path, `{"end_month":1}`)
+    expect replaced.int_at("year_end.end_month") == 1
+    expect year_ends_of() == "[{replaced.json_at("year_end")}]"
+
+    expect ann.delete(path.replace("DE", "NY")).status() == 404
+    expect ann.delete(path).body == replaced.body and year_ends_of() == "[]"
+  })
+}
+
+test "a bad year end is refused" {
+  with_server(() => {
+    bodies = ["0", "13", `"6"`, "6.5", "null"].map(month => "\{\"end_month\":{month}}")
+    for body in bodies + ["\{}"] {
+      refused = admin().put("/states/DE/year-ends/2020", body)
+      expect refused.status() == 400 and refused.text_at("field") == "end_month"
+    }
+
+    for (from_year, state) in [(1899, "DE"), (2101, "DE"), (2020, "XX")] {
+      expect save_year_end(from_year, 6, state).status() == 404
+      expect withdraw_year_end(from_year, state).status() == 404
+    }
+
+    expect year_ends_of() == "[]"
+  })
+}
+
+test "a change of year end moves cards between drafts, in either direction" {
+  with_server(() => {
+    _ = load([
+      usual_card("A", 100, "2024-03-01"),
+      usual_card("B", 200, "2024-09-01"),
+      usual_card("C", 400, "2025-03-01"),
+      usual_card("D", 800, "2023-09-01"),
+    ])
+    _ = load([usual_card("N", 1, "2024-09-01")], "NY")
+    ids = [draft(2023), draft(2024), draft(2025)]
+    calendar_years = drafts()
+    expect calendar_years
+      == ["DE 2023 #0: D 800 = 800", "DE 2024 #0: A 100, B 200 = 300", "DE 2025 #0: C 400 = 400"]
+
+    saved = save_year_end(2024, 6)
+    expect years_in(saved) == [2024, 2025] and listed_years("NY") == ["2024: 1 undrafted"]
+    expect days_in(saved, "years.0.") == "2024-01-01 to 2024-06-30"
+    expect days_in(saved, "years.1.") == "2024-07-01 to 2025-06-30"
+    expect summary(saved.int_at("years.0.unfiled.id")) == "A 100 = 100"
+    expect summary(saved.int_at("years.1.unfiled.id")) == "B 200, C 400 = 600"
+    expect ids.map(id => admin().get("/reports/{id}").status()) == [200, 404, 404]
+
+    reports = admin().get("/reports").body
+    expect years_in(save_year_end(2024, 6)).is_empty() and admin().get("/reports").body == reports
+    expect years_in(withdraw_year_end(2024)) == [2024, 2025] and drafts() == calendar_years
+    expect withdraw_year_end(2024).status() == 404
+  })
+}
+
+test "a draft whose days change keeps its id if it keeps its lines" {
+  with_server(() => {
+    _ = save_rule("2024-07-01", "true")
+    _ = load([usual_card("A", 100), usual_card("B", 200, "2024-09-01")])
+    id = draft(2024)
+    expect save_year_end(2024, 6).int_at("years.0.unfiled.id") == id
+    expect listed_years() == ["2024: 1 draft", "2025: 1 undrafted"]
+  })
+}
+
+test "a draft stays when a change of year end puts its year in the future" {
+  with_server(() => {
+    set_year_end(2020, 1)
+    _ = load([usual_card("A", 100, "2027-02-01")])
+    expect summary(draft(2028)) == "A 100 = 100"
+    id = withdraw_year_end(2020).int_at("years.0.unfiled.id")
+    expect summary(id) == " = 0" and listed_years() == ["2027: 1 undrafted", "2028: 0 draft"]
+    expect admin().post("/states/DE/years/2028/draft", "").status() == 400
+  })
+}
+
+fn is_refused_for(reply: Reply, year: Int) -> Bool {
+  reply.status() == 409 and reply.text_at("code") == "year_reported" and reply.contains(" {year},")
+}
+
+test "an exported year keeps its first and last day until it's reopened" {
+  with_server(() => {
+    _ = load([usual_card("A", 100, "2024-09-01")])
+    id = draft(2024)
+    _ = act("export", id)
+    expect is_refused_for(save_year_end(2024, 6), 2024) and year_ends_of() == "[]"
+    expect years_in(save_year_end(2024, 12)).is_empty()
+    expect is_refused_for(save_year_end(2023, 6), 2024)
+    expect save_year_end(2024, 6, "NY").status() == 200
+
+    _ = act("reopen", id)
+    saved = save_year_end(2024, 6)
+    expect summary(saved.int_at("years.0.unfiled.id")) == " = 0"
+    expect saved.json_at("years.0.reopened") == "[{reopening(id, 100, "2027-03-01")}]"
+    expect listed_years() == ["2024: 0 draft", "2025: 1 undrafted"]
+  })
+}
+
+test "a state moves its year end around the years that it has filed" {
+  with_server(() => {
+    _ = load([
+      usual_card("A", 100, "2024-09-01"),
+      usual_card("B", 200, "2025-03-01"),
+      usual_card("C", 400, "2025-09-01"),
+    ])
+    _ = export_and_file(draft(2024))
+    set_year_end(2025, 6)
+    expect summary(draft(2025)) == "B 200 = 200"
+    _ = export_and_file(draft(2026))
+    set_year_end(2027, 12)
+
+    for _ in 0..2 {
+      expect is_refused_for(withdraw_year_end(2025), 2026)
+      expect is_refused_for(save_year_end(2025, 3), 2026)
+      expect days_of_year(2025) == "2025-01-01 to 2025-06-30"
+      expect days_of_year(2027) == "2026-07-01 to 2027-12-31"
+      expect summaries(2025) == ["B 200 = 200"] and summaries(2026) == ["C 400 = 400"]
+      expect admin().get("/states/DE/years/2024").json_at("unfiled") == "null"
+      kill()
+      start([])
+    }
+  })
+}
+
+test "a refusal names the earliest reported year that would change, even if it has no cards" {
+  with_server(() => {
+    for year in [2026, 2024, 2022] { _ = export_and_file(draft(year)) }
+    expect is_refused_for(save_year_end(2023, 6), 2024)
   })
 }
 
@@ -1242,6 +1389,27 @@ test "a report that was already exported is reopened on the record" {
   })
 }
 
+// A is filed, and B is on an amendment.
+const old_calendar_year: Sql = """
+  insert into card (number, state, balance_cents, is_promotional, issued_on, dormant_on) values
+    ('A', 'DE', 100, false, '2019-03-01', '2024-09-01'),
+    ('B', 'DE', 200, false, '2019-03-01', '2024-10-01'),
+    ('C', 'DE', 400, false, '2019-03-01', '2025-09-01');
+  insert into report (state, year, number, status, reportable_cents, refund_cents, total_cents)
+    values ('DE', 2024, 0, 'filed', 100, 0, 100), ('DE', 2024, 1, 'draft', 200, 0, 200);
+  insert into remittance values ('A', 'DE', 2024, 0, 100), ('B', 'DE', 2024, 1, 200)
+  """
+
+test "a database from before year ends has calendar years, and its reports as they were" {
+  test_db.run(main, database.Migrations.steps[..12], inserts: [old_calendar_year], () => {
+    expect year_ends_of() == "[]" and days_of_year(2024) == "2024-01-01 to 2024-12-31"
+    expect is_refused_for(save_year_end(2024, 6), 2024)
+    set_year_end(2025, 6)
+    expect summary(1) == "A 100 = 100" and summary(2) == "B 200 = 200" and draft(2024) == 2
+    expect listed_years() == ["2024: 2 draft", "2026: 1 undrafted"]
+  })
+}
+
 // ## Generated requests
 
 // Staff share everything but the accounts, so a name only keeps one set-up's rows from clashing
@@ -1253,6 +1421,7 @@ fn set_up_staff(name: Str) -> Customer {
   _ = export_and_file(draft(2024, state))
   _ = act("export", save_rule("2024-01-01", "true", state).int_at("years.0.unfiled.id"))
   _ = draft(2023, state)
+  _ = save_year_end(2025, 6, state)
 
   spare = expiring(card("{state}-C", 100, "2023-07-01"), "2030-01-01")
   _ = load([spare], state)

@@ -1,15 +1,24 @@
 // Staff say in which month each state's filing years end.
+import error
 import json { Json }
 import sql { Row }
-import time { Month }
+import time { Month, Year }
 import server/db { Page, Tx }
 import server/http { SignedIn }
 import server/owned
 import server/verbs { Verbs }
-import ./access
+import ./access { LockedState }
+import ./calendar { Calendar, days_of }
+import ./cards
+import ./drafting
+import ./reports { YearView }
 
 pub fn add_routes(edit router: http.Router<Text>) {
   router.query("GET /states/:state/year-ends", list_year_ends)
+  router.with(drafting.route_limits(), group => {
+    group.write("PUT /states/:state/year-ends/:from_year", save_year_end)
+    group.write("DELETE /states/:state/year-ends/:from_year", withdraw_year_end)
+  })
 }
 
 type FromYear = Int where 1900 <= it <= 2100
@@ -24,4 +33,101 @@ fn list_year_ends(
 ) -> Page<YearEnd> {
   access.require_state(edit tx, state)
   tx.page<YearEnd>(access.year_ends(state), "from_year", paging.page())
+}
+
+data NewYearEnd is Json { end_month: Month }
+
+// `years` are the filing years whose days changed, of those that have a report.
+data YearEndChange is Json { year_end: YearEnd, years: List<YearView> }
+
+fn save_year_end(
+  _: SignedIn<Text>,
+  state: Str,
+  from_year: FromYear,
+  new: NewYearEnd,
+) -> YearEndChange {
+  year_end = YearEnd { from_year, end_month: new.end_month }
+  access.change_state(state, (tx, locked) => put_year_end(edit tx, locked, year_end))
+}
+
+// Replaces any year end that the state has from the same year.
+fn put_year_end(edit tx: Tx, locked: LockedState, year_end: YearEnd) -> YearEndChange {
+  claim before access.year_ends_to_change(changed) {
+    changed == locked and drafting.load_calendar(_, locked.code) returned _
+  }
+
+  claim if succeeds {
+    after access.year_ends_to_change(changed) returned _ { move_years(_, changed, _) returned _ }
+  }
+
+  was = drafting.load_calendar(edit tx, locked.code)
+  tx.execute("""
+    insert into {access.year_ends_to_change(locked)} (state, from_year, end_month)
+    values ({locked.code}, {year_end.from_year}, {year_end.end_month})
+    on conflict (state, from_year) do update set end_month = excluded.end_month
+    """)
+
+  YearEndChange { year_end, years: move_years(edit tx, locked, was) }
+}
+
+fn withdraw_year_end(_: SignedIn<Text>, state: Str, from_year: FromYear) -> YearEndChange {
+  access.change_state(state, (tx, locked) => drop_year_end(edit tx, locked, from_year))
+}
+
+// The year end before it, if there is one, governs its years again.
+fn drop_year_end(edit tx: Tx, locked: LockedState, from_year: FromYear) -> YearEndChange {
+  claim before access.year_ends_to_change(changed) {
+    changed == locked and drafting.load_calendar(_, locked.code) returned _
+  }
+
+  claim if succeeds {
+    after access.year_ends_to_change(changed) returned _ { move_years(_, changed, _) returned _ }
+  }
+
+  was = drafting.load_calendar(edit tx, locked.code)
+  year_end = error.found(
+    tx.execute_one<YearEnd>(
+      "delete from {access.year_ends_to_change(locked)} where from_year = {from_year} returning *"
+    )
+  )
+
+  YearEndChange { year_end, years: move_years(edit tx, locked, was) }
+}
+
+// Follows a change to the state's year ends, or fails, which undoes that change.
+fn move_years(edit tx: Tx, locked: LockedState, was: Calendar) -> List<YearView> {
+  // A year that the state may have a report of keeps its days, and every other draft follows its
+  // cards.
+  claim if succeeds {
+    any drafting.load_calendar(_, state) returned now {
+      state == locked.code
+        and last reported_years(_, locked) returned years
+        and (every year in years { days_of(was, year) == days_of(now, year) })
+        and cards.move_cards(_, locked, was, now) returned _
+        and drafting.redraft_moved(_, locked, was, now) returned _
+    }
+  }
+
+  claim before drafting.redraft_moved { cards.move_cards returned _ }
+
+  now = drafting.load_calendar(edit tx, locked.code)
+  for year in reported_years(edit tx, locked) {
+    if days_of(was, year) != days_of(now, year) {
+      fail error.conflict(
+        "That would change the days of {year}, which has an exported or filed report.",
+        code: "year_reported",
+      )
+    }
+  }
+
+  cards.move_cards(edit tx, locked, was, now)
+  moved = drafting.redraft_moved(edit tx, locked, was, now)
+  moved.map(year => reports.view_year(edit tx, locked.code, year))
+}
+
+fn reported_years(edit tx: Tx, locked: LockedState) -> List<Year> {
+  tx.all<Year>("""
+    select distinct year from {access.reports()}
+    where state = {locked.code} and status <> 'draft' order by year
+    """)
 }
