@@ -100,6 +100,8 @@ def no_write_holds_up_others_while_it_waits():
             dict(method="DELETE", path="/states/NY/cards/NONE", expected=404),
             dict(method="PUT", path="/states/NY/rules/2024-01-01", body={"exempt_if": "false"}),
             dict(method="DELETE", path="/states/NY/rules/2000-01-01", expected=404),
+            dict(method="PUT", path="/states/NY/year-ends/2030", body={"end_month": 6}),
+            dict(method="DELETE", path="/states/NY/year-ends/2000", expected=404),
             dict(method="POST", path="/states/NY/years/2024/draft"),
             dict(method="POST", path=f"{filed}/export"),
             dict(method="POST", path=f"{filed}/reopen", expected=409),
