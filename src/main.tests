@@ -1137,6 +1137,64 @@ test "when two states load one card at once, in any spellings, only one remits i
   })
 }
 
+test "an export that races a year end either keeps its year's days, or is refused" {
+  set_time_limit(5m)
+  with_server(() => {
+    _ = load([usual_card("A", 500), usual_card("B", 200, "2024-09-01")])
+    _ = draft(2025)
+    (reviewed, exports, reads) = (draft(2024), each(0, 1), each(0, 1))
+    statuses = simulate(only: [], () => tasks.map_index(2, i => {
+      if i == exports {
+        act("export", reviewed).status()
+      } else {
+        lag(reads)
+        save_year_end(2024, 6).status()
+      }
+    }))
+
+    if statuses[exports] == 200 {
+      expect statuses[1 - exports] == 409 and days_of_year(2024) == "2024-01-01 to 2024-12-31"
+      expect summaries(2024) == ["A 500, B 200 = 700"] and summaries(2025) == [" = 0"]
+    } else {
+      expect statuses[exports] == 404 and statuses[1 - exports] == 200
+      expect drafts() == ["DE 2024 #0: A 500 = 500", "DE 2025 #0: B 200 = 200"]
+    }
+  })
+}
+
+test "a card that's loaded as its year end changes is on its new year's draft" {
+  set_time_limit(5m)
+  with_server(() => {
+    for year in [2024, 2025] { _ = draft(year) }
+    loads = each(0, 1)
+    statuses = simulate(only: [], () => tasks.map_index(2, i => {
+      if i == loads {
+        load([usual_card("A", 500, "2024-09-01")]).status()
+      } else {
+        save_year_end(2024, 6).status()
+      }
+    }))
+
+    expect statuses == [200, 200] and drafts() == ["DE 2024 #0:  = 0", "DE 2025 #0: A 500 = 500"]
+  })
+}
+
+test "whatever fails, a year end is saved with its cards and drafts or not at all" {
+  set_time_limit(5m)
+  with_server(() => {
+    _ = load([usual_card("A", 500, "2024-09-01")])
+    for year in [2024, 2025] { _ = draft(year) }
+    was = (drafts(), listed_years())
+    _ = simulate(() => save_year_end(2024, 6))
+    expect becomes_true(5m, () => admin().get("/states").end is :status(200))
+
+    moved: (List<Text>, List<Text>) =
+      (["DE 2024 #0:  = 0", "DE 2025 #0: A 500 = 500"], ["2024: 0 draft", "2025: 1 draft"])
+    expect (drafts(), listed_years()) == if year_ends_of() == "[]" { was } else { moved }
+    expect save_year_end(2024, 6).status() == 200 and (drafts(), listed_years()) == moved
+  })
+}
+
 test "whatever fails, a rule is saved with its amendment or not at all" {
   set_time_limit(5m)
   with_server(() => {
