@@ -13,8 +13,8 @@ import server/scenarios {
 }
 import server/test_db
 import ./model {
-  Account, Action, Exemption, Filing, FilingYear, Model, ModelCard, ModelReport, Spelling, Start,
-  State, all_filings,
+  Account, Action, EndMonth, Exemption, Filing, FilingYear, Model, ModelCard, ModelReport, Spelling,
+  Start, State, all_filings,
 }
 
 with scenarios
@@ -1519,6 +1519,8 @@ fn perform(action: Action, clients: Map<Account, TestClient>) -> Reply {
   match action {
     :save(state, start, exemption) => save_rule(start.date, exemption.exempt_if, state.code)
     :withdraw(state, start) => admin().delete("/states/{state.code}/rules/{start.date}")
+    :save_year_end(from, month) => save_year_end(from.year.value, month.number, from.state.code)
+    :withdraw_year_end(from) => withdraw_year_end(from.year.value, from.state.code)
     :load(state, one, spelling) => load([json_of(one, spelling)], state.code)
     :remove(state, one, spelling) =>
       admin().delete("/states/{state.code}/cards/{one.number(spelling)}")
@@ -1547,12 +1549,12 @@ fn csv_of(report: ModelReport) -> Text {
 }
 
 // Checks what a successful action returned, against the model as the action left it.
-fn compare_reply(reply: Reply, action: Action, model: Model) {
+fn compare_reply(reply: Reply, action: Action, was: Model, model: Model) {
   match action {
-    :save(state, start, _) | :withdraw(state, start) => {
-      years = List.filled_by(reply.int_at("years.size"), i => reply.int_at("years.{i}.year"))
-      expect years == model.years_reached(state, start)
-    }
+    :save(state, start, _) | :withdraw(state, start) =>
+      expect years_in(reply) == model.years_reached(state, start)
+    :save_year_end(from, _) | :withdraw_year_end(from) =>
+      expect years_in(reply) == model.years_moved(was, from.state)
     :export(filing) => expect reply.body == csv_of(model.exported[filing])
     else => {}
   }
@@ -1579,8 +1581,11 @@ fn compare_reports(model: Model) -> Map<Int, ModelReport> {
     by_id[id] = ModelReport { ..report, status: "" }
   }
 
+  for state in State.all { expect listed_years(state.code) == model.listed_years(state) }
   for filing in all_filings() {
     year = admin().get(year_path(filing))
+    expect (year.text_at("first_day"), year.text_at("last_day"))
+      == model.days(filing.state, filing.year.value)
     expect year.json_at("owed_again") == json.encode(model.owed_again(filing))
 
     record = model.reopened.filter(entry => entry.filing == filing)
@@ -1625,10 +1630,11 @@ fn compare_with_model(set_up: [Action], actions: [Action]) {
 
     var reports = compare_reports(model)
     for action in actions {
+      earlier = copy model
       status = model.apply(action) else continue
       reply = perform(action, clients)
       expect reply.status() == status
-      if status == 200 { compare_reply(reply, action, model) }
+      if status == 200 { compare_reply(reply, action, earlier, model) }
 
       used_ids.extend(reports.keys())
       was = replace(edit reports, compare_reports(model))
@@ -1734,4 +1740,72 @@ test "the long histories reach second amendments, refunds, reopenings and cards 
       report => report.filing.state == state and report.lines.any(line => line.cents < 0)
     )
   }
+}
+
+// Every card is in Delaware, and each of its years has a draft.
+fn drafted_years() -> List<Action> {
+  filed_years([]).filter(action => action is not :export_and_file(_))
+}
+
+test "the service agrees with a plain model wherever a year end falls beside another" {
+  set_time_limit(5m)
+  years = FilingYear.all.map(year => Filing { state: :delaware, year })
+  other = Action.save_year_end(each(years), each(EndMonth.january, :june))
+  changes = years.flat_map(from => {
+    EndMonth.all.map(month => Action.save_year_end(from, month)) + [Action.withdraw_year_end(from)]
+  })
+
+  compare_with_model(drafted_years() + [other], changes.flat_map(change => [change, copy other]))
+}
+
+// A long history with changes of year end in it. Nothing is filed at first, since a filed year
+// stops most of them.
+fn history_with_year_ends(seed: u64) -> List<Action> {
+  var rng = random.new(seed)
+  var history = List<Action>()
+  for step, action in long_history(seed + 100).first_items(100) {
+    if step % 2 == 0 {
+      from = all_filings()[rng.below(4)]
+      month = EndMonth.all[rng.below(EndMonth.all.size)]
+      history.push(
+        if rng.below(3) == 0 { :withdraw_year_end(from) } else { :save_year_end(from, month) }
+      )
+    }
+
+    if step >= 40 or action is not :file(_) | :export_and_file(_) { history.push(action) }
+  }
+
+  // It ends by remitting every card in the year where it has landed, and claiming it back.
+  for exemption in [Exemption.nothing, :everything] {
+    history.append(Start.all.map(start => Action.save(:delaware, start, exemption)))
+    history.append(all_filings()[..3].map(filing => Action.export_and_file(filing)))
+  }
+
+  history
+}
+
+test "the service agrees with a plain model as year ends change" {
+  set_time_limit(5m)
+  compare_with_model(drafted_years(), history_with_year_ends(each(seeds)))
+}
+
+test "those histories move drafts' lines, are refused, and refund a card outside its calendar year" {
+  var moves = 0, refusals = 0, reports = List<ModelReport>()
+  for seed in seeds {
+    var model = Model {}
+    for action in drafted_years() + history_with_year_ends(seed) {
+      was = model.reports()
+      status = model.apply(action)
+      reports.append(model.reports())
+      if action is :save_year_end(_, _) | :withdraw_year_end(_) {
+        if model.reports() != was { moves += 1 }
+        if status == some(409) { refusals += 1 }
+      }
+    }
+  }
+
+  expect moves >= 10 and refusals >= 10
+  expect reports.any(report => report.lines.any(line => {
+    line.cents < 0 and not line.card.dormant_on.starts_with("{report.filing.year.value}")
+  }))
 }

@@ -28,12 +28,12 @@ pub fn ModelCard.number(self, spelling: Spelling) -> Text {
 }
 
 // In order of date. If 2023 has no rule of its own, an earlier one spans all of it.
-pub table Start | date: Str    | year: Int {
-  long_ago      | "2020-01-01" | 2020
-  end_of_2022   | "2022-12-31" | 2022
-  mid_2023      | "2023-07-01" | 2023
-  new_year      | "2024-01-01" | 2024
-  mid_2024      | "2024-07-01" | 2024
+pub table Start | date: Str {
+  long_ago      | "2020-01-01"
+  end_of_2022   | "2022-12-31"
+  mid_2023      | "2023-07-01"
+  new_year      | "2024-01-01"
+  mid_2024      | "2024-07-01"
 }
 
 pub table Exemption | exempt_if: Str {
@@ -49,6 +49,12 @@ pub table FilingYear | value: Int {
   first              | 2022
   second             | 2023
   third              | 2024
+}
+
+pub table EndMonth | number: Int | last_day: Str {
+  january          | 1           | "01-31"
+  june             | 6           | "06-30"
+  december         | 12          | "12-31"
 }
 
 // In order of id. The first is the admin of ADMIN_TOKEN.
@@ -69,6 +75,8 @@ pub fn all_filings() -> List<Filing> {
 pub type Action =
   | save(State, Start, Exemption)
   | withdraw(State, Start)
+  | save_year_end(Filing, EndMonth)
+  | withdraw_year_end(Filing)
   | load(State, ModelCard, Spelling)
   | remove(State, ModelCard, Spelling)
   | draft(Filing)
@@ -84,6 +92,7 @@ pub data ModelReopening { filing: Filing, total_cents: Int, by: Account }
 
 pub data Model {
   rules: Map<(State, Start), Exemption> = Map(),
+  year_ends: Map<Filing, EndMonth> = Map(),
   cards: Map<ModelCard, LoadedAs> = Map(),
   drafted: Set<Filing> = Set(),
   filed: List<ModelReport> = [],
@@ -96,6 +105,16 @@ pub fn Model.apply(edit self, action: Action) -> Int? {
   match action {
     :save(state, start, exemption) => @rules[(state, start)] = exemption
     :withdraw(state, start) => if @rules.swap_remove((state, start)) is none { return 404 }
+    :save_year_end(from, month) => {
+      var changed = copy self
+      changed.year_ends[from] = month
+      return @change_years(changed, from.state)
+    }
+    :withdraw_year_end(from) => {
+      var changed = copy self
+      if changed.year_ends.swap_remove(from) is none { return 404 }
+      return @change_years(changed, from.state)
+    }
     :load(state, card, spelling) => {
       if @cards.get_or_insert(card, LoadedAs { state, spelling }).state != state { return 409 }
     }
@@ -133,6 +152,61 @@ pub fn Model.apply(edit self, action: Action) -> Int? {
   200
 }
 
+fn Model.change_years(edit self, changed: Model, state: State) -> Int {
+  moved = changed.years_moved(self, state)
+  is_reported = @reports().any(report => {
+    report.filing.state == state
+      and moved.has(report.filing.year.value)
+      and report.status != "draft"
+  })
+
+  if is_reported { return 409 }
+
+  @year_ends = changed.year_ends
+  200
+}
+
+// The years with a report whose first or last day isn't what it was.
+pub fn Model.years_moved(self, was: Model, state: State) -> List<Int> {
+  @drafted_years(state).filter(year => @days(state, year) != was.days(state, year))
+}
+
+fn Model.drafted_years(self, state: State) -> List<Int> {
+  FilingYear.all.filter(year => @drafted.has(Filing { state, year })).map(year => year.value)
+}
+
+fn Model.end_month(self, state: State, year: Int) -> EndMonth {
+  saved = all_filings()
+    .filter(from => from.state == state and from.year.value <= year and @year_ends.has(from))
+  @year_ends[saved.last() else return :december]
+}
+
+// The year's first day and its last.
+pub fn Model.days(self, state: State, year: Int) -> (Text, Text) {
+  first = match @end_month(state, year - 1) {
+    :january => "{year - 1}-02-01"
+    :june => "{year - 1}-07-01"
+    :december => "{year}-01-01"
+  }
+
+  (first, "{year}-{@end_month(state, year).last_day}")
+}
+
+// Each year that has a card or a report, with its number of cards and its status.
+pub fn Model.listed_years(self, state: State) -> List<Text> {
+  var listed = List<Text>()
+  for year in 2021..=2026 {
+    cards = @cards_in(state, year).size
+    latest = @reports()
+      .filter(report => report.filing.state == state and report.filing.year.value == year)
+      .map(report => report.status)
+      .last()
+    if cards > 0 or latest is not none { listed.push("{year}: {cards} {latest else "undrafted"}") }
+  }
+
+  listed
+}
+
 // In order of state, year and number.
 pub fn Model.reports(self) -> List<ModelReport> {
   var reports = List<ModelReport>()
@@ -145,7 +219,7 @@ pub fn Model.reports(self) -> List<ModelReport> {
 }
 
 pub fn Model.owed_again(self, filing: Filing) -> List<Text> {
-  @cards_in(filing)
+  @cards_in(filing.state, filing.year.value)
     .filter(card => @times_filed(card) == 2 and not @is_exempt(filing.state, card))
     .map(card => @number_of(card))
 }
@@ -153,10 +227,10 @@ pub fn Model.owed_again(self, filing: Filing) -> List<Text> {
 // The years with a report that end on or after this rule's date, and begin before the next one's.
 pub fn Model.years_reached(self, state: State, start: Start) -> List<Int> {
   next = Start.all.first_where(other => @rules.has((state, other)) and other.date > start.date)
-  FilingYear.all
-    .filter(year => @drafted.has(Filing { state, year }))
-    .map(year => year.value)
-    .filter(year => start.year <= year and "{year}-01-01" < (next?.date else "9999-12-31"))
+  @drafted_years(state).filter(year => {
+    (first, last) = @days(state, year)
+    start.date <= last and first < (next?.date else "9999-12-31")
+  })
 }
 
 pub fn Model.unfiled(self, filing: Filing) -> ModelReport? {
@@ -164,7 +238,7 @@ pub fn Model.unfiled(self, filing: Filing) -> ModelReport? {
   if @exported.get(filing) is some(held) { return copy held }
 
   var lines = List<ModelLine>()
-  for card in @cards_in(filing) {
+  for card in @cards_in(filing.state, filing.year.value) {
     (times_filed, is_exempt) = (@times_filed(card), @is_exempt(filing.state, card))
     line = ModelLine { card, number: @number_of(card), cents: card.cents }
     if times_filed == 0 and not is_exempt { lines.push(line) }
@@ -177,10 +251,11 @@ pub fn Model.unfiled(self, filing: Filing) -> ModelReport? {
 }
 
 // In order of number.
-fn Model.cards_in(self, filing: Filing) -> List<ModelCard> {
+fn Model.cards_in(self, state: State, year: Int) -> List<ModelCard> {
+  (first, last) = @days(state, year)
   ModelCard.all
-    .filter(card => @cards.get(card)?.state == some(filing.state))
-    .filter(card => card.dormant_on.starts_with("{filing.year.value}"))
+    .filter(card => @cards.get(card)?.state == some(state))
+    .filter(card => first <= card.dormant_on <= last)
     .sorted_by(card => @number_of(card))
 }
 
