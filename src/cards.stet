@@ -8,7 +8,7 @@ import server/http { SignedIn }
 import server/owned
 import server/verbs { Verbs }
 import ./access { LockedState }
-import ./calendar { Calendar, days_of, year_of }
+import ./calendar { Calendar, days_of, has_moved, year_of }
 import ./card { Card, CardNumber, Cents, Day, key_of }
 import ./drafting
 import ./ledger { Status }
@@ -178,9 +178,9 @@ fn check_quota(edit tx: Tx, locked: LockedState, years: [Year]) {
 // Follows a change of year end, which moves a card by one year at most.
 pub fn move_cards(edit tx: Tx, locked: LockedState, was: Calendar, now: Calendar) {
   for year in years_with_cards(edit tx, locked) {
-    days = days_of(now, year)
-    if days == days_of(was, year) { continue }
+    if not has_moved(was, now, year) { continue }
 
+    days = days_of(now, year)
     tx.execute("""
       update {access.cards_to_change(locked)}
       set year = case when dormant_on < {days.first} then year - 1 else year + 1 end

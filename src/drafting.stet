@@ -6,7 +6,7 @@ import server/db { Tx }
 import server/db_group
 import server/http
 import ./access { LockedState }
-import ./calendar { Calendar, days_of }
+import ./calendar { Calendar, days_of, has_moved }
 import ./card { Card }
 import ./condition
 import ./ledger { Change, Ledger, apply }
@@ -127,12 +127,7 @@ pub fn redraft_reached(edit tx: Tx, locked: LockedState, effective_on: Date) -> 
   calendar = load_calendar(edit tx, locked.code)
   reached = years_with_reports(edit tx, locked)
     .filter(year => rulebook.reaches(rules, effective_on, days_of(calendar, year)))
-  for at, year in reached {
-    invariant every done in reached[..at] { redraft(_, locked, done) returned _ }
-
-    redraft(edit tx, locked, year)
-  }
-
+  redraft_each(edit tx, locked, reached)
   reached
 }
 
@@ -154,24 +149,34 @@ pub fn redraft_years(edit tx: Tx, locked: LockedState, changed: Set<Year>) {
 pub fn redraft_moved(edit tx: Tx, locked: LockedState, was: Calendar, now: Calendar) -> List<Year> {
   claim if succeeds {
     last years_with_reports(_, locked) returned years and every year in years {
-      if days_of(was, year) != days_of(now, year) { redraft(_, locked, year) returned _ }
+      if has_moved(was, now, year) { redraft(_, locked, year) returned _ }
     }
   }
 
-  moved =
-    years_with_reports(edit tx, locked).filter(year => days_of(was, year) != days_of(now, year))
+  moved = years_with_reports(edit tx, locked).filter(year => has_moved(was, now, year))
 
   // The database only lets a card be on one draft, so it has to leave its old one first. One change
   // moves all of its cards the same way.
   takes_from_next = moved.any(year => days_of(now, year).last > days_of(was, year).last)
-  in_order = if takes_from_next { moved.reversed() } else { copy moved }
-  for at, year in in_order {
-    invariant every done in in_order[..at] { redraft(_, locked, done) returned _ }
-
-    redraft(edit tx, locked, year)
+  if takes_from_next {
+    redraft_each(edit tx, locked, moved.reversed())
+  } else {
+    redraft_each(edit tx, locked, moved)
   }
 
   moved
+}
+
+fn redraft_each(edit tx: Tx, locked: LockedState, years: [Year]) {
+  claim if succeeds {
+    every year in years { redraft(_, locked, year) returned _ }
+  }
+
+  for at, year in years {
+    invariant every done in years[..at] { redraft(_, locked, done) returned _ }
+
+    redraft(edit tx, locked, year)
+  }
 }
 
 // Whatever changes the cards, the rules or the days of one of these years redrafts it in the same

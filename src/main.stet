@@ -57,8 +57,10 @@ claim never uses access.cards_to_change except [
   cards.move_cards,
 ]
 
-claim never uses cards.move_cards except [year_ends.move_years]
+// A change of year end goes on to `move_years`, which claims that it moves no reported year's days,
+// and that the drafts follow their cards.
 claim never uses access.year_ends_to_change except [year_ends.put_year_end, year_ends.drop_year_end]
+claim never uses cards.move_cards except [year_ends.move_years]
 
 // No other statement writes.
 claim never uses Db.write except [

@@ -101,4 +101,6 @@ pub proof fn a_change_stays_in_reach(was: Rulebook, now: Rulebook, effective_on:
       reaches(now, effective_on, year)
     }
   }
+
+  prove if exempts(now, card) != exempts(was, card) { governs(now, effective_on, card.dormant_on) }
 }

@@ -8,7 +8,7 @@ import server/http { SignedIn }
 import server/owned
 import server/verbs { Verbs }
 import ./access { LockedState }
-import ./calendar { Calendar, days_of }
+import ./calendar { Calendar, days_of, has_moved }
 import ./cards
 import ./drafting
 import ./reports { YearView }
@@ -52,8 +52,11 @@ fn save_year_end(
 
 // Replaces any year end that the state has from the same year.
 fn put_year_end(edit tx: Tx, locked: LockedState, year_end: YearEnd) -> YearEndChange {
-  claim before access.year_ends_to_change(changed) {
-    changed == locked and drafting.load_calendar(_, locked.code) returned _
+  claim before access.year_ends_to_change { drafting.load_calendar(_, locked.code) returned _ }
+  claim before move_years(_, _, was) {
+    drafting.load_calendar.calls.size == 1
+      and last drafting.load_calendar returned loaded
+      and identical(was, loaded)
   }
 
   claim if succeeds {
@@ -76,8 +79,11 @@ fn withdraw_year_end(_: SignedIn<Text>, state: Str, from_year: FromYear) -> Year
 
 // The year end before it, if there is one, governs its years again.
 fn drop_year_end(edit tx: Tx, locked: LockedState, from_year: FromYear) -> YearEndChange {
-  claim before access.year_ends_to_change(changed) {
-    changed == locked and drafting.load_calendar(_, locked.code) returned _
+  claim before access.year_ends_to_change { drafting.load_calendar(_, locked.code) returned _ }
+  claim before move_years(_, _, was) {
+    drafting.load_calendar.calls.size == 1
+      and last drafting.load_calendar returned loaded
+      and identical(was, loaded)
   }
 
   claim if succeeds {
@@ -96,23 +102,26 @@ fn drop_year_end(edit tx: Tx, locked: LockedState, from_year: FromYear) -> YearE
 
 // Follows a change to the state's year ends, or fails, which undoes that change.
 fn move_years(edit tx: Tx, locked: LockedState, was: Calendar) -> List<YearView> {
-  // A year that the state may have a report of keeps its days, and every other draft follows its
-  // cards.
-  claim if succeeds {
-    any drafting.load_calendar(_, state) returned now {
-      state == locked.code
-        and last reported_years(_, locked) returned years
-        and (every year in years { days_of(was, year) == days_of(now, year) })
-        and cards.move_cards(_, locked, was, now) returned _
-        and drafting.redraft_moved(_, locked, was, now) returned _
-    }
+  // No card moves unless every year with an exported or filed report keeps its days.
+  claim before cards.move_cards(_, changed, from, to) {
+    changed == locked
+      and identical(from, was)
+      and last drafting.load_calendar(_, locked.code) returned now
+      and identical(to, now)
+      and last reported_years(_, locked) returned years
+      and every year in years { days_of(was, year) == days_of(now, year) }
   }
 
-  claim before drafting.redraft_moved { cards.move_cards returned _ }
+  // Then the drafts follow their cards.
+  claim before drafting.redraft_moved(_, changed, from, to) {
+    cards.move_cards(_, changed, from, to) returned _
+  }
+
+  claim if succeeds { last drafting.redraft_moved returned _ }
 
   now = drafting.load_calendar(edit tx, locked.code)
   for year in reported_years(edit tx, locked) {
-    if days_of(was, year) != days_of(now, year) {
+    if has_moved(was, now, year) {
       fail error.conflict(
         "That would change the days of {year}, which has an exported or filed report.",
         code: "year_reported",
