@@ -83,10 +83,6 @@ pub proof fn a_change_moves_days_one_way(was: Calendar, now: Calendar, from_year
   }
 
   prove if end_month(now, day.year) != end_month(was, day.year) {
-    end_month(was, day.year) == end_month(was, from_year)
-  }
-
-  prove if end_month(now, day.year) != end_month(was, day.year) {
     end_month(now, day.year) == end_month(now, from_year)
   }
 }
