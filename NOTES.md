@@ -1,7 +1,7 @@
 # Notes
 
 ## Open questions about the spec
-None.
+Should a card that's on an exported or filed report be correctable? The ticket for corrections doesn't mention one, so it still isn't: it gets 409 `card_reported`, as its removal does. A new dormancy date could take it out of its report's year (rules 1, 6 and 9), and no amendment can remit or claim back part of a balance. Its other three fields could be opened up safely, so that a missed promotional flag led to a refund.
 
 ## Rules that must always hold
 1. No card is remitted twice, however its number is spelt, even when two states load it at once. The one limit is that two spellings which were stored before they counted as one both stay, and drafting holds neither back. A card on a filed report never comes back as newly reportable.
@@ -15,6 +15,9 @@ None.
 9. Every card is in exactly one filing year, and a report only lists cards that went dormant in its year's days.
 10. A year's days never change while it has an exported or filed report, even when requests race.
 11. No change of year end gets a card remitted twice or refunded twice.
+12. A correction is saved whole, along with its drafts, or not at all.
+13. Two corrections of different fields of a card both take effect, even if they race, so long as each passes the checks.
+14. Correcting a card changes no other card.
 
 ## Other rules
 - A card's filing year is the one of its state's years whose days include its dormancy date. A year ends on the last day of the month that its year end gives, or on December 31 if none governs it, and the next year starts on the day after.
@@ -32,7 +35,10 @@ None.
 - An original may have no lines. An amendment with none is dropped.
 - A card's number has only capital letters, digits and hyphens. Its balance is 1 cent to $10 million. Its dormancy date can't be before it was issued, or after today in UTC.
 - A card needs `expires_on`, where null means never. It may expire on the day that it was issued, but no earlier. A card that was loaded before this rule stays as it is, but has to keep the rule if it's sent again.
-- A batch of cards is loaded whole or not at all. A card that's sent again is skipped if its state and details are the same, and refused if they differ. To correct one, remove it and load it again. Once it's on a filed report, it can't be corrected.
+- A batch of cards is loaded whole or not at all. A card that's sent again is skipped if its state and details are the same, and refused if they differ. Once a card is corrected, it's compared with its corrected details.
+- A correction keeps the fields that it leaves out, and the whole card then has to pass a new card's checks. So an old card that expires before it was issued gets 400 until that's mended, even from a request that alters nothing.
+- A corrected card is judged by its new details, and moves to the year that has its new dormancy date. A draft's line shows that date, so correcting it gives the draft a new id, even within one year.
+- A card that's on an exported or filed report can't be corrected, though a request that alters no detail gets 200. `card_reported` comes after the checks, and before `year_full`. An exempt or late card that no such report lists can be corrected, whatever its year has filed.
 - Where an old database has several spellings of a card, one that's sent again is compared with its own spelling if that's stored, and otherwise may match any of them.
 - A state holds at most 250,000 cards for one year, and a condition at most 2,000 bytes.
 - A state's writes take turns, and each copy of the server works on eight states at most. A write may take 10 minutes, including its wait. A copy of the server that freezes in the middle of one holds up that state's writes for as long.
