@@ -30,7 +30,8 @@ pub Report is Row
 pub type SignedCents = Int where -max_cents <= it <= max_cents
 
 // `report` is the number of the report that lists the card. A refund's cents are negative.
-pub data Line { report: Int, cents: SignedCents }
+// A line holds all that a report shows of its card, so no report can change behind its id.
+pub data Line { report: Int, cents: SignedCents, dormant_on: Date }
 pub Line is Row
 
 // By card number.
@@ -49,7 +50,7 @@ pub data Ledger {
 }
 
 // What today's rules make of a card.
-pub data Verdict { cents: Cents, is_exempt: Bool }
+pub data Verdict { cents: Cents, dormant_on: Date, is_exempt: Bool }
 pub type Verdicts = Map<Text, Verdict>
 
 pub fn no_such_report() -> error.Error {
@@ -112,7 +113,7 @@ spec fn line_on(number: Int, lines: Lines, card: Text) -> Line? {
   if lines.get(card) is some(line) and line.report == number { line } else { none }
 }
 
-// The report with this number lists the same cards in both ledgers, for the same amounts.
+// The report with this number lists the same cards in both ledgers, for the same amounts and dates.
 spec fn has_same_lines(number: Int, a: Ledger, b: Ledger) -> Bool {
   every card: Text {
     line_on(number, a.remittances, card) == line_on(number, b.remittances, card)
@@ -299,7 +300,7 @@ pub fn Ledger.open_number(self) -> Int {
 spec fn Ledger.remittance_due(self, card: Text, cards: Verdicts) -> Line? {
   if @sent_line(@remittances, card) is some(paid) { return paid }
   if cards.get(card) is some(verdict) and not verdict.is_exempt {
-    return Line { report: @open_number(), cents: verdict.cents }
+    return Line { report: @open_number(), cents: verdict.cents, dormant_on: verdict.dormant_on }
   }
 
   none
@@ -311,7 +312,7 @@ spec fn Ledger.refund_due(self, card: Text, cards: Verdicts) -> Line? {
   if @sent_line(@remittances, card) is some(paid)
       and cards.get(card) is some(verdict)
       and verdict.is_exempt {
-    return Line { report: @open_number(), cents: -paid.cents }
+    return Line { report: @open_number(), cents: -paid.cents, dormant_on: paid.dormant_on }
   }
 
   none
@@ -432,7 +433,7 @@ fn add_remittances(take lines: Lines, number: Int, cards: Verdicts) -> Lines {
       == if not (old lines).has(card)
           and cards.get(card) is some(verdict)
           and not verdict.is_exempt {
-            some(Line { report: number, cents: verdict.cents })
+            some(Line { report: number, cents: verdict.cents, dormant_on: verdict.dormant_on })
           } else {
             (old lines).get(card)
           }
@@ -440,7 +441,7 @@ fn add_remittances(take lines: Lines, number: Int, cards: Verdicts) -> Lines {
 
   for card, verdict in cards {
     if not verdict.is_exempt and not lines.has(card) {
-      lines[card] = Line { report: number, cents: verdict.cents }
+      lines[card] = Line { report: number, cents: verdict.cents, dormant_on: verdict.dormant_on }
     }
   }
 
@@ -458,7 +459,7 @@ fn add_refunds(take lines: Lines, number: Int, cards: Verdicts, paid: Lines) -> 
           and cards.get(card) is some(verdict)
           and verdict.is_exempt
           and paid.get(card) is some(remitted) {
-            some(Line { report: number, cents: -remitted.cents })
+            some(Line { report: number, cents: -remitted.cents, dormant_on: remitted.dormant_on })
           } else {
             (old lines).get(card)
           }
@@ -466,7 +467,7 @@ fn add_refunds(take lines: Lines, number: Int, cards: Verdicts, paid: Lines) -> 
 
   for card, verdict in cards {
     if verdict.is_exempt and not lines.has(card) and paid.get(card) is some(remitted) {
-      lines[card] = Line { report: number, cents: -remitted.cents }
+      lines[card] = Line { report: number, cents: -remitted.cents, dormant_on: remitted.dormant_on }
     }
   }
 
