@@ -100,13 +100,10 @@ fn lock_state(edit tx: Tx, code: Str) -> LockedState {
 
 pub type Cards {}
 
-// Only a card's year is ever updated, since a filed report's export shows its details.
+// A card's details can be corrected, but not which card it is, or whose.
 Cards is tables.Shared {
   name = "card"
-  fixed = [
-    "number", "state", "balance_cents", "is_promotional", "issued_on", "dormant_on", "expires_on",
-    "duplicate",
-  ]
+  fixed = ["number", "state", "duplicate"]
 }
 
 // For looking cards up by number. Don't join a year's lines to `cards(state)`: until Postgres has

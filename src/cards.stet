@@ -1,4 +1,5 @@
-// Staff load each state's dormant cards. A card's filing year has the day that it went dormant.
+// Staff load, correct and remove each state's dormant cards. A card's filing year has the day that
+// it went dormant.
 import error
 import json { Json }
 import sql { Row }
@@ -12,11 +13,13 @@ import ./calendar { Calendar, days_of, has_moved, year_of }
 import ./card { Card, CardNumber, Cents, Day, key_of }
 import ./drafting
 import ./ledger { Status }
+import ./reports { YearView }
 
 pub fn add_routes(edit router: http.Router<Text>) {
   router.query("GET /states/:state/cards", list_cards)
   router.with(http.Options { ..drafting.route_limits(), max_body: 4 << 20 }, group => {
     group.write("POST /states/:state/cards", load_cards)
+    group.write("PATCH /states/:state/cards/:number", correct_card)
     group.write("DELETE /states/:state/cards/:number", remove_card)
   })
 }
@@ -115,25 +118,34 @@ fn insert_cards(edit tx: Tx, locked: LockedState, cards: [Card]) -> Loaded {
 
 fn to_card(sent: SentCard, index: Int, today: Date) -> Card {
   SentCard { number, balance_cents, is_promotional, issued_on, dormant_on, expires_on: _ } = sent
-  if dormant_on < issued_on {
-    fail bad_field(index, "dormant_on", "can't be before issued_on")
-  }
-
-  if dormant_on > today {
-    fail bad_field(index, "dormant_on", "can't be in the future")
-  }
-
+  prefix = "cards[{index}]."
+  check_dormancy(issued_on, dormant_on, today, prefix)
   expires_on = sent.expires_on
-    else fail bad_field(index, "expires_on", "is required, and is null if the card never expires")
-  if expires_on is some(day) and day < issued_on {
-    fail bad_field(index, "expires_on", "can't be before issued_on")
-  }
+    else fail bad_field(prefix, "expires_on", "is required, and is null if the card never expires")
+  check_expiry(issued_on, expires_on, prefix)
 
   Card { number, balance_cents, is_promotional, issued_on, dormant_on, expires_on }
 }
 
-fn bad_field(index: Int, field: Str, problem: error.Sentence) -> error.Error {
-  error.with_field(error.bad_request(problem), "cards[{index}].{field}")
+fn check_dormancy(issued_on: Date, dormant_on: Date, today: Date, prefix: Str) {
+  if dormant_on < issued_on {
+    fail bad_field(prefix, "dormant_on", "can't be before issued_on")
+  }
+
+  if dormant_on > today {
+    fail bad_field(prefix, "dormant_on", "can't be in the future")
+  }
+}
+
+fn check_expiry(issued_on: Date, expires_on: Day?, prefix: Str) {
+  if expires_on is some(day) and day < issued_on {
+    fail bad_field(prefix, "expires_on", "can't be before issued_on")
+  }
+}
+
+// `prefix` says where the card is in the request's body.
+fn bad_field(prefix: Str, field: Str, problem: error.Sentence) -> error.Error {
+  error.with_field(error.bad_request(problem), "{prefix}{field}")
 }
 
 // Finds these cards in any state. Only an old database has several spellings under one key.
@@ -195,6 +207,87 @@ fn years_with_cards(edit tx: Tx, locked: LockedState) -> List<Year> {
   tx.all<Year>("select distinct year from {access.cards(locked.code)} order by year")
 }
 
+// A field is none if it's left out. Only `expires_on` may be null.
+data Correction {
+  balance_cents: Cents? = none,
+  is_promotional: Bool? = none,
+  issued_on: Day? = none,
+  dormant_on: Day? = none,
+  expires_on: Day?? = none,
+}
+
+Correction is Json { null_is_none = false }
+
+// `years` are the card's old and new years, of those that have a report.
+data CardChange is Json { card: Card, years: List<YearView> }
+
+fn correct_card(
+  _: SignedIn<Text>,
+  state: Str,
+  number: CardNumber,
+  correction: Correction,
+) -> CardChange {
+  if correction == Correction {} {
+    fail error.bad_request("Send at least one field to correct.")
+  }
+
+  access.change_state(state, (tx, locked) => apply_correction(edit tx, locked, number, correction))
+}
+
+// The card is read under its state's lock, so a correction builds on any that raced it.
+fn apply_correction(
+  edit tx: Tx,
+  locked: LockedState,
+  number: CardNumber,
+  correction: Correction,
+) -> CardChange {
+  was = find_card(edit tx, locked.code, number)
+  card = corrected(was, correction, time.date(Clock.now()))
+  calendar = drafting.load_calendar(edit tx, locked.code)
+  (old_year, new_year) = (year_of(calendar, was.dormant_on), year_of(calendar, card.dormant_on))
+  if card != was { update_card(edit tx, locked, card, old_year, new_year) }
+
+  years = drafting.years_with_reports(edit tx, locked)
+    .filter(year => year == old_year or year == new_year)
+  CardChange { card, years: years.map(year => reports.view_year(edit tx, locked.code, year)) }
+}
+
+fn corrected(was: Card, correction: Correction, today: Date) -> Card {
+  card = Card {
+    number: was.number,
+    balance_cents: correction.balance_cents else was.balance_cents,
+    is_promotional: correction.is_promotional else was.is_promotional,
+    issued_on: correction.issued_on else was.issued_on,
+    dormant_on: correction.dormant_on else was.dormant_on,
+    expires_on: if correction.expires_on is some(sent) { sent } else { was.expires_on },
+  }
+
+  check_dormancy(card.issued_on, card.dormant_on, today, prefix: "")
+  check_expiry(card.issued_on, card.expires_on, prefix: "")
+  card
+}
+
+// A card that may have gone to the state keeps the details that it was reported with.
+fn update_card(edit tx: Tx, locked: LockedState, card: Card, old_year: Year, new_year: Year) {
+  check_unreported(edit tx, card.number)
+  tx.must_change("""
+    update {access.cards_to_change(locked)}
+    set balance_cents = {card.balance_cents}, is_promotional = {card.is_promotional},
+      issued_on = {card.issued_on}, dormant_on = {card.dormant_on}, expires_on = {card.expires_on},
+      year = {new_year}
+    where number = {card.number}
+    """)
+
+  if new_year != old_year {
+    check_quota(edit tx, locked, [new_year])
+
+    // The database only lets a card be on one draft, so it has to leave its old one first.
+    drafting.redraft_years(edit tx, locked, Set.of([old_year]))
+  }
+
+  drafting.redraft_years(edit tx, locked, Set.of([new_year]))
+}
+
 fn remove_card(_: SignedIn<Text>, state: Str, number: CardNumber) {
   claim if succeeds { last delete_card(_, _, number) returned _ }
 
@@ -215,6 +308,14 @@ fn delete_card(edit tx: Tx, locked: LockedState, number: CardNumber) {
   }
 
   card = find_card(edit tx, locked.code, number)
+  check_unreported(edit tx, number)
+
+  year = year_of(drafting.load_calendar(edit tx, locked.code), card.dormant_on)
+  tx.must_change("delete from {access.cards_to_change(locked)} where number = {number}")
+  drafting.redraft_years(edit tx, locked, Set.of([year]))
+}
+
+fn check_unreported(edit tx: Tx, number: CardNumber) {
   status = tx.one<Status>("""
     select report.status from {access.remittances()}
     join {access.reports()} on (report.state, report.year, report.number)
@@ -224,10 +325,6 @@ fn delete_card(edit tx: Tx, locked: LockedState, number: CardNumber) {
   if status is some(:exported | :filed) {
     fail error.conflict("That card is on an exported or filed report.", code: "card_reported")
   }
-
-  year = year_of(drafting.load_calendar(edit tx, locked.code), card.dormant_on)
-  tx.must_change("delete from {access.cards_to_change(locked)} where number = {number}")
-  drafting.redraft_years(edit tx, locked, Set.of([year]))
 }
 
 fn find_card(edit tx: Tx, state: Str, number: CardNumber) -> Card {

@@ -181,7 +181,7 @@ fn redraft_each(edit tx: Tx, locked: LockedState, years: [Year]) {
 
 // Whatever changes the cards, the rules or the days of one of these years redrafts it in the same
 // transaction, so a draft is never out of date. Any other year has nothing to amend yet.
-fn years_with_reports(edit tx: Tx, locked: LockedState) -> List<Year> {
+pub fn years_with_reports(edit tx: Tx, locked: LockedState) -> List<Year> {
   tx.all<Year>(
     "select distinct year from {access.reports()} where state = {locked.code} order by year"
   )

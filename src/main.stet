@@ -53,6 +53,7 @@ claim never uses access.rules_to_change except [rules.put_rule, rules.drop_rule]
 
 claim never uses access.cards_to_change except [
   cards.insert_cards,
+  cards.update_card,
   cards.delete_card,
   cards.move_cards,
 ]
@@ -67,6 +68,7 @@ claim never uses Db.write except [
   accounts.add_account,
   accounts.replace_token,
   cards.insert_cards,
+  cards.update_card,
   cards.delete_card,
   rules.put_rule,
   rules.drop_rule,
