@@ -1374,6 +1374,82 @@ test "a card that's loaded as its year end changes is on its new year's draft" {
   })
 }
 
+test "corrections of different fields that race all take effect" {
+  set_time_limit(5m)
+  with_server(() => {
+    b = usual_card("B", 200)
+    _ = load([usual_card("A", 100), b])
+    for year in [2023, 2024] { _ = draft(year) }
+    (bodies, first) = ([`{"balance_cents":150}`, `{"dormant_on":"2023-03-01"}`], each(0, 1))
+    statuses = simulate(only: [], () => tasks.map_index(2, i => {
+      correct("A", bodies[(first + i) % 2]).status()
+    }))
+
+    expect statuses == [200, 200] and listed_cards() == [usual_card("A", 150, "2023-03-01"), b]
+    expect drafts() == ["DE 2023 #0: A 150 = 150", "DE 2024 #0: B 200 = 200"]
+  })
+}
+
+test "of two corrections that race and can't both pass the checks, one is refused" {
+  set_time_limit(5m)
+  with_server(() => {
+    a = usual_card("A", 100)
+    _ = load([a])
+    issues = each(0, 1)
+    statuses = simulate(only: [], () => tasks.map_index(2, i => {
+      body = if i == issues { `{"issued_on":"2023-03-01"}` } else { `{"dormant_on":"2022-03-01"}` }
+      correct("A", body).status()
+    }))
+
+    expect statuses.sorted() == [200, 400]
+    expect listed_cards() == [
+      if statuses[issues] == 200 { a.replace("2019", "2023") } else { a.replace("2024", "2022") },
+    ]
+  })
+}
+
+test "an export that races a correction either holds what was reviewed, or is refused" {
+  set_time_limit(5m)
+  with_server(() => {
+    _ = load([usual_card("A", 100)])
+    (reviewed, exports, reads) = (draft(2024), each(0, 1), each(0, 1))
+    replies = simulate(only: [], () => tasks.map_index(2, i => {
+      if i == exports {
+        act("export", reviewed)
+      } else {
+        lag(reads)
+        move_to("A", "2024-09-01")
+      }
+    }))
+
+    if replies[exports].status() == 200 {
+      expect replies[exports].body.contains(",A,2024-03-01,100")
+      expect replies[1 - exports].status() == 409 and listed_cards() == [usual_card("A", 100)]
+    } else {
+      expect replies[exports].status() == 404 and replies[1 - exports].status() == 200
+      expect act("export", draft(2024)).body.contains(",A,2024-09-01,100")
+    }
+  })
+}
+
+test "whatever fails, a correction is saved with both of its drafts or not at all" {
+  set_time_limit(5m)
+  with_server(() => {
+    (a, body) = (usual_card("A", 100), `{"balance_cents":150,"dormant_on":"2023-03-01"}`)
+    _ = load([a])
+    for year in [2023, 2024] { _ = draft(year) }
+    was = (listed_cards(), drafts())
+    reply = simulate(() => correct("A", body))
+    expect becomes_true(5m, () => admin().get("/states").end is :status(200))
+
+    saved: (List<Text>, List<Text>) =
+      ([usual_card("A", 150, "2023-03-01")], ["DE 2023 #0: A 150 = 150", "DE 2024 #0:  = 0"])
+    now = (listed_cards(), drafts())
+    expect now == saved or (now == was and reply.end is not :status(200))
+    expect correct("A", body).status() == 200 and (listed_cards(), drafts()) == saved
+  })
+}
+
 test "whatever fails, a year end is saved with its cards and drafts or not at all" {
   set_time_limit(5m)
   with_server(() => {
@@ -1723,6 +1799,10 @@ fn set_up_staff(name: Str) -> Customer {
   _ = admin().delete("/states/{state}/cards/{state}-C")
   _ = load([spare], state)
   _ = correct("{state}-C", `{"balance_cents":150,"dormant_on":"2023-08-01"}`, state)
+  for list in ["cards", "years"] {
+    next = member.get("/states/{state}/{list}?limit=1").text_at("next")
+    _ = member.get("/states/{state}/{list}?after={next}")
+  }
 
   Customer {
     people: [member],
