@@ -13,8 +13,8 @@ import server/scenarios {
 }
 import server/test_db
 import ./model {
-  Account, Action, EndMonth, Exemption, Filing, FilingYear, Model, ModelCard, ModelReport, Spelling,
-  Start, State, all_filings,
+  Account, Action, Correction, Details, EndMonth, Exemption, Field, Filing, FilingYear, Model,
+  ModelCard, ModelReport, Spelling, Start, State, all_filings,
 }
 
 with scenarios
@@ -1824,9 +1824,16 @@ test "no request gets a 500" (seed: request_search.Seed) {
 
 // ## Against a model
 
-fn json_of(one: ModelCard, spelling: Spelling) -> Text {
-  plain = card(one.number(spelling), one.cents, one.dormant_on, one.is_promotional)
-  if one.expires_on is some(day) { expiring(plain, day) } else { plain }
+fn json_of(number: Str, details: Details) -> Text {
+  plain = card(number, details.cents, details.dormant_on, details.is_promotional)
+  if details.expires_on is some(day) { expiring(plain, day) } else { plain }
+}
+
+fn body_of(correction: Correction) -> Text {
+  like = json_of("", correction.like.details())
+  members = like[1..like.size - 1].split(',')
+    .filter(member => correction.fields.any(field => member.contains(field.name)))
+  "\{{members.join(",")}}"
 }
 
 fn year_path(filing: Filing) -> Text { "/states/{filing.state.code}/years/{filing.year.value}" }
@@ -1839,7 +1846,9 @@ fn perform(action: Action, clients: Map<Account, TestClient>) -> Reply {
     :withdraw(state, start) => admin().delete("/states/{state.code}/rules/{start.date}")
     :save_year_end(from, month) => save_year_end(from.year.value, month.number, from.state.code)
     :withdraw_year_end(from) => withdraw_year_end(from.year.value, from.state.code)
-    :load(state, one, spelling) => load([json_of(one, spelling)], state.code)
+    :load(state, one, spelling) => load([json_of(one.number(spelling), one.details())], state.code)
+    :correct(state, one, spelling, correction) =>
+      correct(one.number(spelling), body_of(correction), state.code)
     :remove(state, one, spelling) =>
       admin().delete("/states/{state.code}/cards/{one.number(spelling)}")
     :draft(filing) => admin().post("{year_path(filing)}/draft", "")
@@ -1853,8 +1862,8 @@ fn perform(action: Action, clients: Map<Account, TestClient>) -> Reply {
 fn csv_of(report: ModelReport) -> Text {
   (reportable, refunds) =
     (report.lines.filter(line => line.cents > 0), report.lines.filter(line => line.cents < 0))
-  rows = reportable.map(line => "reportable,{line.number},{line.card.dormant_on},{line.cents}")
-    + refunds.map(line => "refund,{line.number},{line.card.dormant_on},{line.cents}")
+  rows = reportable.map(line => "reportable,{line.number},{line.dormant_on},{line.cents}")
+    + refunds.map(line => "refund,{line.number},{line.dormant_on},{line.cents}")
     + [
       "total_reportable,,,{reportable.sum(line => line.cents)}",
       "total_refund,,,{refunds.sum(line => line.cents)}",
@@ -1873,6 +1882,10 @@ fn compare_reply(reply: Reply, action: Action, was: Model, model: Model) {
       expect years_in(reply) == model.years_reached(state, start)
     :save_year_end(from, _) | :withdraw_year_end(from) =>
       expect years_in(reply) == model.years_moved(was, from.state)
+    :correct(state, one, spelling, _) => {
+      expect reply.json_at("card") == json_of(one.number(spelling), model.details(one))
+      expect years_in(reply) == model.years_of(was, state, one)
+    }
     :export(filing) => expect reply.body == csv_of(model.exported[filing])
     else => {}
   }
@@ -1917,6 +1930,14 @@ fn compare_reports(model: Model) -> Map<Int, ModelReport> {
   by_id
 }
 
+fn compare_cards(model: Model) {
+  for state in State.all {
+    loaded = model.cards.keys().filter(one => model.cards[one].state == state)
+    expect listed_cards(state.code).sorted()
+      == loaded.map(one => json_of(model.number_of(one), model.details(one))).sorted()
+  }
+}
+
 // A report keeps its id while it keeps its lines, unless it's reopened. Otherwise it takes one that
 // was never used, and the old one can't be exported.
 fn compare_ids(
@@ -1953,6 +1974,7 @@ fn compare_with_model(set_up: [Action], actions: [Action]) {
       reply = perform(action, clients)
       expect reply.status() == status
       if status == 200 { compare_reply(reply, action, earlier, model) }
+      if action is :correct(_, _, _, _) { compare_cards(model) }
 
       used_ids.extend(reports.keys())
       was = replace(edit reports, compare_reports(model))
@@ -2124,6 +2146,50 @@ test "those histories move drafts' lines, are refused, and refund a card outside
 
   expect moves >= 10 and refusals >= 10
   expect reports.any(report => report.lines.any(line => {
-    line.cents < 0 and not line.card.dormant_on.starts_with("{report.filing.year.value}")
+    line.cents < 0 and not line.dormant_on.starts_with("{report.filing.year.value}")
   }))
+}
+
+// Each step of a history with year ends is followed by a correction to one of Delaware's cards.
+// Nothing is exported at first, since that stops most of them.
+fn history_with_corrections(seed: u64) -> List<Action> {
+  var rng = random.new(seed)
+  var history = List<Action>()
+  for step, action in history_with_year_ends(seed + 100).last_items(60) {
+    if step >= 30 or action is not :export(_) | :file(_) | :export_and_file(_) {
+      history.push(action)
+    }
+
+    (one, like) =
+      (ModelCard.all[rng.below(ModelCard.all.size)], ModelCard.all[rng.below(ModelCard.all.size)])
+    fields = Set.of(Field.all.filter(_ => rng.below(2) == 0))
+    history.push(:correct(:delaware, one, :plain, Correction { fields, like }))
+  }
+
+  history
+}
+
+test "the service agrees with a plain model as cards are corrected" {
+  set_time_limit(5m)
+  compare_with_model(drafted_years(), history_with_corrections(each(seeds)))
+}
+
+test "those corrections change one draft or two, redraft an amendment, and are refused" {
+  var within = 0, between = 0, amendments = 0, refusals = 0
+  for seed in seeds {
+    var model = Model {}
+    for action in drafted_years() + history_with_corrections(seed) {
+      was = model.reports()
+      status = model.apply(action)
+      if action is not :correct(_, _, _, _) { continue }
+
+      changed = model.reports().filter(report => not was.has(report))
+      if changed.size == 1 { within += 1 }
+      if changed.size == 2 { between += 1 }
+      if status == some(409) { refusals += 1 }
+      amendments += changed.count(report => report.number > 0)
+    }
+  }
+
+  expect within >= 10 and between >= 10 and amendments > 0 and refusals >= 10
 }

@@ -16,6 +16,23 @@ pub table ModelCard | cents: Int | dormant_on: Str | is_promotional: Bool | expi
   g                 | 700        | "2022-01-01"    | false                | none
 }
 
+pub data Details { cents: Int, dormant_on: Text, is_promotional: Bool, expires_on: Text? }
+
+// What the card is loaded with.
+pub fn ModelCard.details(self) -> Details {
+  Details {
+    cents: @cents,
+    dormant_on: @dormant_on,
+    is_promotional: @is_promotional,
+    expires_on: @expires_on,
+  }
+}
+
+pub type Field = balance_cents | is_promotional | dormant_on | expires_on
+
+// It sends these fields, with the values that `like` is loaded with.
+pub data Correction { fields: Set<Field>, like: ModelCard }
+
 // Ways to write one card's number.
 pub table Spelling | prefix: Str | suffix: Str {
   plain            | ""          | ""
@@ -78,6 +95,7 @@ pub type Action =
   | save_year_end(Filing, EndMonth)
   | withdraw_year_end(Filing)
   | load(State, ModelCard, Spelling)
+  | correct(State, ModelCard, Spelling, Correction)
   | remove(State, ModelCard, Spelling)
   | draft(Filing)
   | export(Filing)
@@ -86,7 +104,7 @@ pub type Action =
   | export_and_file(Filing)
 
 pub data LoadedAs { state: State, spelling: Spelling }
-pub data ModelLine { card: ModelCard, number: Text, cents: Int }
+pub data ModelLine { card: ModelCard, number: Text, cents: Int, dormant_on: Text }
 pub data ModelReport { filing: Filing, number: Int, status: Text, lines: List<ModelLine> }
 pub data ModelReopening { filing: Filing, total_cents: Int, by: Account }
 
@@ -94,6 +112,7 @@ pub data Model {
   rules: Map<(State, Start), Exemption> = Map(),
   year_ends: Map<Filing, EndMonth> = Map(),
   cards: Map<ModelCard, LoadedAs> = Map(),
+  corrected: Map<ModelCard, Details> = Map(),
   drafted: Set<Filing> = Set(),
   filed: List<ModelReport> = [],
   exported: Map<Filing, ModelReport> = Map(),
@@ -117,12 +136,18 @@ pub fn Model.apply(edit self, action: Action) -> Int? {
     }
     :load(state, card, spelling) => {
       if @cards.get_or_insert(card, LoadedAs { state, spelling }).state != state { return 409 }
+      if @details(card) != card.details() { return 409 }
+    }
+    :correct(state, card, spelling, correction) => {
+      if correction.fields.is_empty() { return 400 }
+      if @cards.get(card) != some(LoadedAs { state, spelling }) { return 404 }
+      return @correct(card, correction)
     }
     :remove(state, card, spelling) => {
       if @cards.get(card) != some(LoadedAs { state, spelling }) { return 404 }
-      is_exported = @exported.any((_, report) => report.lines.any(line => line.card == card))
-      if is_exported or @times_filed(card) > 0 { return 409 }
+      if @is_reported(card) { return 409 }
       _ = @cards.swap_remove(card)
+      _ = @corrected.swap_remove(card)
       return 204
     }
     :draft(filing) => _ = @drafted.add(filing)
@@ -150,6 +175,31 @@ pub fn Model.apply(edit self, action: Action) -> Int? {
   }
 
   200
+}
+
+fn Model.correct(edit self, card: ModelCard, correction: Correction) -> Int {
+  var details = @details(card)
+  for field in correction.fields {
+    match field {
+      :balance_cents => details.cents = correction.like.cents
+      :is_promotional => details.is_promotional = correction.like.is_promotional
+      :dormant_on => details.dormant_on = correction.like.dormant_on
+      :expires_on => details.expires_on = correction.like.expires_on
+    }
+  }
+
+  if details != @details(card) and @is_reported(card) { return 409 }
+
+  @corrected[card] = details
+  200
+}
+
+pub fn Model.details(self, card: ModelCard) -> Details { @corrected.get(card) else card.details() }
+
+// The years with a report that have this card, or had it.
+pub fn Model.years_of(self, was: Model, state: State, card: ModelCard) -> List<Int> {
+  @drafted_years(state)
+    .filter(year => @cards_in(state, year).has(card) or was.cards_in(state, year).has(card))
 }
 
 fn Model.change_years(edit self, changed: Model, state: State) -> Int {
@@ -240,9 +290,10 @@ pub fn Model.unfiled(self, filing: Filing) -> ModelReport? {
   var lines = List<ModelLine>()
   for card in @cards_in(filing.state, filing.year.value) {
     (times_filed, is_exempt) = (@times_filed(card), @is_exempt(filing.state, card))
-    line = ModelLine { card, number: @number_of(card), cents: card.cents }
+    Details { cents, dormant_on, .. } = @details(card)
+    line = ModelLine { card, number: @number_of(card), cents, dormant_on }
     if times_filed == 0 and not is_exempt { lines.push(line) }
-    if times_filed == 1 and is_exempt { lines.push(ModelLine { ..line, cents: -card.cents }) }
+    if times_filed == 1 and is_exempt { lines.push(ModelLine { ..line, cents: -cents }) }
   }
 
   number = @filed.count(report => report.filing == filing)
@@ -255,25 +306,31 @@ fn Model.cards_in(self, state: State, year: Int) -> List<ModelCard> {
   (first, last) = @days(state, year)
   ModelCard.all
     .filter(card => @cards.get(card)?.state == some(state))
-    .filter(card => first <= card.dormant_on <= last)
+    .filter(card => first <= @details(card).dormant_on <= last)
     .sorted_by(card => @number_of(card))
 }
 
-fn Model.number_of(self, card: ModelCard) -> Text { card.number(@cards[card].spelling) }
+pub fn Model.number_of(self, card: ModelCard) -> Text { card.number(@cards[card].spelling) }
+
+fn Model.is_reported(self, card: ModelCard) -> Bool {
+  @times_filed(card) > 0
+    or @exported.any((_, report) => report.lines.any(line => line.card == card))
+}
 
 fn Model.times_filed(self, card: ModelCard) -> Int {
   @filed.count(report => report.lines.any(line => line.card == card))
 }
 
 fn Model.is_exempt(self, state: State, card: ModelCard) -> Bool {
+  details = @details(card)
   in_effect =
-    Start.all.filter(start => @rules.has((state, start)) and start.date <= card.dormant_on)
+    Start.all.filter(start => @rules.has((state, start)) and start.date <= details.dormant_on)
   match @rules[(state, in_effect.last() else return false)] {
     :nothing => false
     :everything => true
-    :promotional => card.is_promotional
-    :small => card.cents < 100
-    :never_expiring => card.expires_on is none
-    :expiring_soon => card.expires_on is some(day) and day < "2028-01-01"
+    :promotional => details.is_promotional
+    :small => details.cents < 100
+    :never_expiring => details.expires_on is none
+    :expiring_soon => details.expires_on is some(day) and day < "2028-01-01"
   }
 }
