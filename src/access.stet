@@ -100,7 +100,8 @@ fn lock_state(edit tx: Tx, code: Str) -> LockedState {
 
 pub type Cards {}
 
-// A card's details can be corrected, but not which card it is, or whose.
+// A card's details can be corrected, but not which card it is, or whose. A filed report's export
+// shows them, so a correction has to call `cards.check_unreported` first.
 Cards is tables.Shared {
   name = "card"
   fixed = ["number", "state", "duplicate"]

@@ -244,11 +244,10 @@ fn apply_correction(
   was = find_card(edit tx, locked.code, number)
   card = corrected(was, correction, time.date(Clock.now()))
   calendar = drafting.load_calendar(edit tx, locked.code)
-  (old_year, new_year) = (year_of(calendar, was.dormant_on), year_of(calendar, card.dormant_on))
-  if card != was { update_card(edit tx, locked, card, old_year, new_year) }
+  if card != was { update_card(edit tx, locked, calendar, was, card) }
 
-  years = drafting.years_with_reports(edit tx, locked)
-    .filter(year => year == old_year or year == new_year)
+  own_years = [year_of(calendar, was.dormant_on), year_of(calendar, card.dormant_on)]
+  years = drafting.years_with_reports(edit tx, locked).filter(year => own_years.has(year))
   CardChange { card, years: years.map(year => reports.view_year(edit tx, locked.code, year)) }
 }
 
@@ -268,8 +267,10 @@ fn corrected(was: Card, correction: Correction, today: Date) -> Card {
 }
 
 // A card that may have gone to the state keeps the details that it was reported with.
-fn update_card(edit tx: Tx, locked: LockedState, card: Card, old_year: Year, new_year: Year) {
+fn update_card(edit tx: Tx, locked: LockedState, calendar: Calendar, was: Card, card: Card) {
   check_unreported(edit tx, card.number)
+
+  (old_year, new_year) = (year_of(calendar, was.dormant_on), year_of(calendar, card.dormant_on))
   tx.must_change("""
     update {access.cards_to_change(locked)}
     set balance_cents = {card.balance_cents}, is_promotional = {card.is_promotional},
@@ -283,6 +284,8 @@ fn update_card(edit tx: Tx, locked: LockedState, card: Card, old_year: Year, new
 
     // The database only lets a card be on one draft, so it has to leave its old one first.
     drafting.redraft_years(edit tx, locked, Set.of([old_year]))
+  } else if card.dormant_on != was.dormant_on {
+    drafting.redate(edit tx, locked, new_year, card.number)
   }
 
   drafting.redraft_years(edit tx, locked, Set.of([new_year]))

@@ -156,24 +156,5 @@ pub Migrations is db.Schema {
     // A card's year now follows its state's year ends, so the server sets it. `remittance` still
     // refers to it, so a card can't be on another year's report, or leave the year of its own.
     db.step("set_card_year", "alter table card alter column year drop expression"),
-    // Until now a line showed its card's date, which couldn't change. An older build can't save a
-    // line without one, so it mustn't start.
-    db.step(
-      "add_remittance_dormant_on",
-      """
-        alter table remittance add column dormant_on date;
-        update remittance set dormant_on = card.dormant_on
-        from card where card.number = remittance.card;
-        alter table remittance alter column dormant_on set not null
-        """,
-    ).block_rollback(),
-    db.step(
-      "add_refund_dormant_on",
-      """
-        alter table refund add column dormant_on date;
-        update refund set dormant_on = card.dormant_on from card where card.number = refund.card;
-        alter table refund alter column dormant_on set not null
-        """,
-    ),
   ]
 }

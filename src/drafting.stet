@@ -60,6 +60,18 @@ pub fn redraft(edit tx: Tx, locked: LockedState, year: Year) {
   update(edit tx, locked, year, :redraft(verdicts, new_id))
 }
 
+// Follows a correction to the dormancy date of a card that stays in this year.
+pub fn redate(edit tx: Tx, locked: LockedState, year: Year, card: Str) {
+  claim before update(_, _, _, change) {
+    last db_group.next_id returned fresh and change == :redate(card, fresh)
+  }
+
+  claim if succeeds { update(_, locked, year, _) returned _ }
+
+  new_id = db_group.next_id(edit tx, "report (id)")
+  update(edit tx, locked, year, :redate(card, new_id))
+}
+
 pub fn export(edit tx: Tx, locked: LockedState, year: Year, id: Int) {
   claim before update(_, _, _, change) { change == :export(id) }
   claim if succeeds { update(_, locked, year, _) returned _ }

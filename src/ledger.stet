@@ -16,7 +16,7 @@ pub Status is Json
 pub Status is Row
 
 pub data Report {
-  id: Int,  // A draft gets a new id when its lines change, or it's reopened.
+  id: Int,  // A draft gets a new id when its lines or their dates change, or it's reopened.
   status: Status,
   reportable_cents: Int,
   refund_cents: Int,  // Negative, like the lines that it adds up.
@@ -30,8 +30,7 @@ pub Report is Row
 pub type SignedCents = Int where -max_cents <= it <= max_cents
 
 // `report` is the number of the report that lists the card. A refund's cents are negative.
-// A line holds all that a report shows of its card, so no report can change behind its id.
-pub data Line { report: Int, cents: SignedCents, dormant_on: Date }
+pub data Line { report: Int, cents: SignedCents }
 pub Line is Row
 
 // By card number.
@@ -50,7 +49,7 @@ pub data Ledger {
 }
 
 // What today's rules make of a card.
-pub data Verdict { cents: Cents, dormant_on: Date, is_exempt: Bool }
+pub data Verdict { cents: Cents, is_exempt: Bool }
 pub type Verdicts = Map<Text, Verdict>
 
 pub fn no_such_report() -> error.Error {
@@ -113,7 +112,7 @@ spec fn line_on(number: Int, lines: Lines, card: Text) -> Line? {
   if lines.get(card) is some(line) and line.report == number { line } else { none }
 }
 
-// The report with this number lists the same cards in both ledgers, for the same amounts and dates.
+// The report with this number lists the same cards in both ledgers, for the same amounts.
 spec fn has_same_lines(number: Int, a: Ledger, b: Ledger) -> Bool {
   every card: Text {
     line_on(number, a.remittances, card) == line_on(number, b.remittances, card)
@@ -128,6 +127,7 @@ spec fn Ledger.has_report(self, id: Int, status: Status) -> Bool {
 // A change is data, so that a rule can say which kind of change may do what.
 pub type Change =
   | redraft(cards: Verdicts, new_id: Int)
+  | redate(card: Text, new_id: Int)
   | export(id: Int)
   | reopen(id: Int, new_id: Int, account_id: Int, today: Date)
   | file(id: Int, account_id: Int, today: Date)
@@ -209,7 +209,7 @@ pub fn apply(edit ledger: Ledger, change: Change) {
   }
 
   // An id stands for one set of lines. A report that's new, reopened or whose lines change takes
-  // the new id.
+  // the new id, and so does a draft that lists a card whose date was corrected.
   claim every number, now in ledger.reports {
     if succeeds and (old ledger).is_valid() {
       if (old ledger).reports.get(number) is some(was)
@@ -217,9 +217,13 @@ pub fn apply(edit ledger: Ledger, change: Change) {
         now.id
           == if change is :reopen(id, new_id, _, _) and id == was.id and was.status is not :filed {
             new_id
-          } else {
-            was.id
-          }
+          } else if change is :redate(card, new_id)
+              and was.status is :draft
+              and line_on(number, (old ledger).remittances, card) is not none {
+                new_id
+              } else {
+                was.id
+              }
       } else {
         change is :redraft(_, new_id) and now.id == new_id
       }
@@ -251,6 +255,10 @@ pub fn apply(edit ledger: Ledger, change: Change) {
     succeeds and ledger.is_redrafted(old ledger, cards)
   }
 
+  claim if change is :redate(_, _) and (old ledger).is_valid() {
+    succeeds and identical(ledger, Ledger { ..old ledger, reports: ledger.reports })
+  }
+
   claim if change is :export(id) {
     if succeeds {
       ledger.has_report(id, :exported) or ledger.has_report(id, :filed)
@@ -277,6 +285,7 @@ pub fn apply(edit ledger: Ledger, change: Change) {
 
   match change {
     :redraft(cards, new_id) => ledger.redraft(cards, new_id)
+    :redate(card, new_id) => ledger.redate(card, new_id)
     :export(id) => ledger.export(id)
     :reopen(id, new_id, account_id, today) => ledger.reopen(id, new_id, account_id, today)
     :file(id, account_id, today) => ledger.file(id, account_id, today)
@@ -300,7 +309,7 @@ pub fn Ledger.open_number(self) -> Int {
 spec fn Ledger.remittance_due(self, card: Text, cards: Verdicts) -> Line? {
   if @sent_line(@remittances, card) is some(paid) { return paid }
   if cards.get(card) is some(verdict) and not verdict.is_exempt {
-    return Line { report: @open_number(), cents: verdict.cents, dormant_on: verdict.dormant_on }
+    return Line { report: @open_number(), cents: verdict.cents }
   }
 
   none
@@ -312,7 +321,7 @@ spec fn Ledger.refund_due(self, card: Text, cards: Verdicts) -> Line? {
   if @sent_line(@remittances, card) is some(paid)
       and cards.get(card) is some(verdict)
       and verdict.is_exempt {
-    return Line { report: @open_number(), cents: -paid.cents, dormant_on: paid.dormant_on }
+    return Line { report: @open_number(), cents: -paid.cents }
   }
 
   none
@@ -405,6 +414,14 @@ fn Ledger.redraft(edit self, cards: Verdicts, new_id: Int) {
   }
 }
 
+// A line is shown with its card's dormancy date, so a draft changes when that does. A refund's card
+// is on a filed report, and can't be corrected.
+fn Ledger.redate(edit self, card: Text, new_id: Int) {
+  line = @remittances.get(card) else return
+  edit report = @reports[line.report]
+  if report.status is :draft { report.id = new_id }
+}
+
 fn without_report(number: Int, take lines: Lines) -> Lines {
   claim every other: Int {
     other == number or sum_on(other, result) == sum_on(other, old lines)
@@ -433,7 +450,7 @@ fn add_remittances(take lines: Lines, number: Int, cards: Verdicts) -> Lines {
       == if not (old lines).has(card)
           and cards.get(card) is some(verdict)
           and not verdict.is_exempt {
-            some(Line { report: number, cents: verdict.cents, dormant_on: verdict.dormant_on })
+            some(Line { report: number, cents: verdict.cents })
           } else {
             (old lines).get(card)
           }
@@ -441,7 +458,7 @@ fn add_remittances(take lines: Lines, number: Int, cards: Verdicts) -> Lines {
 
   for card, verdict in cards {
     if not verdict.is_exempt and not lines.has(card) {
-      lines[card] = Line { report: number, cents: verdict.cents, dormant_on: verdict.dormant_on }
+      lines[card] = Line { report: number, cents: verdict.cents }
     }
   }
 
@@ -459,7 +476,7 @@ fn add_refunds(take lines: Lines, number: Int, cards: Verdicts, paid: Lines) -> 
           and cards.get(card) is some(verdict)
           and verdict.is_exempt
           and paid.get(card) is some(remitted) {
-            some(Line { report: number, cents: -remitted.cents, dormant_on: remitted.dormant_on })
+            some(Line { report: number, cents: -remitted.cents })
           } else {
             (old lines).get(card)
           }
@@ -467,7 +484,7 @@ fn add_refunds(take lines: Lines, number: Int, cards: Verdicts, paid: Lines) -> 
 
   for card, verdict in cards {
     if verdict.is_exempt and not lines.has(card) and paid.get(card) is some(remitted) {
-      lines[card] = Line { report: number, cents: -remitted.cents, dormant_on: remitted.dormant_on }
+      lines[card] = Line { report: number, cents: -remitted.cents }
     }
   }
 

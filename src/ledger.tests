@@ -1,10 +1,7 @@
 // Cards A, B and C hold 100, 20 and 3 cents. Those named in `exempt` are exempt.
 fn verdicts(exempt: Str) -> Verdicts {
   cards: List<(Text, Cents)> = [("A", 100), ("B", 20), ("C", 3)]
-  dormant_on = Date { year: 2024, month: 3, day: 1 }
-  Map.of(cards, ((card, cents)) => {
-    (card, Verdict { cents, dormant_on, is_exempt: exempt.contains(card) })
-  })
+  Map.of(cards, ((card, cents)) => (card, Verdict { cents, is_exempt: exempt.contains(card) }))
 }
 
 fn Ledger.totals(self, number: Int) -> (Int, Int, Int) {
@@ -60,13 +57,11 @@ test "a draft keeps its id until its lines change" {
   expect ledger.reports[0].id == 3
 }
 
-test "a draft gets a new id when just the date on one of its lines changes" {
-  var ledger = Ledger {}, cards = verdicts("B")
-  ledger.redraft(cards, 1)
-  cards["B"].dormant_on = Date { year: 2024, month: 3, day: 2 }
-  ledger.redraft(cards, 2)
-  expect ledger.reports[0].id == 1
-  cards["A"].dormant_on = Date { year: 2024, month: 3, day: 2 }
-  ledger.redraft(cards, 3)
-  expect ledger.reports[0].id == 3
+test "a card's new date gives a new id to just a draft that lists it" {
+  var ledger = filed_with(["BC"])
+  ledger.redraft(verdicts("C"), 7)
+  for card in ["A", "C"] { ledger.redate(card, 8) }
+  expect ledger.reports[0].id == 0 and ledger.reports[1].id == 7
+  ledger.redate("B", 9)
+  expect ledger.reports[0].id == 0 and ledger.reports[1].id == 9
 }

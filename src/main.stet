@@ -27,6 +27,7 @@ claim never uses db_group.update except [drafting.update]
 
 claim never uses drafting.update except [
   drafting.redraft,
+  drafting.redate,
   drafting.export,
   drafting.reopen,
   drafting.file,

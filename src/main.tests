@@ -1561,10 +1561,10 @@ test "the database refuses a second remittance or refund, under any state or yea
     refund_a_card()
     for (state, year) in [("DE", 2024), ("DE", 2023), ("NY", 2024)] {
       expect write_directly(
-        "insert into remittance values ('A', {state}, {year}, 0, 500, '2024-05-01')"
+        "insert into remittance values ('A', {state}, {year}, 0, 500)"
       ) fails error.Error { status: 409, .. }
       expect write_directly(
-        "insert into refund values ('A', {state}, {year}, 0, -500, '2024-05-01')"
+        "insert into refund values ('A', {state}, {year}, 0, -500)"
       ) fails error.Error { status: 409, .. }
     }
 
@@ -1754,30 +1754,6 @@ test "a database from before year ends has calendar years, and its reports as th
     set_year_end(2025, 6)
     expect summary(1) == "A 100 = 100" and summary(2) == "B 200 = 200" and draft(2024) == 2
     expect listed_years() == ["2024: 2 draft", "2026: 1 undrafted"]
-  })
-}
-
-// A and B are filed. An amendment claims A back, and lists C.
-const old_lines: Sql = """
-  insert into card (number, state, balance_cents, is_promotional, issued_on, dormant_on, year) values
-    ('A', 'DE', 100, true, '2019-03-01', '2024-09-01', 2024),
-    ('B', 'DE', 200, false, '2019-03-01', '2024-10-01', 2024),
-    ('C', 'DE', 400, false, '2019-03-01', '2024-11-01', 2024);
-  insert into rule (state, effective_on, exempt_if, saved_by)
-    values ('DE', '2020-01-01', 'is_promotional', 1);
-  insert into report (state, year, number, status, reportable_cents, refund_cents, total_cents)
-    values ('DE', 2024, 0, 'filed', 300, 0, 300), ('DE', 2024, 1, 'draft', 400, -100, 300);
-  insert into remittance
-    values ('A', 'DE', 2024, 0, 100), ('B', 'DE', 2024, 0, 200), ('C', 'DE', 2024, 1, 400);
-  insert into refund values ('A', 'DE', 2024, 1, -100)
-  """
-
-test "lines from before they had their own dates show their cards', and a draft keeps its id" {
-  test_db.run(main, database.Migrations.steps[..14], inserts: [old_lines], () => {
-    expect draft(2024) == 2
-    (original, amendment) = (act("export", 1).body, act("export", 2).body)
-    expect original.contains("A,2024-09-01,100\r\nDE,2024,0,reportable,B,2024-10-01,200\r\n")
-    expect amendment.contains("C,2024-11-01,400\r\nDE,2024,1,refund,A,2024-09-01,-100\r\n")
   })
 }
 

@@ -97,12 +97,12 @@ data LineView is Json, Row { card: Text, kind: LineKind, cents: Int, dormant_on:
 
 fn lines_of(report: ReportView) -> sql.Rows<LineView> {
   """
-    select line.card, line.kind, line.cents, line.dormant_on
+    select line.card, line.kind, line.cents,
+      (select dormant_on from {access.all_cards()} where card.number = line.card) as dormant_on
     from (
-      select state, year, report, card, cents, dormant_on, 'reportable' as kind
-      from {access.remittances()}
+      select state, year, report, card, cents, 'reportable' as kind from {access.remittances()}
       union all
-      select state, year, report, card, cents, dormant_on, 'refund' as kind from {access.refunds()}
+      select state, year, report, card, cents, 'refund' as kind from {access.refunds()}
     ) line
     where line.state = {report.state} and line.year = {report.year} and line.report = {report.number}
     """

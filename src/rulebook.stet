@@ -19,14 +19,13 @@ spec fn exempts(rules: Rulebook, card: Card) -> Bool {
   }
 }
 
-// Each verdict has the balance and the date of the card with its number, and what the rules make of
-// that card. No card is left out.
+// Each verdict has the balance of the card with its number, and what the rules make of that card.
+// No card is left out.
 pub spec fn are_verdicts(verdicts: Verdicts, rules: Rulebook, cards: [Card]) -> Bool {
   (every card in cards { verdicts.has(card.number) }) and every number, verdict in verdicts {
     any card in cards {
       card.number == number
         and verdict.cents == card.balance_cents
-        and verdict.dormant_on == card.dormant_on
         and verdict.is_exempt == exempts(rules, card)
     }
   }
@@ -36,8 +35,7 @@ pub fn judge(rules: Rulebook, cards: [Card]) -> Verdicts {
   claim are_verdicts(result, rules, cards)
 
   Map.of(cards, card => {
-    (cents, dormant_on) = (card.balance_cents, card.dormant_on)
-    (Text(card.number), Verdict { cents, dormant_on, is_exempt: is_exempt(rules, card) })
+    (Text(card.number), Verdict { cents: card.balance_cents, is_exempt: is_exempt(rules, card) })
   })
 }
 

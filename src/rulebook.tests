@@ -44,13 +44,12 @@ test "a rule reaches a year by that year's own days" {
   expect not years.any(year => reaches(rules, day("9999-07-01"), days_of(june, year)))
 }
 
-test "each card's verdict has its own balance and date" {
+test "each card's verdict has its own balance" {
   rules = Map.of_pairs([(day("2024-07-01"), condition.parse("true"))])
   late = Card { ..dormant_on("2024-07-01"), number: "B", balance_cents: 7 }
   verdicts = judge(rules, [dormant_on("2024-06-30"), late])
-  expect verdicts["A"] == Verdict { cents: 500, dormant_on: day("2024-06-30"), is_exempt: false }
-  expect verdicts["B"] == Verdict { cents: 7, dormant_on: day("2024-07-01"), is_exempt: true }
-  expect verdicts.size == 2
+  expect verdicts["A"] == Verdict { cents: 500, is_exempt: false }
+  expect verdicts["B"] == Verdict { cents: 7, is_exempt: true } and verdicts.size == 2
 }
 
 test "with no rules, a card is reportable" { expect not is_exempt(Map(), dormant_on("2024-05-01")) }

@@ -48,7 +48,10 @@ def a_card_moves_between_drafts_and_back(state):
     moved = correct(state, 0, {"balance_cents": 5, "dormant_on": "2023-09-01"})
     assert totals(moved) == {2023: was[2023] + 5, 2024: was[2024] - cents}
     assert totals(correct(state, 0, {"balance_cents": cents})) == {2023: was[2023] + cents}
-    assert totals(correct(state, 0, {"dormant_on": "2024-09-01"})) == was
+    back = correct(state, 0, {"dormant_on": "2024-09-01"})
+    assert totals(back) == was
+    assert totals(correct(state, 0, {"dormant_on": "2024-09-02"})) == {2024: was[2024]}
+    call("POST", f"/reports/{back['years'][1]['unfiled']['id']}/export", expected=404)
 
 
 def two_copies_correct_every_field_at_once(state):
