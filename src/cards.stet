@@ -227,6 +227,8 @@ fn correct_card(
   number: CardNumber,
   correction: Correction,
 ) -> CardChange {
+  claim if succeeds { last apply_correction(_, _, number, correction) returned _ }
+
   if correction == Correction {} {
     fail error.bad_request("Send at least one field to correct.")
   }
@@ -241,6 +243,32 @@ fn apply_correction(
   number: CardNumber,
   correction: Correction,
 ) -> CardChange {
+  // It saves just the stored card with the correction's fields, in the years of its own state.
+  claim before update_card(_, changed, calendar, was, card) {
+    changed == locked
+      and last find_card(_, locked.code, number) returned stored
+      and was == stored
+      and is_as_corrected(card, stored, correction)
+      and last drafting.load_calendar(_, locked.code) returned loaded
+      and identical(calendar, loaded)
+  }
+
+  // No card is saved that went dormant or expires before it was issued.
+  claim before update_card(_, _, _, _, card) {
+    card.dormant_on >= card.issued_on and (card.expires_on else card.issued_on) >= card.issued_on
+  }
+
+  // The reply's card has been saved, unless no detail changed, and then nothing is.
+  claim if succeeds {
+    last find_card(_, locked.code, number) returned stored
+      and is_as_corrected(result.card, stored, correction)
+      and if result.card == stored {
+        update_card never called
+      } else {
+        update_card(_, _, _, _, result.card) returned _
+      }
+  }
+
   was = find_card(edit tx, locked.code, number)
   card = corrected(was, correction, time.date(Clock.now()))
   calendar = drafting.load_calendar(edit tx, locked.code)
@@ -249,6 +277,19 @@ fn apply_correction(
   own_years = [year_of(calendar, was.dormant_on), year_of(calendar, card.dormant_on)]
   years = drafting.years_with_reports(edit tx, locked).filter(year => own_years.has(year))
   CardChange { card, years: years.map(year => reports.view_year(edit tx, locked.code, year)) }
+}
+
+spec fn is_as_corrected(card: Card, was: Card, sent: Correction) -> Bool {
+  card.number == was.number
+    and card.balance_cents == (sent.balance_cents else was.balance_cents)
+    and card.is_promotional == (sent.is_promotional else was.is_promotional)
+    and card.issued_on == (sent.issued_on else was.issued_on)
+    and card.dormant_on == (sent.dormant_on else was.dormant_on)
+    and if sent.expires_on is none {
+      card.expires_on == was.expires_on
+    } else {
+      some(card.expires_on) == sent.expires_on
+    }
 }
 
 fn corrected(was: Card, correction: Correction, today: Date) -> Card {
@@ -268,6 +309,27 @@ fn corrected(was: Card, correction: Correction, today: Date) -> Card {
 
 // A card that may have gone to the state keeps the details that it was reported with.
 fn update_card(edit tx: Tx, locked: LockedState, calendar: Calendar, was: Card, card: Card) {
+  claim before access.cards_to_change { check_unreported(_, card.number) returned _ }
+
+  // It goes on to redraft the card's old and new years.
+  claim every day in [was.dormant_on, card.dormant_on] {
+    if succeeds {
+      after access.cards_to_change(changed) returned _ {
+        any drafting.redraft_years(_, redrafted, years) returned _ {
+          redrafted == changed and years.has(year_of(calendar, day))
+        }
+      }
+    }
+  }
+
+  // A draft that keeps the card can't show another date under the id that was reviewed.
+  spec year = year_of(calendar, was.dormant_on)
+  claim if succeeds
+      and card.dormant_on != was.dormant_on
+      and year_of(calendar, card.dormant_on) == year {
+    drafting.redate(_, locked, year, card.number) returned _
+  }
+
   check_unreported(edit tx, card.number)
 
   (old_year, new_year) = (year_of(calendar, was.dormant_on), year_of(calendar, card.dormant_on))

@@ -59,6 +59,10 @@ claim never uses access.cards_to_change except [
   cards.move_cards,
 ]
 
+// A draft only gets a new id for a date when that date is corrected.
+claim never uses drafting.redate except [cards.update_card]
+claim never uses cards.update_card except [cards.apply_correction]
+
 // A change of year end goes on to `move_years`, which claims that it moves no reported year's days,
 // and that the drafts follow their cards.
 claim never uses access.year_ends_to_change except [year_ends.put_year_end, year_ends.drop_year_end]
