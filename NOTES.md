@@ -1,7 +1,7 @@
 # Notes
 
 ## Open questions about the spec
-Should a card that's on an exported or filed report be correctable? The ticket for corrections doesn't mention one, so it still isn't: it gets 409 `card_reported`, as its removal does. A new dormancy date could take it out of its report's year (rules 1, 6 and 9), and no amendment can remit or claim back part of a balance. Its other three fields could be opened up safely, so that a missed promotional flag led to a refund.
+None.
 
 ## Rules that must always hold
 1. No card is remitted twice, however its number is spelt, even when two states load it at once. The one limit is that two spellings which were stored before they counted as one both stay, and drafting holds neither back. A card on a filed report never comes back as newly reportable.
@@ -38,7 +38,7 @@ Should a card that's on an exported or filed report be correctable? The ticket f
 - A batch of cards is loaded whole or not at all. A card that's sent again is skipped if its state and details are the same, and refused if they differ. Once a card is corrected, it's compared with its corrected details.
 - A correction keeps the fields that it leaves out, and the whole card then has to pass a new card's checks. So an old card that expires before it was issued gets 400 until that's mended, even from a request that alters nothing.
 - A corrected card is judged by its new details, and moves to the year that has its new dormancy date. A draft's line shows that date, so correcting it gives the draft a new id, even within one year.
-- A card that's on an exported or filed report can't be corrected, though a request that alters no detail gets 200. `card_reported` comes after the checks, and before `year_full`. An exempt or late card that no such report lists can be corrected, whatever its year has filed.
+- A card that's on an exported or filed report can't be corrected in any field, though a request that alters no detail gets 200. `card_reported` comes after the checks, and before `year_full`. An exempt or late card that no such report lists can be corrected, whatever its year has filed.
 - Where an old database has several spellings of a card, one that's sent again is compared with its own spelling if that's stored, and otherwise may match any of them.
 - A state holds at most 250,000 cards for one year, and a condition at most 2,000 bytes.
 - A state's writes take turns, and each copy of the server works on eight states at most. A write may take 10 minutes, including its wait. A copy of the server that freezes in the middle of one holds up that state's writes for as long.
