@@ -12,11 +12,11 @@ PORT = int(os.environ["PORT"])
 BATCH, QUOTA = 10_000, 250_000
 
 
-def send(method, path, body=None, port=PORT):
+def send(method, path, body=None, port=PORT, token=TOKEN):
     request = urllib.request.Request(
         f"http://127.0.0.1:{port}{path}",
         data=None if body is None else json.dumps(body).encode(),
-        headers={"authorization": f"Bearer {TOKEN}", "content-type": "application/json"},
+        headers={"authorization": f"Bearer {token}", "content-type": "application/json"},
         method=method,
     )
     started = time.monotonic()
@@ -29,10 +29,23 @@ def send(method, path, body=None, port=PORT):
     return response.status, json.loads(text) if "json" in response.headers.get("content-type", "") else text
 
 
-def call(method, path, body=None, port=PORT, expected=200):
-    status, reply = send(method, path, body, port)
+def call(method, path, body=None, port=PORT, expected=200, token=TOKEN):
+    status, reply = send(method, path, body, port, token)
     assert status == expected, (method, path, status, str(reply)[:500])
     return reply
+
+
+def add_account(role):
+    """Returns its id and its token."""
+    account = call("POST", "/accounts", {"name": "busy", "role": role}, expected=201)["id"]
+    return account, call("POST", f"/accounts/{account}/token", expected=201)["token"]
+
+
+def replace_token_promptly(account):
+    started = time.monotonic()
+    token = call("POST", f"/accounts/{account}/token", expected=201)["token"]
+    assert time.monotonic() - started < 2, "replacing a token took over two seconds"
+    return token
 
 
 def wait_until_up(port=PORT):
