@@ -7,7 +7,7 @@ import subprocess
 import time
 from concurrent.futures import ThreadPoolExecutor
 
-from served import call, card, server, wait_until_up
+from served import add_account, call, card, replace_token_promptly, server, wait_until_up
 
 PSQL = ["psql", "-XAtq", os.environ["DATABASE_URL"]]
 
@@ -119,6 +119,57 @@ def reads_go_on_while_every_state_is_busy(states):
     )
 
 
+def a_token_is_replaced_beside(lock, requests, blocked):
+    """An account's token ends while its requests wait for the lock, and then they finish."""
+    account, old = add_account("admin")
+    with ThreadPoolExecutor(len(requests)) as pool:
+        with holding(lock):
+            replies = [pool.submit(call, **request, token=old) for request in requests]
+            wait_until_blocked(blocked)
+            time.sleep(1)
+            new = replace_token_promptly(account)
+            call("GET", "/states", token=old, expected=401)
+            call("GET", "/states", token=new)
+            assert not any(reply.done() for reply in replies)
+        for reply in replies:
+            reply.result()
+
+
+# A write to any table then waits for this lock as it commits, when it holds all of its own.
+COMMIT_LOCK = "select pg_advisory_xact_lock(1)"
+PAUSE_COMMITS = """
+    create function pause() returns trigger language plpgsql as
+        'begin perform pg_advisory_xact_lock_shared(1); return null; end';
+    select format('create constraint trigger pause after insert or update or delete on %I
+        initially deferred for each row execute function pause()', tablename)
+    from pg_tables where schemaname = current_schema() and tablename <> 'account' \\gexec
+"""
+
+
+def no_write_keeps_its_token_alive(states):
+    subprocess.run(PSQL + ["-v", "ON_ERROR_STOP=1"], input=PAUSE_COMMITS, text=True, check=True)
+    call("POST", "/states/WA/cards", {"cards": [card("WA", 0)]})
+    call("PUT", "/states/WI/year-ends/2024", {"end_month": 6})
+    draft = call("POST", "/states/WV/years/2024/draft")["unfiled"]["id"]
+    writes = [write for write in each_kind_of_write(states) if not write["path"].endswith("/export")] + [
+        dict(method="POST", path=f"/reports/{draft}/export"),  # A repeated export would write nothing.
+        dict(method="PATCH", path=f"/states/WA/cards/{card('WA', 0)['number']}", body={"balance_cents": 5}),
+        dict(method="PUT", path="/states/WY/year-ends/2024", body={"end_month": 6}),
+        dict(method="DELETE", path="/states/WI/year-ends/2024"),
+    ]
+    for at_once in [writes[:8], writes[8:]]:
+        a_token_is_replaced_beside(COMMIT_LOCK, at_once, blocked=len(at_once))
+
+
+def taking_every_connection_keeps_no_token_alive(states):
+    a_token_is_replaced_beside(
+        "lock table state",
+        [dict(method="POST", path=f"/states/{state}/years/2022/draft") for state in states]
+        + [dict(method="GET", path=f"/states/{state}/years/2022") for state in states],
+        blocked=14,
+    )
+
+
 with server() as process:
     wait_until_up()
     states = call("GET", "/states")["items"]
@@ -126,3 +177,5 @@ with server() as process:
     loads_for_a_busy_state_hold_up_nobody_else()
     no_write_holds_up_others_while_it_waits()
     reads_go_on_while_every_state_is_busy(states)
+    no_write_keeps_its_token_alive(states[8:16])
+    taking_every_connection_keeps_no_token_alive(states[:20])
