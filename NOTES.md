@@ -18,6 +18,7 @@ None.
 12. A correction is saved whole, along with its drafts, or not at all.
 13. Two corrections of different fields of a card both take effect, even if they race, so long as each passes the checks.
 14. Correcting a card changes no other card.
+15. An admin can always end an account's token promptly, however busy that account is.
 
 ## Other rules
 - A card's filing year is the one of its state's years whose days include its dormancy date. A year ends on the last day of the month that its year end gives, or on December 31 if none governs it, and the next year starts on the day after.
@@ -43,6 +44,6 @@ None.
 - A state holds at most 250,000 cards for one year, and a condition at most 2,000 bytes.
 - A state's writes take turns, and each copy of the server works on eight states at most. A write may take 10 minutes, including its wait. A copy of the server that freezes in the middle of one holds up that state's writes for as long.
 - A condition with an amount such as `5.00` is refused, since it could be meant as dollars.
-- Every account may read and change all cards, rules, year ends and reports. Only an admin manages accounts, or reopens a report, even one that isn't exported. A write that's waiting for its turn still runs if its token is replaced.
+- Every account may read and change all cards, rules, year ends and reports. Only an admin manages accounts, or reopens a report, even one that isn't exported. A request that has begun may finish after its token is replaced, even a write that's waiting for its turn.
 - Account 1 is the admin of ADMIN_TOKEN. A token that's made for it works beside that setting, and changing one doesn't end the other.
 - The idempotency-key header is ignored. An export, file or reopen that succeeded does no harm if it's repeated, however late. Nor does a repeated write to a card, a rule or a year end, unless that has been changed in between: then the last request wins.

@@ -10,7 +10,7 @@ import ./access { Role }
 
 pub fn add_routes(edit router: http.Router<Text>) {
   router.change("POST /accounts", add_account)
-  router.change("POST /accounts/:id/token", replace_token)
+  router.write("POST /accounts/:id/token", replace_token)
 }
 
 type Name = Text where 1 <= it.char_count() <= 100
@@ -25,10 +25,11 @@ fn add_account(admin: Staff<Text>, edit tx: Tx, new: NewAccount) -> Created<Adde
     """)))
 }
 
-// The account's last token stops working. `must_change` fails with 404 if no row matches.
-fn replace_token(admin: Staff<Text>, edit tx: Tx, id: Int) -> http.Response {
+// The account's last token stops working. `must_change` fails with 404 if no row matches. This
+// isn't a transaction, since the account could be holding every connection that one may use.
+fn replace_token(admin: Staff<Text>, id: Int) -> http.Response {
   token = auth.new_token()
-  tx.must_change(
+  _ = db.must_change(
     "update {access.accounts_for_admin(admin)} set token_hash = {token.hash} where id = {id}"
   )
   http.json_with_token(201, "token", token)

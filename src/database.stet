@@ -156,5 +156,14 @@ pub Migrations is db.Schema {
     // A card's year now follows its state's year ends, so the server sets it. `remittance` still
     // refers to it, so a card can't be on another year's report, or leave the year of its own.
     db.step("set_card_year", "alter table card alter column year drop expression"),
+    // Postgres takes a column with a plain unique index for a key, so changing it would wait for
+    // every write that names the account as its author. It doesn't if the index is partial.
+    db.step(
+      "index_account_by_token",
+      """
+        alter table account drop constraint account_token_hash_key;
+        create unique index account_by_token on account (token_hash) where token_hash is not null
+        """,
+    ),
   ]
 }

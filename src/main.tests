@@ -49,6 +49,7 @@ test "only an admin hands out tokens, and a new token ends the last one" {
     expect ann.post("/accounts/2/token", "").status() == 403
     expect admin().post("/accounts/2/token", "").status() == 201
     expect ann.get("/states").status() == 401
+    expect admin().post("/accounts/3/token", "").status() == 404
   })
 }
 

@@ -163,7 +163,7 @@ def no_write_keeps_its_token_alive(states):
 
 def taking_every_connection_keeps_no_token_alive(states):
     a_token_is_replaced_beside(
-        "lock table state",
+        "lock table year_end",
         [dict(method="POST", path=f"/states/{state}/years/2022/draft") for state in states]
         + [dict(method="GET", path=f"/states/{state}/years/2022") for state in states],
         blocked=14,
