@@ -1,7 +1,7 @@
 #!/usr/bin/env python3
 """Keeps replacing an account's token while it does the heaviest work that there is.
 
-It takes about ten minutes, and needs what full_year.sh does."""
+It takes about ten minutes, and needs four cores and what full_year.sh does."""
 import pathlib
 import sys
 import time
@@ -10,7 +10,7 @@ from concurrent.futures import ThreadPoolExecutor
 sys.path.insert(0, str(pathlib.Path(__file__).resolve().parent.parent / "test"))
 from served import BATCH, QUOTA, add_account, call, card, replace_token_promptly, server, wait_until_up
 
-STATES = ["DE", "FL", "NY", "TX"]
+STATES = ["AK", "AL", "AR", "AZ", "DE", "FL", "NY", "TX"]
 
 # Nearly as long as a condition can be. It exempts a state's first card, and is slow on the rest.
 SLOW_CONDITION = f"balance_cents in ({'1,' * 980}1000000000)"
@@ -40,12 +40,16 @@ def replace_token_during(requests):
         return [reply.result() for reply in replies]
 
 
-# With one core, the admin's request can't go to an idle one.
-with server(STET_CORES="1"):
+with server(STET_CORES="4"):
     wait_until_up()
     for state in STATES:
         draft(state, 2024, range(QUOTA))
     replace_token_during([save_rule(state, SLOW_CONDITION) for state in STATES])
+
+# With one core, the admin's request can't go to an idle one.
+with server(STET_CORES="1"):
+    wait_until_up()
+    replace_token_during([save_rule(state, SLOW_CONDITION) for state in STATES[:2]])
 
     for at, year in enumerate(range(2020, 2025)):
         report = draft("CA", year, range(at * 200_000, (at + 1) * 200_000))

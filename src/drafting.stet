@@ -9,7 +9,7 @@ import ./access { LockedState }
 import ./calendar { Calendar, days_of, has_moved }
 import ./card { Card }
 import ./condition
-import ./ledger { Change, Ledger, apply }
+import ./ledger { Change, Ledger, Verdicts, apply }
 import ./rulebook { Rulebook }
 
 // A year is drafted in memory, so its size has a quota.
@@ -54,8 +54,7 @@ pub fn redraft(edit tx: Tx, locked: LockedState, year: Year) {
       and id == fresh
   }
 
-  verdicts =
-    rulebook.judge(load_rulebook(edit tx, locked.code), load_cards(edit tx, locked.code, year))
+  verdicts = judge(edit tx, locked.code, load_cards(edit tx, locked.code, year))
   new_id = db_group.next_id(edit tx, "report (id)")
   update(edit tx, locked, year, :redraft(verdicts, new_id))
 }
@@ -214,10 +213,15 @@ fn load_cards(edit tx: Tx, state: Str, year: Year) -> List<Card> {
   cards
 }
 
+// A transaction only shares its core while it waits for a statement. Without these, other requests
+// would wait for the whole year to be judged, and one of them may be ending this caller's token.
+fn judge(edit tx: Tx, state: Str, cards: [Card]) -> Verdicts {
+  rulebook.judge(load_rulebook(edit tx, state), cards, () => _ = tx.one<Int>("select 1"))
+}
+
 // The cards that a filed report claimed back, and that today's rules make reportable. No amendment
 // may list them again, so staff have to settle them with the state.
 pub fn owed_again(edit tx: Tx, state: Str, year: Year) -> List<Text> {
-  rules = load_rulebook(edit tx, state)
   numbers = tx.all<Text>("""
     select card from {access.refunds()}
     where state = {state} and year = {year} and report = any(array(
@@ -227,7 +231,8 @@ pub fn owed_again(edit tx: Tx, state: Str, year: Year) -> List<Text> {
   claimed_back =
     tx.all<Card>("select * from {access.all_cards()} where number = any({numbers}) order by number")
 
-  claimed_back.filter(card => not rulebook.is_exempt(rules, card)).map(card => Text(card.number))
+  judge(edit tx, state, claimed_back)
+    .filter_map((number, verdict) => if verdict.is_exempt { none } else { copy number })
 }
 
 data SavedRule is Row { effective_on: Date, exempt_if: Text }

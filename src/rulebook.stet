@@ -1,4 +1,5 @@
 // Which of a state's rules governs a card, and whether that makes it exempt.
+import error
 import time { Date }
 import ./calendar { Days }
 import ./card { Card }
@@ -31,12 +32,22 @@ pub spec fn are_verdicts(verdicts: Verdicts, rules: Rulebook, cards: [Card]) -> 
   }
 }
 
-pub fn judge(rules: Rulebook, cards: [Card]) -> Verdicts {
-  claim are_verdicts(result, rules, cards)
+// The slowest condition takes about 35 ms for this many.
+const cards_between_pauses = 5_000
 
-  Map.of(cards, card => {
-    (Text(card.number), Verdict { cents: card.balance_cents, is_exempt: is_exempt(rules, card) })
-  })
+// A full year can take seconds, so this calls `pause` every so often.
+pub fn judge(rules: Rulebook, cards: [Card], pause: fn() fails error.Error) -> Verdicts {
+  claim if succeeds { are_verdicts(result, rules, cards) }
+
+  var verdicts = Verdicts()
+  for at, card in cards {
+    invariant are_verdicts(verdicts, rules, cards[..at])
+
+    if at > 0 and at % cards_between_pauses == 0 { pause() }
+    verdicts[card.number] = Verdict { cents: card.balance_cents, is_exempt: is_exempt(rules, card) }
+  }
+
+  verdicts
 }
 
 // A card that no rule governs is reportable.

@@ -47,9 +47,15 @@ test "a rule reaches a year by that year's own days" {
 test "each card's verdict has its own balance" {
   rules = Map.of_pairs([(day("2024-07-01"), condition.parse("true"))])
   late = Card { ..dormant_on("2024-07-01"), number: "B", balance_cents: 7 }
-  verdicts = judge(rules, [dormant_on("2024-06-30"), late])
+  verdicts = judge(rules, [dormant_on("2024-06-30"), late], () => {})
   expect verdicts["A"] == Verdict { cents: 500, is_exempt: false }
   expect verdicts["B"] == Verdict { cents: 7, is_exempt: true } and verdicts.size == 2
+}
+
+test "a long list is judged whole, with pauses" {
+  cards = List.filled_by(10_001, i => Card { ..dormant_on("2024-07-01"), number: "{i}" })
+  var pauses = 0
+  expect judge(Map(), cards, () => pauses += 1).size == cards.size and pauses == 2
 }
 
 test "with no rules, a card is reportable" { expect not is_exempt(Map(), dormant_on("2024-05-01")) }
