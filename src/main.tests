@@ -1193,6 +1193,30 @@ test "a correction waits for its new year's export, and reopening frees that exp
   })
 }
 
+// ## Amounts and dates that could be misread
+
+fn is_bad_field(reply: Reply, field: Str) -> Bool {
+  reply.status() == 400 and reply.text_at("field") == field
+}
+
+fn with_balance(number: Str, written: Str) -> Text {
+  usual_card(number, 777).replace("777", written)
+}
+
+test "a balance of 25.0 isn't taken for 25 cents" {
+  with_server(() => {
+    a = usual_card("A", 2500)
+    expect is_bad_field(load([a, with_balance("B", "25.0")]), "cards[1].balance_cents")
+    expect count_cards() == 0 and load([a]).status() == 200
+
+    for body in [`{"balance_cents": 30.0}`, `{"balance_cents": 2500.0}`] {
+      expect is_bad_field(correct("A", body), "balance_cents")
+    }
+
+    expect correct("A", `{"balance_cents": 30}`).int_at("card.balance_cents") == 30
+  })
+}
+
 // ## Races and faults
 
 fn summaries(year: Int) -> List<Text> {
