@@ -1217,6 +1217,28 @@ test "a balance of 25.0 isn't taken for 25 cents" {
   })
 }
 
+test "a balance is only taken from plain digits, and is stored as they were written" {
+  with_server(() => {
+    _ = load([usual_card("A", 7)])
+    for whole in ["0", "1", "25", "2500", "1000000000", "1000000001", "-25"] {
+      for fraction in ["", ".0", ".00", ".000000000000000000000", ".5", ".50"] {
+        for exponent in ["", "e0", "E2", "e-1"] {
+          written = "{whole}{fraction}{exponent}"
+          loaded = load([with_balance("B", written)])
+          corrected = correct("A", "\{\"balance_cents\":{written}}")
+          if written is "1" | "25" | "2500" | "1000000000" {
+            expect listed_cards() == [with_balance("A", written), with_balance("B", written)]
+            _ = admin().delete("/states/DE/cards/B")
+          } else {
+            expect is_bad_field(loaded, "cards[0].balance_cents")
+            expect is_bad_field(corrected, "balance_cents")
+          }
+        }
+      }
+    }
+  })
+}
+
 // ## Races and faults
 
 fn summaries(year: Int) -> List<Text> {
