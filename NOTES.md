@@ -34,7 +34,7 @@ None.
 - While a report is exported, changes to its year wait. They're drafted when it's filed or reopened. Reopen only a report that never went to the state, or its cards could be remitted again.
 - Reopening a draft gives it a new id, and adds nothing to `reopened`. Exports that were taken back before that record was kept aren't in it.
 - An original may have no lines. An amendment with none is dropped.
-- A card's number has only capital letters, digits and hyphens. Its balance is 1 cent to $10 million. Its dormancy date can't be before it was issued, or after today in UTC.
+- A card's number has only capital letters, digits and hyphens. Its balance is 1 cent to $10 million, and is refused if it's written with a point, even as `25.0`, since it could be meant as dollars. Its dormancy date can't be before it was issued, or after today in UTC.
 - A card needs `expires_on`, where null means never. It may expire on the day that it was issued, but no earlier. A card that was loaded before this rule stays as it is, but has to keep the rule if it's sent again.
 - A batch of cards is loaded whole or not at all. A card that's sent again is skipped if its state and details are the same, and refused if they differ. Once a card is corrected, it's compared with its corrected details.
 - A correction keeps the fields that it leaves out, and the whole card then has to pass a new card's checks. So an old card that expires before it was issued gets 400 until that's mended, even from a request that alters nothing.

@@ -10,7 +10,7 @@ import server/owned
 import server/verbs { Verbs }
 import ./access { LockedState }
 import ./calendar { Calendar, days_of, has_moved, year_of }
-import ./card { Card, CardNumber, Cents, Day, key_of }
+import ./card { Card, CardNumber, Day, SentCents, key_of }
 import ./drafting
 import ./ledger { Status }
 import ./reports { YearView }
@@ -36,7 +36,7 @@ fn list_cards(
 
 data SentCard is Json {
   number: CardNumber,
-  balance_cents: Cents,
+  balance_cents: SentCents,
   is_promotional: Bool,
   issued_on: Day,
   dormant_on: Day,
@@ -45,7 +45,7 @@ data SentCard is Json {
 
 spec fn is_as_sent(card: Card, sent: SentCard) -> Bool {
   card.number == sent.number
-    and card.balance_cents == sent.balance_cents
+    and card.balance_cents == sent.balance_cents.cents
     and card.is_promotional == sent.is_promotional
     and card.issued_on == sent.issued_on
     and card.dormant_on == sent.dormant_on
@@ -117,7 +117,8 @@ fn insert_cards(edit tx: Tx, locked: LockedState, cards: [Card]) -> Loaded {
 }
 
 fn to_card(sent: SentCard, index: Int, today: Date) -> Card {
-  SentCard { number, balance_cents, is_promotional, issued_on, dormant_on, expires_on: _ } = sent
+  SentCard { number, is_promotional, issued_on, dormant_on, .. } = sent
+  balance_cents = sent.balance_cents.cents
   prefix = "cards[{index}]."
   check_dormancy(issued_on, dormant_on, today, prefix)
   expires_on = sent.expires_on
@@ -209,7 +210,7 @@ fn years_with_cards(edit tx: Tx, locked: LockedState) -> List<Year> {
 
 // A field is none if it's left out. Only `expires_on` may be null.
 data Correction {
-  balance_cents: Cents? = none,
+  balance_cents: SentCents? = none,
   is_promotional: Bool? = none,
   issued_on: Day? = none,
   dormant_on: Day? = none,
@@ -281,7 +282,7 @@ fn apply_correction(
 
 spec fn is_as_corrected(card: Card, was: Card, sent: Correction) -> Bool {
   card.number == was.number
-    and card.balance_cents == (sent.balance_cents else was.balance_cents)
+    and card.balance_cents == (sent.balance_cents?.cents else was.balance_cents)
     and card.is_promotional == (sent.is_promotional else was.is_promotional)
     and card.issued_on == (sent.issued_on else was.issued_on)
     and card.dormant_on == (sent.dormant_on else was.dormant_on)
@@ -295,7 +296,7 @@ spec fn is_as_corrected(card: Card, was: Card, sent: Correction) -> Bool {
 fn corrected(was: Card, correction: Correction, today: Date) -> Card {
   card = Card {
     number: was.number,
-    balance_cents: correction.balance_cents else was.balance_cents,
+    balance_cents: correction.balance_cents?.cents else was.balance_cents,
     is_promotional: correction.is_promotional else was.is_promotional,
     issued_on: correction.issued_on else was.issued_on,
     dormant_on: correction.dormant_on else was.dormant_on,
