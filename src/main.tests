@@ -1239,6 +1239,31 @@ test "a balance is only taken from plain digits, and is stored as they were writ
   })
 }
 
+fn total_in(reply: Reply) -> Int { reply.int_at("years.0.unfiled.total_cents") }
+
+test "a comma that could be inside an amount is refused, and any other separates a list" {
+  with_server(() => {
+    _ = load([usual_card("A", 500), usual_card("B", 1000), usual_card("C", 2500)])
+    _ = draft(2024)
+    for exempt_if in [
+      "balance_cents in (1,000, 2,500)",
+      "not balance_cents in (2,500)",
+      "balance_cents in (100,250)",
+      "balance_cents < 1,000",
+    ] {
+      refused = save_rule("2020-01-01", exempt_if)
+      expect is_bad_field(refused, "exempt_if")
+      expect refused.contains("write 1000") and refused.contains("space after a comma")
+    }
+
+    expect admin().get("/states/DE/rules?include_ended=true").int_at("items.size") == 0
+    expect total_in(save_rule("2020-01-01", "balance_cents in (1000, 2500)")) == 500
+    expect total_in(save_rule("2020-01-01", "balance_cents in (500,2500)")) == 1000
+    expect total_in(save_rule("2020-01-01", "balance_cents in (2, 500)")) == 3500
+    expect total_in(save_rule("2020-01-01", "dormant_on in (2024-03-01,2024-03-02)")) == 0
+  })
+}
+
 // ## Races and faults
 
 fn summaries(year: Int) -> List<Text> {
