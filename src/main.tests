@@ -1264,6 +1264,31 @@ test "a comma that could be inside an amount is refused, and any other separates
   })
 }
 
+test "a list of amounts is either refused, or exempts just the amounts that its writer meant" {
+  with_server(() => {
+    amounts = [2, 25, 500, 1000, 2500, 25_500, 1_000_000]
+    _ = load(amounts.map(cents => usual_card("{cents}", cents)))
+    _ = draft(2024)
+
+    (has_groups, comma) = (each(false, true), each(",", ", ", " ,"))
+    for first in amounts {
+      for second in amounts {
+        written = [first, second].map(n => if has_groups { n.with_commas() } else { "{n}" })
+        reply = save_rule("2020-01-01", "balance_cents in ({written.join(comma)})")
+
+        // 2,500 could be one amount or two, whichever this writer meant.
+        is_unclear =
+          (has_groups and max(first, second) >= 1000) or (comma == "," and 100 <= second <= 999)
+        if is_unclear {
+          expect is_bad_field(reply, "exempt_if")
+        } else {
+          expect total_in(reply) == amounts.filter(n => n != first and n != second).sum()
+        }
+      }
+    }
+  })
+}
+
 // ## Races and faults
 
 fn summaries(year: Int) -> List<Text> {
@@ -1826,6 +1851,22 @@ test "a database from before year ends has calendar years, and its reports as th
     set_year_end(2025, 6)
     expect summary(1) == "A 100 = 100" and summary(2) == "B 200 = 200" and draft(2024) == 2
     expect listed_years() == ["2024: 2 draft", "2026: 1 undrafted"]
+  })
+}
+
+// The rule means 2 or 500, as it did when it was saved.
+const old_commas: Sql = """
+  insert into rule (state, effective_on, exempt_if, saved_by)
+  values ('DE', '2020-01-01', 'balance_cents in (2,500)', 1)
+  """
+
+test "a rule that was saved with unclear commas keeps its meaning, but can't be saved again" {
+  with_old_rows(old_commas, () => {
+    _ = load([usual_card("A", 2), usual_card("B", 500), usual_card("C", 2500)])
+    expect summary(draft(2024)) == "C 2500 = 2500"
+    exempt_if = admin().get("/states/DE/rules").text_at("items.0.exempt_if")
+    expect exempt_if == "balance_cents in (2,500)"
+    expect is_bad_field(save_rule("2020-01-01", exempt_if), "exempt_if")
   })
 }
 
