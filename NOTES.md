@@ -44,6 +44,7 @@ None.
 - A state holds at most 250,000 cards for one year, and a condition at most 2,000 bytes.
 - A state's writes take turns, and each copy of the server works on eight states at most. A write may take 10 minutes, including its wait. A copy of the server that freezes in the middle of one holds up that state's writes for as long.
 - A condition with an amount such as `5.00` is refused, since it could be meant as dollars.
+- A rule that was saved with an unclear comma, as in `(2,500)`, still reads it as separating two amounts. Saving that text again gets 400.
 - Every account may read and change all cards, rules, year ends and reports. Only an admin manages accounts, or reopens a report, even one that isn't exported. A request that has begun may finish after its token is replaced, even a write that's waiting for its turn.
 - Account 1 is the admin of ADMIN_TOKEN. A token that's made for it works beside that setting, and changing one doesn't end the other.
 - The idempotency-key header is ignored. An export, file or reopen that succeeded does no harm if it's repeated, however late. Nor does a repeated write to a card, a rule or a year end, unless that has been changed in between: then the last request wins.

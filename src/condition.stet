@@ -3,6 +3,8 @@ import error
 import filters { Filter, Name, Operand, Value }
 import ./card { Card }
 
+const digits = ascii_set("0123456789")
+
 type Kind = cents | flag | date
 
 table Field      | kind: Kind {
@@ -25,6 +27,28 @@ pub fn parse(text: Str) -> Condition {
 
   check_filter(filter)
   Condition { filter }
+}
+
+// Checks a condition that's about to be saved. One that's already saved only has to parse.
+pub fn check_new(text: Str) {
+  if has_unclear_comma(text.bytes) {
+    fail error.bad_request(
+      "has a comma that could be inside an amount, so write 1000, and put a space after a comma in a list"
+    )
+  }
+
+  _ = parse(text)
+}
+
+// A digit, a comma and exactly three digits, such as 2,500, could be one amount or two.
+fn has_unclear_comma(text: [u8]) -> Bool {
+  for at in 1..text.size {
+    if text[at] == ',' and text[at - 1].is_digit() and text.skip(at + 1, digits) == at + 4 {
+      return true
+    }
+  }
+
+  false
 }
 
 pub fn Condition.matches(self, card: Card) -> Bool {

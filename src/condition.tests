@@ -48,6 +48,10 @@ test "a mistake is refused, even in a part that would be skipped" {
   expect parse("true or {mistake}") fails error.Error { status: 400, .. }
 }
 
+test "a comma at either end of a new condition is refused like any other mistake" {
+  expect check_new(each("", ",", "1,", ",000", "1,000")) fails error.Error { status: 400, .. }
+}
+
 test "the deepest condition that's accepted can be tested" {
   (before, after) = each(("not ", ""), ("not (true and ", ")"), ("(false or true and ", ")"))
   for depth in 0..120 {

@@ -61,7 +61,7 @@ fn save_rule(caller: SignedIn<Text>, state: Str, effective_on: Day, new: NewRule
     last put_rule(_, _, effective_on, new.exempt_if, _) returned _
   }
 
-  _ = condition.parse(new.exempt_if) catch e { fail error.with_field(e, "exempt_if") }
+  condition.check_new(new.exempt_if) catch e { fail error.with_field(e, "exempt_if") }
 
   author = access.account_id(caller)
   access.change_state(
