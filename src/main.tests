@@ -1289,6 +1289,31 @@ test "a list of amounts is either refused, or exempts just the amounts that its 
   })
 }
 
+fn dated_card(number: Str, issued_on: Str, dormant_on: Str) -> Text {
+  card(number, 100, dormant_on).replace("2015-01-01", issued_on)
+}
+
+test "a card, a rule or a draft from before 1900 is refused" {
+  with_server(() => {
+    expect is_bad_field(load([dated_card("A", "0019-03-01", "0024-03-01")]), "cards[0].issued_on")
+    for year in [0, 24, 1899] {
+      expect is_bad_field(admin().post("/states/DE/years/{year}/draft", ""), "year")
+    }
+
+    expect admin().get("/reports").int_at("items.size") == 0
+    expect load([dated_card("A", "1900-01-01", "1900-01-01")]).status() == 200
+    expect summary(draft(1900)) == "A 100 = 100"
+    expect is_bad_field(correct("A", `{"issued_on":"1899-12-31"}`), "issued_on")
+
+    for day in ["1899-12-31", "0020-01-01", "0000-01-01"] {
+      expect is_bad_field(save_rule(day, "true"), "effective_on")
+    }
+
+    expect admin().get("/states/DE/rules?include_ended=true").int_at("items.size") == 0
+    expect total_in(save_rule("1900-01-01", "issued_on > 0019-03-01")) == 0
+  })
+}
+
 // ## Races and faults
 
 fn summaries(year: Int) -> List<Text> {
