@@ -52,6 +52,13 @@ spec fn is_as_sent(card: Card, sent: SentCard) -> Bool {
     and some(card.expires_on) == sent.expires_on
 }
 
+// An earlier date is likely to be a two-digit year, and would keep the card off its real report.
+spec fn has_no_early_date(card: Card) -> Bool {
+  card.issued_on.year >= 1900
+    and card.dormant_on.year >= 1900
+    and (card.expires_on else card.issued_on).year >= 1900
+}
+
 type Batch = List<SentCard> where it.size <= 10_000, "must have at most 10,000 cards"
 
 data NewCards is Json { cards: Batch }
@@ -70,6 +77,10 @@ fn load_cards(_: SignedIn<Text>, state: Str, new: NewCards) -> Loaded {
   // No card is loaded that expires before it was issued.
   claim before insert_cards(_, _, cards) {
     every card in cards { (card.expires_on else card.issued_on) >= card.issued_on }
+  }
+
+  claim before insert_cards(_, _, cards) {
+    every card in cards { has_no_early_date(card) }
   }
 
   today = time.date(Clock.now())
@@ -258,6 +269,8 @@ fn apply_correction(
   claim before update_card(_, _, _, _, card) {
     card.dormant_on >= card.issued_on and (card.expires_on else card.issued_on) >= card.issued_on
   }
+
+  claim before update_card(_, _, _, _, card) { has_no_early_date(card) }
 
   // The reply's card has been saved, unless no detail changed, and then nothing is.
   claim if succeeds {

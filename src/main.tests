@@ -1895,6 +1895,48 @@ test "a rule that was saved with unclear commas keeps its meaning, but can't be 
   })
 }
 
+// X and Y are on a draft of the year 24.
+const old_years: Sql = """
+  insert into card (number, state, balance_cents, is_promotional, issued_on, dormant_on) values
+    ('X', 'DE', 100, false, '0019-03-01', '0024-03-01'),
+    ('Y', 'DE', 100, false, '0019-03-01', '0024-03-01');
+  insert into report (state, year, number, status, reportable_cents, refund_cents, total_cents)
+    values ('DE', 24, 0, 'draft', 200, 0, 200);
+  insert into remittance values ('X', 'DE', 24, 0, 100), ('Y', 'DE', 24, 0, 100);
+  insert into rule (state, effective_on, exempt_if, saved_by) values ('DE', '0020-01-01', 'false', 1)
+  """
+
+test "a card from before 1900 has to have every date mended at once" {
+  with_old_rows(old_years, () => {
+    x = dated_card("X", "0019-03-01", "0024-03-01")
+    expect listed_cards()[0] == x and is_bad_field(load([x]), "cards[0].issued_on")
+    for (body, field) in [
+      (`{"balance_cents":100}`, "issued_on"),
+      (`{"dormant_on":"2024-03-01"}`, "issued_on"),
+      (`{"issued_on":"2019-03-01"}`, "dormant_on"),
+      (
+        `{"issued_on":"2019-03-01","dormant_on":"2024-03-01","expires_on":"0030-01-01"}`,
+        "expires_on",
+      ),
+    ] {
+      expect is_bad_field(correct("X", body), field)
+    }
+
+    mended = correct("X", `{"issued_on":"2019-03-01","dormant_on":"2024-03-01"}`)
+    expect drafts_in(mended) == ["24: Y 100 = 100"]
+  })
+}
+
+test "a report from before 1900 is still redrafted, exported, reopened and filed" {
+  with_old_rows(old_years, () => {
+    expect admin().post("/states/DE/years/24/draft", "").status() == 400
+    withdrawn = admin().delete("/states/DE/rules/0020-01-01")
+    expect drafts_in(withdrawn) == ["24: X 100, Y 100 = 200"]
+    expect act("export", 1).body.contains(",X,0024-03-01,100")
+    _ = export_and_file(act("reopen", 1).int_at("unfiled.id"))
+  })
+}
+
 // ## Generated requests
 
 // Staff share everything but the accounts, so a name only keeps one set-up's rows from clashing

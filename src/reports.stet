@@ -197,6 +197,9 @@ fn list_years(
 }
 
 fn draft_year(_: SignedIn<Text>, state: Str, year: Year) -> YearView {
+  // Only this gives a year its first report.
+  claim before drafting.redraft(_, _, drafted) { drafted >= 1900 }
+
   access.change_state(state, (tx, locked) => {
     days = days_of(drafting.load_calendar(edit tx, state), year)
     if days.first > time.date(Clock.now()) { fail error.bad_request("That year hasn't begun.") }

@@ -61,6 +61,8 @@ fn save_rule(caller: SignedIn<Text>, state: Str, effective_on: Day, new: NewRule
     last put_rule(_, _, effective_on, new.exempt_if, _) returned _
   }
 
+  claim before put_rule(_, _, saved_on, _, _) { saved_on.year >= 1900 }
+
   condition.check_new(new.exempt_if) catch e { fail error.with_field(e, "exempt_if") }
 
   author = access.account_id(caller)
