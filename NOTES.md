@@ -19,6 +19,7 @@ None.
 13. Two corrections of different fields of a card both take effect, even if they race, so long as each passes the checks.
 14. Correcting a card changes no other card.
 15. An admin can always end an account's token promptly, however busy that account is.
+16. A card or a rule that's already stored is listed and judged as before, even if it would now be refused.
 
 ## Other rules
 - A card's filing year is the one of its state's years whose days include its dormancy date. A year ends on the last day of the month that its year end gives, or on December 31 if none governs it, and the next year starts on the day after.
@@ -36,6 +37,8 @@ None.
 - An original may have no lines. An amendment with none is dropped.
 - A card's number has only capital letters, digits and hyphens. Its balance is 1 cent to $10 million, and is refused if it's written with a point, even as `25.0`, since it could be meant as dollars. Its dormancy date can't be before it was issued, or after today in UTC.
 - A card needs `expires_on`, where null means never. It may expire on the day that it was issued, but no earlier. A card that was loaded before this rule stays as it is, but has to keep the rule if it's sent again.
+- None of a card's dates can be before 1900-01-01 when it's loaded or corrected, nor a rule's when it's saved, and no earlier year can be drafted. Each gets 400, even if it's already stored. Dates within a condition have no such limit.
+- A card that's stored with an earlier date can be removed, or have all of its early dates corrected at once. Such a rule can be withdrawn. A report that such a year has is kept up to date, and can be exported, reopened and filed.
 - A batch of cards is loaded whole or not at all. A card that's sent again is skipped if its state and details are the same, and refused if they differ. Once a card is corrected, it's compared with its corrected details.
 - A correction keeps the fields that it leaves out, and the whole card then has to pass a new card's checks. So an old card that expires before it was issued gets 400 until that's mended, even from a request that alters nothing.
 - A corrected card is judged by its new details, and moves to the year that has its new dormancy date. A draft's line shows that date, so correcting it gives the draft a new id, even within one year.

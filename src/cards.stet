@@ -10,7 +10,7 @@ import server/owned
 import server/verbs { Verbs }
 import ./access { LockedState }
 import ./calendar { Calendar, days_of, has_moved, year_of }
-import ./card { Card, CardNumber, Day, SentCents, key_of }
+import ./card { Card, CardNumber, Day, SentCents, first_year, key_of }
 import ./drafting
 import ./ledger { Status }
 import ./reports { YearView }
@@ -52,7 +52,6 @@ spec fn is_as_sent(card: Card, sent: SentCard) -> Bool {
     and some(card.expires_on) == sent.expires_on
 }
 
-// An earlier date is likely to be a two-digit year, and would keep the card off its real report.
 spec fn has_no_early_date(card: Card) -> Bool {
   card.issued_on.year >= 1900
     and card.dormant_on.year >= 1900
@@ -131,12 +130,20 @@ fn to_card(sent: SentCard, index: Int, today: Date) -> Card {
   SentCard { number, is_promotional, issued_on, dormant_on, .. } = sent
   balance_cents = sent.balance_cents.cents
   prefix = "cards[{index}]."
+  check_issue(issued_on, prefix)
   check_dormancy(issued_on, dormant_on, today, prefix)
   expires_on = sent.expires_on
     else fail bad_field(prefix, "expires_on", "is required, and is null if the card never expires")
   check_expiry(issued_on, expires_on, prefix)
 
   Card { number, balance_cents, is_promotional, issued_on, dormant_on, expires_on }
+}
+
+// A card's other dates can't be before this one, so it's the only one that needs a limit.
+fn check_issue(issued_on: Date, prefix: Str) {
+  if issued_on.year < first_year {
+    fail bad_field(prefix, "issued_on", "can't be before {first_year}-01-01")
+  }
 }
 
 fn check_dormancy(issued_on: Date, dormant_on: Date, today: Date, prefix: Str) {
@@ -316,6 +323,7 @@ fn corrected(was: Card, correction: Correction, today: Date) -> Card {
     expires_on: if correction.expires_on is some(sent) { sent } else { was.expires_on },
   }
 
+  check_issue(card.issued_on, prefix: "")
   check_dormancy(card.issued_on, card.dormant_on, today, prefix: "")
   check_expiry(card.issued_on, card.expires_on, prefix: "")
   card

@@ -247,10 +247,8 @@ test "a bad rule is refused, and says why" {
     refused = save_rule("2024-01-01", "balance_cents < 5.00")
     expect refused.status() == 400 and refused.text_at("field") == "exempt_if"
     expect refused.contains("whole cents")
-    for bad_date in ["2024-02-30", "0000-01-01"] {
-      expect save_rule(bad_date, "true").status() == 404
-    }
-
+    expect save_rule("2024-02-30", "true").status() == 404
+    expect admin().delete("/states/DE/rules/0000-01-01").status() == 404
     expect save_rule("2024-01-01", "true", "XX").status() == 404
     expect admin().get("/states/DE/rules").int_at("items.size") == 0
   })

@@ -11,6 +11,7 @@ import server/sheets
 import server/verbs { Verbs }
 import ./access { LockedState }
 import ./calendar { days_of }
+import ./card { first_year }
 import ./drafting
 import ./ledger { Reopening, Status }
 
@@ -201,6 +202,10 @@ fn draft_year(_: SignedIn<Text>, state: Str, year: Year) -> YearView {
   claim before drafting.redraft(_, _, drafted) { drafted >= 1900 }
 
   access.change_state(state, (tx, locked) => {
+    if year < first_year {
+      fail error.with_field(error.bad_request("can't be before {first_year}"), "year")
+    }
+
     days = days_of(drafting.load_calendar(edit tx, state), year)
     if days.first > time.date(Clock.now()) { fail error.bad_request("That year hasn't begun.") }
 

@@ -9,7 +9,7 @@ import server/owned
 import server/row
 import server/verbs { Verbs }
 import ./access { LockedState }
-import ./card { Day }
+import ./card { Day, first_year }
 import ./condition
 import ./drafting
 import ./reports { YearView }
@@ -56,12 +56,16 @@ data NewRule is Json { exempt_if: ConditionText }
 // `years` are the filing years that the change reaches, of those that have a report.
 data RuleChange is Json { rule: Rule, years: List<YearView> }
 
-fn save_rule(caller: SignedIn<Text>, state: Str, effective_on: Day, new: NewRule) -> RuleChange {
+fn save_rule(caller: SignedIn<Text>, state: Str, effective_on: Date, new: NewRule) -> RuleChange {
   claim if succeeds {
     last put_rule(_, _, effective_on, new.exempt_if, _) returned _
   }
 
   claim before put_rule(_, _, saved_on, _, _) { saved_on.year >= 1900 }
+
+  if effective_on.year < first_year {
+    fail error.with_field(error.bad_request("can't be before {first_year}-01-01"), "effective_on")
+  }
 
   condition.check_new(new.exempt_if) catch e { fail error.with_field(e, "exempt_if") }
 
