@@ -1191,6 +1191,71 @@ test "a correction waits for its new year's export, and reopening frees that exp
   })
 }
 
+// ## An export that's out of date
+
+// `at` is the path to a year in the reply, with its final dot.
+fn flag_in(reply: Reply, at: Str = "") -> Bool {
+  json.parse(reply.json_at("{at}export_out_of_date")).root().bool()
+}
+
+fn is_out_of_date() -> Bool { flag_in(admin().get("/states/DE/years/2024")) }
+
+fn promotional_card(number: Str, cents: Int) -> Text {
+  usual_card(number, cents).replace("false", "true")
+}
+
+test "an exported refund is out of date while its rule is withdrawn" {
+  with_server(() => {
+    _ = load([promotional_card("A", 2500)])
+    _ = export_and_file(draft(2024))
+    id = save_rule("2020-01-01", "is_promotional").int_at("years.0.unfiled.id")
+    exported = act("export", id).body
+    expect summary(id) == "A -2500 = -2500" and not is_out_of_date()
+
+    withdrawn = admin().delete("/states/DE/rules/2020-01-01")
+    expect flag_in(withdrawn, "years.0.") and is_out_of_date()
+    kill()
+    start([])
+    expect is_out_of_date() and draft(2024) == id and act("export", id).body == exported
+
+    expect not flag_in(save_rule("2020-01-01", "is_promotional"), "years.0.")
+    _ = admin().delete("/states/DE/rules/2020-01-01")
+    reopened = act("reopen", id)
+    expect reopened.json_at("unfiled") == "null" and reopened.json_at("owed_again") == "[]"
+    expect not flag_in(reopened)
+  })
+}
+
+test "an export is out of date while it lacks a reportable card, and can still be filed" {
+  with_server(() => {
+    _ = save_rule("2020-01-01", "balance_cents < 500")
+    _ = load([usual_card("A", 700)])
+    id = draft(2024)
+    _ = act("export", id)
+
+    _ = load([usual_card("B", 100)])
+    expect not is_out_of_date()
+    expect flag_in(correct("B", `{"balance_cents":600}`), "years.0.")
+    _ = admin().delete("/states/DE/cards/B")
+    expect not is_out_of_date()
+    _ = load([usual_card("C", 900)])
+    expect is_out_of_date() and flag_in(admin().post("/states/DE/years/2024/draft", ""))
+
+    filed = act("file", id)
+    expect filed.status() == 200 and not flag_in(filed)
+    expect summary(id) == "A 700 = 700" and drafts() == ["DE 2024 #1: C 900 = 900"]
+  })
+}
+
+test "an export is out of date if its lines would change, even with the same total" {
+  with_server(() => {
+    _ = save_rule("2020-01-01", "is_promotional")
+    _ = load([promotional_card("A", 700), usual_card("B", 700)])
+    _ = act("export", draft(2024))
+    expect flag_in(save_rule("2020-01-01", "not is_promotional"), "years.0.")
+  })
+}
+
 // ## Amounts and dates that could be misread
 
 fn is_bad_field(reply: Reply, field: Str) -> Bool {
@@ -1932,6 +1997,36 @@ test "a report from before 1900 is still redrafted, exported, reopened and filed
     expect drafts_in(withdrawn) == ["24: X 100, Y 100 = 200"]
     expect act("export", 1).body.contains(",X,0024-03-01,100")
     _ = export_and_file(act("reopen", 1).int_at("unfiled.id"))
+  })
+}
+
+// C was loaded after 2024 was exported, and X and Y are on a draft of the year 24.
+const old_misreadings: Sql = """
+  insert into rule (state, effective_on, exempt_if, saved_by)
+    values ('DE', '0020-01-01', 'balance_cents in (2,500)', 1);
+  insert into card (number, state, balance_cents, is_promotional, issued_on, dormant_on, year) values
+    ('A', 'DE', 700, false, '2019-03-01', '2024-03-01', 2024),
+    ('B', 'DE', 500, false, '2019-03-01', '2024-03-01', 2024),
+    ('C', 'DE', 900, false, '2019-03-01', '2024-03-01', 2024),
+    ('X', 'DE', 100, false, '0019-03-01', '0024-03-01', 24),
+    ('Y', 'DE', 100, false, '0019-03-01', '0024-03-01', 24);
+  insert into report (state, year, number, status, reportable_cents, refund_cents, total_cents)
+    values ('DE', 24, 0, 'draft', 200, 0, 200), ('DE', 2024, 0, 'exported', 700, 0, 700);
+  insert into remittance
+    values ('X', 'DE', 24, 0, 100), ('Y', 'DE', 24, 0, 100), ('A', 'DE', 2024, 0, 700)
+  """
+
+test "an earlier release's export is known to be out of date, and its misreadings can be mended" {
+  test_db.run(main, database.Migrations.steps[..14], inserts: [old_misreadings], () => {
+    expect is_out_of_date() and card_numbers() == ["A", "B", "C", "X", "Y"]
+    expect drafts() == ["DE 24 #0: X 100, Y 100 = 200"]
+    expect act("reopen", 2).int_at("unfiled.total_cents") == 1600
+
+    mended = correct("X", `{"issued_on":"2019-03-01","dormant_on":"2024-03-01"}`)
+    expect drafts_in(mended) == ["24: Y 100 = 100", "2024: A 700, C 900, X 100 = 1700"]
+    expect admin().delete("/states/DE/cards/Y").status() == 204 and summaries(24) == [" = 0"]
+    expect drafts_in(admin().delete("/states/DE/rules/0020-01-01"))
+      == ["24:  = 0", "2024: A 700, B 500, C 900, X 100 = 2200"]
   })
 }
 
