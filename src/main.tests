@@ -2136,7 +2136,16 @@ fn compare_reply(reply: Reply, action: Action, was: Model, model: Model) {
       expect years_in(reply) == model.years_of(was, state, one)
     }
     :export(filing) => expect reply.body == csv_of(model.exported[filing])
+    :draft(filing) | :reopen(filing, _) | :file(filing) | :export_and_file(filing) =>
+      expect flag_in(reply) == model.is_export_out_of_date(filing)
     else => {}
+  }
+
+  if action is :save(state, _, _) | :withdraw(state, _) | :correct(state, _, _, _) {
+    for i, value in years_in(reply) {
+      filing = Filing { state, year: FilingYear.all[value - FilingYear.first.value] }
+      expect flag_in(reply, "years.{i}.") == model.is_export_out_of_date(filing)
+    }
   }
 }
 
@@ -2167,6 +2176,7 @@ fn compare_reports(model: Model) -> Map<Int, ModelReport> {
     expect (year.text_at("first_day"), year.text_at("last_day"))
       == model.days(filing.state, filing.year.value)
     expect year.json_at("owed_again") == json.encode(model.owed_again(filing))
+    expect flag_in(year) == model.is_export_out_of_date(filing)
 
     record = model.reopened.filter(entry => entry.filing == filing)
     expect year.int_at("reopened.size") == record.size
@@ -2441,4 +2451,49 @@ test "those corrections change one draft or two, redraft an amendment, and are r
   }
 
   expect within >= 10 and between >= 10 and amendments > 0 and refusals >= 10
+}
+
+// An original or an amendment is held while its year's rules and cards change in every way.
+fn changes_during_an_export(is_amendment: Bool, start: Start) -> List<Action> {
+  filing = Filing { state: :delaware, year: :second }
+  var history = drafted_years().filter(action => action != :load(:delaware, :b, :plain))
+  if is_amendment { history.push(:export_and_file(filing)) }
+  history.append([:save(:delaware, :long_ago, :small), :export(filing)])
+
+  move_to_2023 = Correction { fields: Set.of([Field.dormant_on]), like: :c }
+  move_back = Correction { ..move_to_2023, like: :g }
+  history + Exemption.all.flat_map(exemption => [
+    Action.save(:delaware, start, exemption),
+    :load(:delaware, :b, :plain),
+    :remove(:delaware, :b, :plain),
+    :correct(:delaware, :g, :plain, copy move_to_2023),
+    :correct(:delaware, :g, :plain, copy move_back),
+  ])
+}
+
+test "the service agrees with a plain model about an export that's out of date" {
+  set_time_limit(5m)
+  history = changes_during_an_export(each(false, true), each(Start.long_ago, :mid_2023))
+  compare_with_model([], history)
+}
+
+test "each kind of those changes both puts an export out of date, and brings it back" {
+  var turns = Set<(Text, Bool)>()
+  for is_amendment in [false, true] {
+    var model = Model {}
+    filing = Filing { state: :delaware, year: :second }
+    for action in changes_during_an_export(is_amendment, :long_ago) {
+      was = model.is_export_out_of_date(filing)
+      _ = model.apply(action)
+      kind = match action {
+        :save(_, _, _) => "rule"
+        :correct(_, _, _, _) => "correction"
+        else => "load or removal"
+      }
+
+      if model.is_export_out_of_date(filing) != was { _ = turns.add((kind, was)) }
+    }
+  }
+
+  expect turns.size == 6
 }

@@ -274,6 +274,14 @@ pub fn Model.owed_again(self, filing: Filing) -> List<Text> {
     .map(card => @number_of(card))
 }
 
+// The year's report is exported, and reopening it now would change its lines.
+pub fn Model.is_export_out_of_date(self, filing: Filing) -> Bool {
+  held = @exported.get(filing) else return false
+  var reopened = copy self
+  _ = reopened.apply(:reopen(filing, :first_admin))
+  (reopened.unfiled(filing)?.lines else []) != held.lines
+}
+
 // The years with a report that end on or after this rule's date, and begin before the next one's.
 pub fn Model.years_reached(self, state: State, start: Start) -> List<Int> {
   next = Start.all.first_where(other => @rules.has((state, other)) and other.date > start.date)
