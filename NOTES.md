@@ -20,6 +20,7 @@ None.
 14. Correcting a card changes no other card.
 15. An admin can always end an account's token promptly, however busy that account is.
 16. A card or a rule that's already stored is listed and judged as before, even if it would now be refused.
+17. A year says that its export is out of date exactly when reopening it would change its lines.
 
 ## Other rules
 - A card's filing year is the one of its state's years whose days include its dormancy date. A year ends on the last day of the month that its year end gives, or on December 31 if none governs it, and the next year starts on the day after.

@@ -9,7 +9,7 @@ import ./access { LockedState }
 import ./calendar { Calendar, days_of, has_moved }
 import ./card { Card }
 import ./condition
-import ./ledger { Change, Ledger, Verdicts, apply }
+import ./ledger { Change, Ledger, Line, Report, Verdicts, apply }
 import ./rulebook { Rulebook }
 
 // A year is drafted in memory, so its size has a quota.
@@ -212,6 +212,34 @@ fn load_cards(edit tx: Tx, state: Str, year: Year) -> List<Card> {
 
   cards
 }
+
+pub fn is_export_out_of_date(edit tx: Tx, state: Str, year: Year) -> Bool {
+  verdicts = judge(edit tx, state, load_cards(edit tx, state, year))
+  read_ledger(edit tx, state, year).is_export_out_of_date(verdicts)
+}
+
+data SavedReport is Row { number: Int, report: Report }
+data SavedLine is Row { card: Text, line: Line }
+
+// The year's reports and lines. Unlike `update` it takes no lock, so a read can use it.
+fn read_ledger(edit tx: Tx, state: Str, year: Year) -> Ledger {
+  reports =
+    tx.all<SavedReport>("select * from {access.reports()} where state = {state} and year = {year}")
+
+  remittances = by_card(
+    tx.all<SavedLine>(
+      "select * from {access.remittances()} where state = {state} and year = {year}"
+    )
+  )
+
+  refunds = by_card(
+    tx.all<SavedLine>("select * from {access.refunds()} where state = {state} and year = {year}")
+  )
+
+  Ledger { reports: Map.of(reports, saved => (saved.number, saved.report)), remittances, refunds }
+}
+
+fn by_card(lines: [SavedLine]) -> ledger.Lines { Map.of(lines, saved => (saved.card, saved.line)) }
 
 // A transaction only shares its core while it waits for a statement. Without these, other requests
 // would wait for the whole year to be judged, and one of them may be ending this caller's token.

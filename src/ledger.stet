@@ -511,6 +511,17 @@ fn Ledger.export(edit self, id: Int) {
   if report.status is :draft { report.status = :exported }
 }
 
+// A report is exported, and reopening it would change its lines.
+pub fn Ledger.is_export_out_of_date(self, cards: Verdicts) -> Bool {
+  number = @open_number()
+  report = @reports.get(number) else return false
+  if report.status is not :exported { return false }
+
+  paid = without_report(number, @remittances)
+  add_refunds(without_report(number, @refunds), number, cards, paid) != @refunds
+    or add_remittances(paid, number, cards) != @remittances
+}
+
 // Takes back an export that never went to the state.
 fn Ledger.reopen(edit self, id: Int, new_id: Int, account_id: Int, today: Date) {
   edit report = @reports[@number_of(id)]

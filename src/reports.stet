@@ -129,6 +129,7 @@ pub data YearView {
   first_day: Date,
   last_day: Date,
   unfiled: ReportView?,
+  export_out_of_date: Bool,
   owed_again: List<Text>,
   reopened: List<Reopening>,
 }
@@ -146,7 +147,18 @@ pub fn view_year(edit tx: Tx, state: Str, year: Year) -> YearView {
 
   days = days_of(drafting.load_calendar(edit tx, state), year)
   owed_again = drafting.owed_again(edit tx, state, year)
-  YearView { year, first_day: days.first, last_day: days.last, unfiled, owed_again, reopened }
+  export_out_of_date =
+    unfiled?.status is some(:exported) and drafting.is_export_out_of_date(edit tx, state, year)
+
+  YearView {
+    year,
+    first_day: days.first,
+    last_day: days.last,
+    unfiled,
+    export_out_of_date,
+    owed_again,
+    reopened,
+  }
 }
 
 fn show_year(_: SignedIn<Text>, edit tx: Tx, state: Str, year: Year) -> YearView {
