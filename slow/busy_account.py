@@ -46,6 +46,10 @@ with server(STET_CORES="4"):
         draft(state, 2024, range(QUOTA))
     replace_token_during([save_rule(state, SLOW_CONDITION) for state in STATES])
 
+    # Showing an exported year judges its cards too.
+    call("POST", f"/reports/{call('GET', '/states/TX/years/2024')['unfiled']['id']}/export")
+    replace_token_during(14 * [dict(method="GET", path="/states/TX/years/2024")])
+
 # With one core, the admin's request can't go to an idle one.
 with server(STET_CORES="1"):
     wait_until_up()

@@ -32,8 +32,8 @@ pub spec fn are_verdicts(verdicts: Verdicts, rules: Rulebook, cards: [Card]) -> 
   }
 }
 
-// The slowest condition takes about 35 ms for this many.
-const cards_between_pauses = 5_000
+// The slowest condition takes about 7 ms for this many.
+const cards_between_pauses = 1_000
 
 // A full year can take seconds, so this calls `pause` every so often.
 pub fn judge(rules: Rulebook, cards: [Card], pause: fn() fails error.Error) -> Verdicts {

@@ -53,7 +53,7 @@ test "each card's verdict has its own balance" {
 }
 
 test "a long list is judged whole, with pauses" {
-  cards = List.filled_by(10_001, i => Card { ..dormant_on("2024-07-01"), number: "{i}" })
+  cards = List.filled_by(2_001, i => Card { ..dormant_on("2024-07-01"), number: "{i}" })
   var pauses = 0
   expect judge(Map(), cards, () => pauses += 1).size == cards.size and pauses == 2
 }
