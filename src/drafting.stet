@@ -214,6 +214,16 @@ fn load_cards(edit tx: Tx, state: Str, year: Year) -> List<Card> {
 }
 
 pub fn is_export_out_of_date(edit tx: Tx, state: Str, year: Year) -> Bool {
+  // It asks this year's ledger about the same verdicts that `redraft` would save.
+  claim if succeeds {
+    last read_ledger(_, state, year) returned stored
+      and last load_rulebook(_, state) returned rules
+      and last load_cards(_, state, year) returned cards
+      and last judge returned verdicts
+      and rulebook.are_verdicts(verdicts, rules, cards)
+      and result == stored.is_export_out_of_date(verdicts)
+  }
+
   verdicts = judge(edit tx, state, load_cards(edit tx, state, year))
   read_ledger(edit tx, state, year).is_export_out_of_date(verdicts)
 }

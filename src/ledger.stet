@@ -511,15 +511,100 @@ fn Ledger.export(edit self, id: Int) {
   if report.status is :draft { report.status = :exported }
 }
 
+// `draft` is this ledger just after its export was taken back, and before it's redrafted.
+spec fn Ledger.reopens_to(self, draft: Ledger) -> Bool {
+  @is_sent(@open_number())
+    and draft.open_number() == @open_number()
+    and identical(draft.remittances, @remittances)
+    and identical(draft.refunds, @refunds)
+    and every other: Int {
+      draft.is_sent(other) == (@is_sent(other) and other != @open_number())
+    }
+}
+
 // A report is exported, and reopening it would change its lines.
 pub fn Ledger.is_export_out_of_date(self, cards: Verdicts) -> Bool {
+  claim if result {
+    any _, report in @reports { report.status is :exported }
+  }
+
+  claim every draft: Ledger {
+    if @is_valid() and @reopens_to(draft) { result == not @is_redrafted(draft, cards) }
+  }
+
   number = @open_number()
   report = @reports.get(number) else return false
   if report.status is not :exported { return false }
 
+  prove if @is_valid() {
+    every _, line in @remittances { @is_sent(line.report) }
+  }
+
+  prove if @is_valid() {
+    every _, line in @refunds { @is_sent(line.report) }
+  }
+
   paid = without_report(number, @remittances)
-  add_refunds(without_report(number, @refunds), number, cards, paid) != @refunds
-    or add_remittances(paid, number, cards) != @remittances
+  refunds = add_refunds(without_report(number, @refunds), number, cards, paid)
+  remittances = add_remittances(paid, number, cards)
+  prove every draft: Ledger {
+    if @is_valid() and @reopens_to(draft) {
+      every card: Text { remittances.get(card) == draft.remittance_due(card, cards) }
+    }
+  }
+
+  prove every draft: Ledger {
+    if @is_valid() and @reopens_to(draft) {
+      every card: Text { refunds.get(card) == draft.refund_due(card, cards) }
+    }
+  }
+
+  remittances != @remittances or refunds != @refunds
+}
+
+// This is only here for its proof. It reopens and redrafts a year, as `drafting.reopen` does.
+pub fn out_of_date_just_if_reopening_changes_lines(
+  was: Ledger,
+  number: Int,
+  reopening: Change,
+  cards: Verdicts,
+  new_id: Int,
+) -> ProofOnly<Bool> {
+  // A report is exported, and the reopening has its id, which no other report has.
+  proved require was.is_valid()
+    and was.reports.has(number)
+    and was.reports[number].status is :exported
+  proved require reopening is :reopen(id, _, _, _)
+    and every other, report in was.reports { (report.id == id) == (other == number) }
+
+  claim succeeds and result
+
+  is_out_of_date = was.is_export_out_of_date(cards)
+  var now = copy was
+  apply(edit now, reopening)
+  prove identical(now.remittances, was.remittances) and identical(now.refunds, was.refunds)
+  prove now.open_number() == number and not now.is_sent(number)
+  prove every other: Int { other == number or now.is_sent(other) == was.is_sent(other) }
+  spec draft = now
+  prove was.reopens_to(draft)
+  prove is_out_of_date == not was.is_redrafted(draft, cards)
+  apply(edit now, :redraft(cards, new_id))
+  prove every card: Text {
+    now.remittances.get(card) == draft.remittance_due(card, cards)
+  }
+
+  prove every card: Text { now.refunds.get(card) == draft.refund_due(card, cards) }
+  prove every card: Text {
+    (line_on(number, was.remittances, card) == line_on(number, now.remittances, card))
+      == (was.remittances.get(card) == now.remittances.get(card))
+  }
+
+  prove every card: Text {
+    (line_on(number, was.refunds, card) == line_on(number, now.refunds, card))
+      == (was.refunds.get(card) == now.refunds.get(card))
+  }
+
+  proof_only(is_out_of_date == not has_same_lines(number, was, now))
 }
 
 // Takes back an export that never went to the state.

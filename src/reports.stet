@@ -137,6 +137,15 @@ pub data YearView {
 pub YearView is Json { writes_null = true }
 
 pub fn view_year(edit tx: Tx, state: Str, year: Year) -> YearView {
+  claim if succeeds {
+    if result.unfiled is some(report) and report.status is :exported {
+      last drafting.is_export_out_of_date(_, state, year) returned answer
+        and result.export_out_of_date == answer
+    } else {
+      not result.export_out_of_date
+    }
+  }
+
   unfiled = tx.one<ReportView>(
     "select * from {access.reports()} where state = {state} and year = {year} and status <> 'filed'"
   )
