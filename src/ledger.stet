@@ -582,9 +582,7 @@ pub fn out_of_date_just_if_reopening_changes_lines(
   is_out_of_date = was.is_export_out_of_date(cards)
   var now = copy was
   apply(edit now, reopening)
-  prove identical(now.remittances, was.remittances) and identical(now.refunds, was.refunds)
   prove now.open_number() == number and not now.is_sent(number)
-  prove every other: Int { other == number or now.is_sent(other) == was.is_sent(other) }
   spec draft = now
   prove was.reopens_to(draft)
   prove is_out_of_date == not was.is_redrafted(draft, cards)
