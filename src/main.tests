@@ -87,19 +87,38 @@ test "the fifty states, DC and five territories are listed" {
 
 // ## Cards
 
-// A card that never expires, as JSON.
-fn card(number: Str, cents: Int, dormant_on: Str, is_promotional: Bool = false) -> Text {
+// A card as JSON, just as the service would list it.
+fn card(
+  number: Str,
+  cents: Int = 100,
+  dormant_on: Str = "2024-03-01",
+  is_promotional: Bool = false,
+  issued_on: Str = "2019-03-01",
+  expires_on: Str? = none,
+) -> Text {
   json.object()
     .put("number", number)
     .put("balance_cents", cents)
     .put("is_promotional", is_promotional)
-    .put("issued_on", "2015-01-01")
+    .put("issued_on", issued_on)
     .put("dormant_on", dormant_on)
-    .put("expires_on", json.Tree.null)
+    .put("expires_on", if expires_on is some(day) { json.Tree.text(day) } else { json.Tree.null })
     .finish()
 }
 
-fn expiring(card_json: Str, day: Str) -> Text { card_json.replace("null", "\"{day}\"") }
+// `written` is the field's JSON, which is kept character for character.
+fn with_field(object: Str, field: Str, written: Str) -> Text {
+  var tree = json.parse(object).tree()
+  _ = tree.put(field, json.parse(written).tree())
+  expect tree.json().contains("\"{field}\":{written}")
+  tree.json()
+}
+
+fn without_field(object: Str, field: Str) -> Text {
+  var tree = json.parse(object).tree()
+  _ = tree.remove(field)
+  tree.json()
+}
 
 fn load(cards: [Text], state: Str = "DE") -> Reply {
   admin().post("/states/{state}/cards", "\{\"cards\":[{cards.join(",")}]}")
@@ -150,9 +169,9 @@ test "a bad card is refused, along with the rest of its batch" {
       card("", 500, "2024-05-01"),
       card("B", 0, "2024-05-01"),
       card("B", 1_000_000_001, "2024-05-01"),
-      card("B", 500, "2024-05-01").replace("500", "5.5"),
-      card("B", 500, "2024-05-01").replace("2015", "0000"),
-      card("B", 500, "2014-12-31"),
+      with_field(card("B"), "balance_cents", "5.5"),
+      card("B", issued_on: "0000-01-01"),
+      card("B", dormant_on: "2014-12-31", issued_on: "2015-01-01"),
       card("B", 500, "2027-03-02"),  // The clock starts on 2027-03-01.
     ] {
       expect load([good, bad]).status() == 400
@@ -165,28 +184,25 @@ test "a bad card is refused, along with the rest of its batch" {
 
 test "a card has to say when it expires, which can't be before it was issued" {
   with_server(() => {
-    good = usual_card("A", 500)
-    silent = load([good, usual_card("B", 200).replace(`,"expires_on":null`, "")])
+    good = card("A", 500)
+    silent = load([good, without_field(card("B", 200), "expires_on")])
     expect silent.status() == 400 and silent.text_at("field") == "cards[1].expires_on"
     expect count_cards() == 0
 
-    early = load([expiring(good, "2019-02-28")])
+    early = load([card("A", 500, expires_on: "2019-02-28")])
     expect early.status() == 400 and early.text_at("field") == "cards[0].expires_on"
-    expect load([expiring(good, "2019-03-01")]).int_at("added") == 1
+    expect load([card("A", 500, expires_on: "2019-03-01")]).int_at("added") == 1
   })
 }
 
 // The fields are those that the list shows, so this covers any that's added later.
 test "no field of a card is filled in for a feed that leaves it out" {
   with_server(() => {
-    _ = load([usual_card("A", 500)], "NY")
-    listed = admin().get("/states/NY/cards").json_at("items.0").replace(`"A"`, `"B"`)
-    members = listed[1..listed.size - 1].split(',').list()
-    for left_out in members {
-      rest = members.filter(member => member != left_out).join(",")
-      refused = load([usual_card("C", 100), "\{{rest}}"])
-      expect refused.status() == 400
-      expect refused.text_at("field") == "cards[1].{left_out.cut(':').0.trim_chars("\"")}"
+    _ = load([card("A", 500)], "NY")
+    listed = with_field(admin().get("/states/NY/cards").json_at("items.0"), "number", `"B"`)
+    for field in json.decode<Map<Text, json.Tree>>(listed).keys() {
+      refused = load([card("C"), without_field(listed, field)])
+      expect refused.status() == 400 and refused.text_at("field") == "cards[1].{field}"
     }
 
     expect count_cards() == 0 and load([listed]).int_at("added") == 1
@@ -197,8 +213,8 @@ test "a card is loaded as it was sent, unless it went dormant or expires before 
   with_server(() => {
     days = ["2015-01-01", "2014-12-31", "2015-01-02", "2024-03-01"]
     for dormant_on in days {
-      plain = card("A", 500, dormant_on)
-      for sent in days.map(day => expiring(plain, day)) + [plain] {
+      for expires_on in days.map(day => some(day)) + [none] {
+        sent = card("A", 500, dormant_on, issued_on: "2015-01-01", expires_on: expires_on)
         is_possible = not sent.contains("2014-12-31")
         expect load([sent]).status() == if is_possible { 200 } else { 400 }
         if is_possible {
@@ -412,10 +428,10 @@ fn reopened_in(year: Int) -> Text { admin().get("/states/DE/years/{year}").json_
 
 test "filing a report again leaves an exported amendment as it is" {
   with_server(() => {
-    _ = load([usual_card("A", 500)])
+    _ = load([card("A", 500)])
     original = draft(2024)
     _ = export_and_file(original)
-    _ = load([usual_card("B", 200)])
+    _ = load([card("B", 200)])
     amendment = draft(2024)
     _ = act("export", amendment)
 
@@ -438,7 +454,7 @@ fn reopening(id: Int, total_cents: Int, day: Str) -> Text {
 
 test "only an admin reopens an export, and that stays on record" {
   with_server(() => {
-    _ = load([usual_card("A", 500), usual_card("B", 200)])
+    _ = load([card("A", 500), card("B", 200)])
     id = draft(2024)
     _ = act("export", id)
     held = admin().get("/states/DE/years/2024")
@@ -464,7 +480,7 @@ test "only an admin reopens an export, and that stays on record" {
 
 test "each reopening is listed in order with its own day, even once its amendment is dropped" {
   with_server(() => {
-    _ = load([usual_card("A", 500)])
+    _ = load([card("A", 500)])
     _ = export_and_file(draft(2024))
     first = save_rule("2024-01-01", "true").int_at("years.0.unfiled.id")
     _ = act("export", first)
@@ -639,10 +655,6 @@ test "each list is the same a page at a time" {
 
 // ## One card under any spelling
 
-fn usual_card(number: Str, cents: Int, dormant_on: Str = "2024-03-01") -> Text {
-  card(number, cents, dormant_on).replace("2015-01-01", "2019-03-01")
-}
-
 fn card_numbers(state: Str = "DE") -> List<Text> {
   page = admin().get("/states/{state}/cards")
   List.filled_by(page.int_at("items.size"), i => page.text_at("items.{i}.number"))
@@ -650,9 +662,9 @@ fn card_numbers(state: Str = "DE") -> List<Text> {
 
 test "a card that was remitted goes on no amendment under another spelling" {
   with_server(() => {
-    _ = load([usual_card("6006-4912", 2500)])
+    _ = load([card("6006-4912", 2500)])
     _ = export_and_file(draft(2024))
-    again = ["60064912", "060064912", "0-6006-49-12"].map(number => usual_card(number, 2500))
+    again = ["60064912", "060064912", "0-6006-49-12"].map(number => card(number, 2500))
     expect load(again).body == `{"added":0,"already_loaded":3}`
     expect admin().get("/states/DE/years/2024").json_at("unfiled") == "null"
     expect card_numbers() == ["6006-4912"]
@@ -661,28 +673,28 @@ test "a card that was remitted goes on no amendment under another spelling" {
 
 test "another spelling can't have other details or another state, and can't remove the card" {
   with_server(() => {
-    _ = load([usual_card("0012", 500)])
-    for refused in [load([usual_card("12", 600)]), load([usual_card("1-2", 500)], "NY")] {
+    _ = load([card("0012", 500)])
+    for refused in [load([card("12", 600)]), load([card("1-2", 500)], "NY")] {
       expect refused.status() == 409 and refused.text_at("code") == "card_differs"
     }
 
-    expect load(["120", "A012", "A12"].map(number => usual_card(number, 500))).int_at("added") == 3
+    expect load(["120", "A012", "A12"].map(number => card(number, 500))).int_at("added") == 3
     expect admin().delete("/states/DE/cards/12").status() == 404
     expect admin().delete("/states/DE/cards/0012").status() == 204
-    expect load([usual_card("12", 600)]).int_at("added") == 1
+    expect load([card("12", 600)]).int_at("added") == 1
   })
 }
 
 test "two spellings in a batch are one card, which has the first" {
   with_server(() => {
     one_of_two = `{"added":1,"already_loaded":1}`
-    expect load([usual_card("77-1", 300), usual_card("771", 300)]).body == one_of_two
+    expect load([card("77-1", 300), card("771", 300)]).body == one_of_two
     expect card_numbers() == ["77-1"]
 
-    refused = load([usual_card("9", 100), usual_card("88-1", 300), usual_card("881", 301)])
+    refused = load([card("9", 100), card("88-1", 300), card("881", 301)])
     expect refused.status() == 409 and refused.text_at("field") == "cards[2].number"
     expect card_numbers() == ["77-1"]
-    expect load([usual_card("0", 100), usual_card("0-0", 100)]).body == one_of_two
+    expect load([card("0", 100), card("0-0", 100)]).body == one_of_two
   })
 }
 
@@ -705,7 +717,7 @@ fn value_of(number: Str) -> Int {
 test "each card is remitted once, under the first of all the ways to spell it" {
   with_server(() => {
     numbers = if each(false, true) { short_numbers().reversed() } else { short_numbers() }
-    cards = numbers.map(number => usual_card(number, value_of(number) + 1))
+    cards = numbers.map(number => card(number, value_of(number) + 1))
     for batch in cards.chunks(each(7, cards.size)) { expect load(batch).status() == 200 }
 
     var first = Map<Int, Text>()
@@ -779,10 +791,10 @@ test "every reply that shows a year has its days" {
 fn load_june_years() {
   set_year_end(2020, 6)
   _ = load([
-    usual_card("A", 100, "2023-06-30"),
-    usual_card("B", 200, "2023-07-01"),
-    usual_card("C", 400, "2024-06-30"),
-    usual_card("D", 800, "2024-07-01"),
+    card("A", 100, "2023-06-30"),
+    card("B", 200, "2023-07-01"),
+    card("C", 400, "2024-06-30"),
+    card("D", 800, "2024-07-01"),
   ])
 }
 
@@ -822,7 +834,7 @@ test "a report has the cards that went dormant in its own state's year" {
     expect listed_years() == ["2023: 1 undrafted", "2024: 2 draft", "2025: 1 undrafted"]
     expect act("export", id).body.contains("\r\nDE,2024,0,reportable,B,2023-07-01,200\r\n")
 
-    _ = load([usual_card("N", 1, "2024-07-01")], "NY")
+    _ = load([card("N", 1, "2024-07-01")], "NY")
     expect summary(draft(2024, "NY")) == "N 1 = 1"
   })
 }
@@ -835,7 +847,7 @@ test "rules, late cards and what's owed again follow the state's years" {
     expect years_in(save_rule("2023-07-01", "balance_cents < 300")) == [2024]
     expect drafts() == ["DE 2024 #1: B -200 = -200", "DE 2025 #1: D -800 = -800"]
 
-    _ = load([usual_card("E", 1600, "2023-12-31"), usual_card("F", 3200, "2023-12-31")])
+    _ = load([card("E", 1600, "2023-12-31"), card("F", 3200, "2023-12-31")])
     expect admin().delete("/states/DE/cards/F").status() == 204
     amended = admin().get("/states/DE/years/2024")
     expect amended.int_at("unfiled.total_cents") == 1400
@@ -851,7 +863,7 @@ test "rules, late cards and what's owed again follow the state's years" {
 test "a year that ends in February has its leap day, and the next begins on March 1 in UTC" {
   with_server(() => {
     set_year_end(2020, 2)
-    _ = load([usual_card("A", 100, "2024-02-29"), usual_card("B", 200, "2024-03-01")])
+    _ = load([card("A", 100, "2024-02-29"), card("B", 200, "2024-03-01")])
     expect days_of_year(2024) == "2023-03-01 to 2024-02-29"
     expect summary(draft(2024)) == "A 100 = 100" and summary(draft(2025)) == "B 200 = 200"
 
@@ -895,12 +907,12 @@ test "a bad year end is refused" {
 test "a change of year end moves cards between drafts, in either direction" {
   with_server(() => {
     _ = load([
-      usual_card("A", 100, "2024-03-01"),
-      usual_card("B", 200, "2024-09-01"),
-      usual_card("C", 400, "2025-03-01"),
-      usual_card("D", 800, "2023-09-01"),
+      card("A", 100, "2024-03-01"),
+      card("B", 200, "2024-09-01"),
+      card("C", 400, "2025-03-01"),
+      card("D", 800, "2023-09-01"),
     ])
-    _ = load([usual_card("N", 1, "2024-09-01")], "NY")
+    _ = load([card("N", 1, "2024-09-01")], "NY")
     ids = [draft(2023), draft(2024), draft(2025)]
     calendar_years = drafts()
     expect calendar_years
@@ -924,7 +936,7 @@ test "a change of year end moves cards between drafts, in either direction" {
 test "a draft whose days change keeps its id if it keeps its lines" {
   with_server(() => {
     _ = save_rule("2024-07-01", "true")
-    _ = load([usual_card("A", 100), usual_card("B", 200, "2024-09-01")])
+    _ = load([card("A", 100), card("B", 200, "2024-09-01")])
     id = draft(2024)
     expect save_year_end(2024, 6).int_at("years.0.unfiled.id") == id
     expect listed_years() == ["2024: 1 draft", "2025: 1 undrafted"]
@@ -934,7 +946,7 @@ test "a draft whose days change keeps its id if it keeps its lines" {
 test "a draft stays when a change of year end puts its year in the future" {
   with_server(() => {
     set_year_end(2020, 1)
-    _ = load([usual_card("A", 100, "2027-02-01")])
+    _ = load([card("A", 100, "2027-02-01")])
     expect summary(draft(2028)) == "A 100 = 100"
     id = withdraw_year_end(2020).int_at("years.0.unfiled.id")
     expect summary(id) == " = 0" and listed_years() == ["2027: 1 undrafted", "2028: 0 draft"]
@@ -948,7 +960,7 @@ fn is_refused_for(reply: Reply, year: Int) -> Bool {
 
 test "an exported year keeps its first and last day until it's reopened" {
   with_server(() => {
-    _ = load([usual_card("A", 100, "2024-09-01")])
+    _ = load([card("A", 100, "2024-09-01")])
     id = draft(2024)
     _ = act("export", id)
     expect is_refused_for(save_year_end(2024, 6), 2024) and year_ends_of() == "[]"
@@ -967,9 +979,9 @@ test "an exported year keeps its first and last day until it's reopened" {
 test "a state moves its year end around the years that it has filed" {
   with_server(() => {
     _ = load([
-      usual_card("A", 100, "2024-09-01"),
-      usual_card("B", 200, "2025-03-01"),
-      usual_card("C", 400, "2025-09-01"),
+      card("A", 100, "2024-09-01"),
+      card("B", 200, "2025-03-01"),
+      card("C", 400, "2025-09-01"),
     ])
     _ = export_and_file(draft(2024))
     set_year_end(2025, 6)
@@ -1021,8 +1033,8 @@ fn drafts_in(reply: Reply) -> List<Text> {
 
 test "any account corrects a card, and its draft and later batches follow" {
   with_server(() => {
-    (a, b) = (usual_card("A", 150), usual_card("B", 200, "2024-09-01"))
-    _ = load([usual_card("A", 100), b])
+    (a, b) = (card("A", 150), card("B", 200, "2024-09-01"))
+    _ = load([card("A", 100), b])
     reviewed = draft(2024)
 
     reply = add_staff("ann").patch("/states/DE/cards/A", `{"balance_cents":150}`)
@@ -1034,7 +1046,7 @@ test "any account corrects a card, and its draft and later batches follow" {
     again = correct("A", `{"balance_cents":150}`)
     expect again.status() == 200 and again.body == reply.body
     expect load([a]).int_at("already_loaded") == 1
-    stale = load([usual_card("A", 100)])
+    stale = load([card("A", 100)])
     expect stale.status() == 409 and stale.text_at("code") == "card_differs"
 
     kill()
@@ -1046,7 +1058,7 @@ test "any account corrects a card, and its draft and later batches follow" {
 test "a corrected card is judged by its new details" {
   with_server(() => {
     _ = save_rule("2020-01-01", "is_promotional")
-    _ = load([usual_card("A", 100), usual_card("B", 200, "2024-09-01")])
+    _ = load([card("A", 100), card("B", 200, "2024-09-01")])
     _ = draft(2024)
 
     id = correct("B", `{"is_promotional":true}`).int_at("years.0.unfiled.id")
@@ -1059,7 +1071,7 @@ test "a corrected card is judged by its new details" {
 test "a corrected date moves a card between its state's years, in either direction" {
   with_server(() => {
     set_year_end(2020, 6)
-    _ = load([usual_card("A", 100, "2024-06-30"), usual_card("B", 200, "2024-07-01")])
+    _ = load([card("A", 100, "2024-06-30"), card("B", 200, "2024-07-01")])
     for year in [2024, 2025] { _ = draft(year) }
 
     expect drafts_in(move_to("A", "2024-07-01")) == ["2024:  = 0", "2025: A 100, B 200 = 300"]
@@ -1072,7 +1084,7 @@ test "a corrected date moves a card between its state's years, in either directi
 test "a card that a filed year left out goes on an amendment once it's corrected" {
   with_server(() => {
     _ = save_rule("2020-01-01", "balance_cents < 500")
-    _ = load([usual_card("A", 100), usual_card("B", 700, "2024-09-01")])
+    _ = load([card("A", 100), card("B", 700, "2024-09-01")])
     _ = export_and_file(draft(2024))
 
     expect drafts_in(correct("A", `{"balance_cents":600}`)) == ["2024: A 600 = 600"]
@@ -1083,7 +1095,7 @@ test "a card that a filed year left out goes on an amendment once it's corrected
 
 test "a bad correction is refused, and names the field that loading would" {
   with_server(() => {
-    a = usual_card("A", 100)
+    a = card("A", 100)
     _ = load([a])
     for body in [
       "",
@@ -1120,28 +1132,27 @@ test "a bad correction is refused, and names the field that loading would" {
     }
 
     expect listed_cards() == [a]
-    day = `"2027-03-01"`
-    expect correct("A", "\{\"issued_on\":{day},\"dormant_on\":{day},\"expires_on\":{day}}").status()
-      == 200
-    expect listed_cards()
-      == [expiring(a.replace("2019", "2027").replace("2024", "2027"), "2027-03-01")]
+    today = "2027-03-01"
+    dates = json.object().put("issued_on", today).put("dormant_on", today).put("expires_on", today)
+    expect correct("A", dates.finish()).status() == 200
+    expect listed_cards() == [card("A", dormant_on: today, issued_on: today, expires_on: today)]
   })
 }
 
 test "an expiry that's left out is kept, and a null one means never" {
   with_server(() => {
-    _ = load([usual_card("A", 100)])
+    _ = load([card("A", 100)])
     expect correct("A", `{"expires_on":"2030-01-01"}`).json_at("years") == "[]"
     expect correct("A", `{"balance_cents":5}`).text_at("card.expires_on") == "2030-01-01"
-    expect listed_cards() == [expiring(usual_card("A", 5), "2030-01-01")]
-    expect correct("A", `{"expires_on":null}`).json_at("card") == usual_card("A", 5)
-    expect listed_cards() == [usual_card("A", 5)] and listed_years() == ["2024: 1 undrafted"]
+    expect listed_cards() == [card("A", 5, expires_on: "2030-01-01")]
+    expect correct("A", `{"expires_on":null}`).json_at("card") == card("A", 5)
+    expect listed_cards() == [card("A", 5)] and listed_years() == ["2024: 1 undrafted"]
   })
 }
 
 test "a draft can't be exported by its old id once a date on it is corrected" {
   with_server(() => {
-    _ = load([usual_card("A", 100)])
+    _ = load([card("A", 100)])
     reviewed = draft(2024)
     expect correct("A", `{"issued_on":"2019-01-01"}`).int_at("years.0.unfiled.id") == reviewed
 
@@ -1153,7 +1164,7 @@ test "a draft can't be exported by its old id once a date on it is corrected" {
 
 test "a card on an exported or filed report can't be corrected" {
   with_server(() => {
-    _ = load([usual_card("A", 100)])
+    _ = load([card("A", 100)])
     for year in [2023, 2025] { _ = draft(year) }
     id = draft(2024)
     exported = act("export", id).body
@@ -1174,14 +1185,14 @@ test "a card on an exported or filed report can't be corrected" {
     }
 
     expect years_in(correct("A", `{"balance_cents":100,"expires_on":null}`)) == [2024]
-    expect listed_cards() == [usual_card("A", 100)] and admin().get("/reports").body == reports
+    expect listed_cards() == [card("A", 100)] and admin().get("/reports").body == reports
     expect act("export", id).body == exported
   })
 }
 
 test "a correction waits for its new year's export, and reopening frees that export's cards" {
   with_server(() => {
-    _ = load([usual_card("A", 100), usual_card("B", 200, "2025-03-01")])
+    _ = load([card("A", 100), card("B", 200, "2025-03-01")])
     (id, _) = (draft(2024), draft(2025))
     _ = act("export", id)
     expect drafts_in(move_to("B", "2024-09-01")) == ["2024: A 100 = 100", "2025:  = 0"]
@@ -1200,13 +1211,9 @@ fn flag_in(reply: Reply, at: Str = "") -> Bool {
 
 fn is_out_of_date() -> Bool { flag_in(admin().get("/states/DE/years/2024")) }
 
-fn promotional_card(number: Str, cents: Int) -> Text {
-  usual_card(number, cents).replace("false", "true")
-}
-
 test "an exported refund is out of date while its rule is withdrawn" {
   with_server(() => {
-    _ = load([promotional_card("A", 2500)])
+    _ = load([card("A", 2500, is_promotional: true)])
     _ = export_and_file(draft(2024))
     id = save_rule("2020-01-01", "is_promotional").int_at("years.0.unfiled.id")
     exported = act("export", id).body
@@ -1229,16 +1236,16 @@ test "an exported refund is out of date while its rule is withdrawn" {
 test "an export is out of date while it lacks a reportable card, and can still be filed" {
   with_server(() => {
     _ = save_rule("2020-01-01", "balance_cents < 500")
-    _ = load([usual_card("A", 700)])
+    _ = load([card("A", 700)])
     id = draft(2024)
     _ = act("export", id)
 
-    _ = load([usual_card("B", 100)])
+    _ = load([card("B", 100)])
     expect not is_out_of_date()
     expect flag_in(correct("B", `{"balance_cents":600}`), "years.0.")
     _ = admin().delete("/states/DE/cards/B")
     expect not is_out_of_date()
-    _ = load([usual_card("C", 900)])
+    _ = load([card("C", 900)])
     expect is_out_of_date() and flag_in(admin().post("/states/DE/years/2024/draft", ""))
 
     filed = act("file", id)
@@ -1250,7 +1257,7 @@ test "an export is out of date while it lacks a reportable card, and can still b
 test "an export is out of date if its lines would change, even with the same total" {
   with_server(() => {
     _ = save_rule("2020-01-01", "is_promotional")
-    _ = load([promotional_card("A", 700), usual_card("B", 700)])
+    _ = load([card("A", 700, is_promotional: true), card("B", 700)])
     _ = act("export", draft(2024))
     expect flag_in(save_rule("2020-01-01", "not is_promotional"), "years.0.")
   })
@@ -1262,14 +1269,10 @@ fn is_bad_field(reply: Reply, field: Str) -> Bool {
   reply.status() == 400 and reply.text_at("field") == field
 }
 
-fn with_balance(number: Str, written: Str) -> Text {
-  usual_card(number, 777).replace("777", written)
-}
-
 test "a balance of 25.0 isn't taken for 25 cents" {
   with_server(() => {
-    a = usual_card("A", 2500)
-    expect is_bad_field(load([a, with_balance("B", "25.0")]), "cards[1].balance_cents")
+    (a, b) = (card("A", 2500), with_field(card("B"), "balance_cents", "25.0"))
+    expect is_bad_field(load([a, b]), "cards[1].balance_cents")
     expect count_cards() == 0 and load([a]).status() == 200
 
     for body in [`{"balance_cents": 30.0}`, `{"balance_cents": 2500.0}`] {
@@ -1282,15 +1285,16 @@ test "a balance of 25.0 isn't taken for 25 cents" {
 
 test "a balance is only taken from plain digits, and is stored as they were written" {
   with_server(() => {
-    _ = load([usual_card("A", 7)])
+    _ = load([card("A", 7)])
     for whole in ["0", "1", "25", "2500", "1000000000", "1000000001", "-25"] {
       for fraction in ["", ".0", ".00", ".000000000000000000000", ".5", ".50"] {
         for exponent in ["", "e0", "E2", "e-1"] {
           written = "{whole}{fraction}{exponent}"
-          loaded = load([with_balance("B", written)])
+          loaded = load([with_field(card("B"), "balance_cents", written)])
           corrected = correct("A", "\{\"balance_cents\":{written}}")
           if written is "1" | "25" | "2500" | "1000000000" {
-            expect listed_cards() == [with_balance("A", written), with_balance("B", written)]
+            cents = written.to_int() else panic("it has only digits")
+            expect listed_cards() == [card("A", cents), card("B", cents)]
             _ = admin().delete("/states/DE/cards/B")
           } else {
             expect is_bad_field(loaded, "cards[0].balance_cents")
@@ -1306,7 +1310,7 @@ fn total_in(reply: Reply) -> Int { reply.int_at("years.0.unfiled.total_cents") }
 
 test "a comma that could be inside an amount is refused, and any other separates a list" {
   with_server(() => {
-    _ = load([usual_card("A", 500), usual_card("B", 1000), usual_card("C", 2500)])
+    _ = load([card("A", 500), card("B", 1000), card("C", 2500)])
     _ = draft(2024)
     for exempt_if in [
       "balance_cents in (1,000, 2,500)",
@@ -1330,7 +1334,7 @@ test "a comma that could be inside an amount is refused, and any other separates
 test "a list of amounts is either refused, or exempts just the amounts that its writer meant" {
   with_server(() => {
     amounts = [2, 25, 500, 1000, 2500, 25_500, 1_000_000]
-    _ = load(amounts.map(cents => usual_card("{cents}", cents)))
+    _ = load(amounts.map(cents => card("{cents}", cents)))
     _ = draft(2024)
 
     (has_groups, comma) = (each(false, true), each(",", ", ", " ,"))
@@ -1352,19 +1356,16 @@ test "a list of amounts is either refused, or exempts just the amounts that its 
   })
 }
 
-fn dated_card(number: Str, issued_on: Str, dormant_on: Str) -> Text {
-  card(number, 100, dormant_on).replace("2015-01-01", issued_on)
-}
-
 test "a card, a rule or a draft from before 1900 is refused" {
   with_server(() => {
-    expect is_bad_field(load([dated_card("A", "0019-03-01", "0024-03-01")]), "cards[0].issued_on")
+    early = card("A", dormant_on: "0024-03-01", issued_on: "0019-03-01")
+    expect is_bad_field(load([early]), "cards[0].issued_on")
     for year in [0, 24, 1899] {
       expect is_bad_field(admin().post("/states/DE/years/{year}/draft", ""), "year")
     }
 
     expect admin().get("/reports").int_at("items.size") == 0
-    expect load([dated_card("A", "1900-01-01", "1900-01-01")]).status() == 200
+    expect load([card("A", dormant_on: "1900-01-01", issued_on: "1900-01-01")]).status() == 200
     expect summary(draft(1900)) == "A 100 = 100"
     expect is_bad_field(correct("A", `{"issued_on":"1899-12-31"}`), "issued_on")
 
@@ -1507,7 +1508,7 @@ test "when two states load one card at once, in any spellings, only one remits i
     (states, numbers) = (["DE", "NY"], ["12", each("12", "1-2", "012")])
     for state in states { _ = draft(2024, state) }
     replies = simulate(only: [], () => tasks.map_index(2, i => {
-      load([usual_card(numbers[i], 500)], states[i])
+      load([card(numbers[i], 500)], states[i])
     }))
 
     winner = if replies[0].status() == 200 { 0 } else { 1 }
@@ -1520,7 +1521,7 @@ test "when two states load one card at once, in any spellings, only one remits i
 test "an export that races a year end either keeps its year's days, or is refused" {
   set_time_limit(5m)
   with_server(() => {
-    _ = load([usual_card("A", 500), usual_card("B", 200, "2024-09-01")])
+    _ = load([card("A", 500), card("B", 200, "2024-09-01")])
     _ = draft(2025)
     (reviewed, exports, reads) = (draft(2024), each(0, 1), each(0, 1))
     statuses = simulate(only: [], () => tasks.map_index(2, i => {
@@ -1549,7 +1550,7 @@ test "a card that's loaded as its year end changes is on its new year's draft" {
     loads = each(0, 1)
     statuses = simulate(only: [], () => tasks.map_index(2, i => {
       if i == loads {
-        load([usual_card("A", 500, "2024-09-01")]).status()
+        load([card("A", 500, "2024-09-01")]).status()
       } else {
         save_year_end(2024, 6).status()
       }
@@ -1562,15 +1563,15 @@ test "a card that's loaded as its year end changes is on its new year's draft" {
 test "corrections of different fields that race all take effect" {
   set_time_limit(5m)
   with_server(() => {
-    b = usual_card("B", 200)
-    _ = load([usual_card("A", 100), b])
+    b = card("B", 200)
+    _ = load([card("A", 100), b])
     for year in [2023, 2024] { _ = draft(year) }
     (bodies, first) = ([`{"balance_cents":150}`, `{"dormant_on":"2023-03-01"}`], each(0, 1))
     statuses = simulate(only: [], () => tasks.map_index(2, i => {
       correct("A", bodies[(first + i) % 2]).status()
     }))
 
-    expect statuses == [200, 200] and listed_cards() == [usual_card("A", 150, "2023-03-01"), b]
+    expect statuses == [200, 200] and listed_cards() == [card("A", 150, "2023-03-01"), b]
     expect drafts() == ["DE 2023 #0: A 150 = 150", "DE 2024 #0: B 200 = 200"]
   })
 }
@@ -1578,8 +1579,7 @@ test "corrections of different fields that race all take effect" {
 test "of two corrections that race and can't both pass the checks, one is refused" {
   set_time_limit(5m)
   with_server(() => {
-    a = usual_card("A", 100)
-    _ = load([a])
+    _ = load([card("A")])
     issues = each(0, 1)
     statuses = simulate(only: [], () => tasks.map_index(2, i => {
       body = if i == issues { `{"issued_on":"2023-03-01"}` } else { `{"dormant_on":"2022-03-01"}` }
@@ -1588,7 +1588,11 @@ test "of two corrections that race and can't both pass the checks, one is refuse
 
     expect statuses.sorted() == [200, 400]
     expect listed_cards() == [
-      if statuses[issues] == 200 { a.replace("2019", "2023") } else { a.replace("2024", "2022") },
+      if statuses[issues] == 200 {
+        card("A", issued_on: "2023-03-01")
+      } else {
+        card("A", dormant_on: "2022-03-01")
+      },
     ]
   })
 }
@@ -1596,7 +1600,7 @@ test "of two corrections that race and can't both pass the checks, one is refuse
 test "an export that races a correction either holds what was reviewed, or is refused" {
   set_time_limit(5m)
   with_server(() => {
-    _ = load([usual_card("A", 100)])
+    _ = load([card("A", 100)])
     (reviewed, exports, reads) = (draft(2024), each(0, 1), each(0, 1))
     replies = simulate(only: [], () => tasks.map_index(2, i => {
       if i == exports {
@@ -1609,7 +1613,7 @@ test "an export that races a correction either holds what was reviewed, or is re
 
     if replies[exports].status() == 200 {
       expect replies[exports].body.contains(",A,2024-03-01,100")
-      expect replies[1 - exports].status() == 409 and listed_cards() == [usual_card("A", 100)]
+      expect replies[1 - exports].status() == 409 and listed_cards() == [card("A", 100)]
     } else {
       expect replies[exports].status() == 404 and replies[1 - exports].status() == 200
       expect act("export", draft(2024)).body.contains(",A,2024-09-01,100")
@@ -1620,7 +1624,7 @@ test "an export that races a correction either holds what was reviewed, or is re
 test "whatever fails, a correction is saved with both of its drafts or not at all" {
   set_time_limit(5m)
   with_server(() => {
-    (a, body) = (usual_card("A", 100), `{"balance_cents":150,"dormant_on":"2023-03-01"}`)
+    (a, body) = (card("A", 100), `{"balance_cents":150,"dormant_on":"2023-03-01"}`)
     _ = load([a])
     for year in [2023, 2024] { _ = draft(year) }
     was = (listed_cards(), drafts())
@@ -1628,7 +1632,7 @@ test "whatever fails, a correction is saved with both of its drafts or not at al
     expect becomes_true(5m, () => admin().get("/states").end is :status(200))
 
     saved: (List<Text>, List<Text>) =
-      ([usual_card("A", 150, "2023-03-01")], ["DE 2023 #0: A 150 = 150", "DE 2024 #0:  = 0"])
+      ([card("A", 150, "2023-03-01")], ["DE 2023 #0: A 150 = 150", "DE 2024 #0:  = 0"])
     now = (listed_cards(), drafts())
     expect now == saved or (now == was and reply.end is not :status(200))
     expect correct("A", body).status() == 200 and (listed_cards(), drafts()) == saved
@@ -1638,7 +1642,7 @@ test "whatever fails, a correction is saved with both of its drafts or not at al
 test "whatever fails, a year end is saved with its cards and drafts or not at all" {
   set_time_limit(5m)
   with_server(() => {
-    _ = load([usual_card("A", 500, "2024-09-01")])
+    _ = load([card("A", 500, "2024-09-01")])
     for year in [2024, 2025] { _ = draft(year) }
     was = (drafts(), listed_years())
     _ = simulate(() => save_year_end(2024, 6))
@@ -1669,7 +1673,7 @@ test "whatever fails, a rule is saved with its amendment or not at all" {
 test "whatever fails, a reopening is saved with its record or not at all" {
   set_time_limit(5m)
   with_server(() => {
-    _ = load([usual_card("A", 500)])
+    _ = load([card("A", 500)])
     id = draft(2024)
     _ = act("export", id)
     _ = simulate(() => act("reopen", id))
@@ -1764,7 +1768,7 @@ test "the database refuses a second remittance or refund, under any state or yea
 
 test "the database refuses a second spelling of a card, in any state" {
   with_server(() => {
-    _ = load([usual_card("12", 500)])
+    _ = load([card("12", 500)])
     (number, state) = (each("1-2", "0-012"), each("DE", "NY"))
     expect write_directly("""
       insert into card (number, state, balance_cents, is_promotional, issued_on, dormant_on, year)
@@ -1809,7 +1813,7 @@ test "the database keeps a card in the year of its report" {
 
 test "a card that's stored under the wrong year goes on no report" {
   with_server(() => {
-    _ = load([usual_card("A", 500)])
+    _ = load([card("A", 500)])
     write_directly("update card set year = 2023")
     expect admin().post("/states/DE/years/2023/draft", "").status() == 500
   })
@@ -1857,9 +1861,9 @@ const old_spellings: Sql = """
 
 test "two spellings that were already stored both stay, and gain no third" {
   with_old_rows(old_spellings, () => {
-    again = [usual_card("0012", 500), usual_card("12", 600), usual_card("1-2", each(500, 600))]
+    again = [card("0012", 500), card("12", 600), card("1-2", each(500, 600))]
     expect load(again).body == `{"added":0,"already_loaded":3}`
-    for differs in [usual_card("12", 500), usual_card("1-2", 700)] {
+    for differs in [card("12", 500), card("1-2", 700)] {
       expect load([differs]).text_at("code") == "card_differs"
     }
 
@@ -1873,8 +1877,8 @@ test "when one of two old spellings is removed, the other still stands for the c
   with_old_rows(old_spellings, () => {
     (removed, kept) = each(("NY/cards/7-7", "TX"), ("TX/cards/77", "NY"))
     expect admin().delete("/states/{removed}").status() == 204
-    expect load([usual_card("077", 100)]).text_at("code") == "card_differs"
-    expect load([usual_card("077", 100)], kept).int_at("already_loaded") == 1
+    expect load([card("077", 100)]).text_at("code") == "card_differs"
+    expect load([card("077", 100)], kept).int_at("already_loaded") == 1
     expect count_cards(kept) == 1
   })
 }
@@ -1883,7 +1887,7 @@ test "correcting one of two old spellings leaves the other as it is" {
   with_old_rows(old_spellings, () => {
     write_directly("update card set state = 'NY' where number = '77'")
     expect correct("77", `{"balance_cents":5}`, "NY").status() == 200
-    expect listed_cards("NY").sorted() == [usual_card("7-7", 100), usual_card("77", 5)]
+    expect listed_cards("NY").sorted() == [card("7-7", 100), card("77", 5)]
   })
 }
 
@@ -1950,7 +1954,7 @@ const old_commas: Sql = """
 
 test "a rule that was saved with unclear commas keeps its meaning, but can't be saved again" {
   with_old_rows(old_commas, () => {
-    _ = load([usual_card("A", 2), usual_card("B", 500), usual_card("C", 2500)])
+    _ = load([card("A", 2), card("B", 500), card("C", 2500)])
     expect summary(draft(2024)) == "C 2500 = 2500"
     exempt_if = admin().get("/states/DE/rules").text_at("items.0.exempt_if")
     expect exempt_if == "balance_cents in (2,500)"
@@ -1971,7 +1975,7 @@ const old_years: Sql = """
 
 test "a card from before 1900 has to have every date mended at once" {
   with_old_rows(old_years, () => {
-    x = dated_card("X", "0019-03-01", "0024-03-01")
+    x = card("X", dormant_on: "0024-03-01", issued_on: "0019-03-01")
     expect listed_cards()[0] == x and is_bad_field(load([x]), "cards[0].issued_on")
     for (body, field) in [
       (`{"balance_cents":100}`, "issued_on"),
@@ -2043,7 +2047,7 @@ fn set_up_staff(name: Str) -> Customer {
   _ = draft(2023, state)
   _ = save_year_end(2025, 6, state)
 
-  spare = expiring(card("{state}-C", 100, "2023-07-01"), "2030-01-01")
+  spare = card("{state}-C", 100, "2023-07-01", expires_on: "2030-01-01")
   _ = load([spare], state)
   _ = admin().delete("/states/{state}/cards/{state}-C")
   _ = load([spare], state)
@@ -2074,15 +2078,15 @@ test "no request gets a 500" (seed: request_search.Seed) {
 // ## Against a model
 
 fn json_of(number: Str, details: Details) -> Text {
-  plain = card(number, details.cents, details.dormant_on, details.is_promotional)
-  if details.expires_on is some(day) { expiring(plain, day) } else { plain }
+  Details { cents, dormant_on, is_promotional, expires_on } = details
+  card(number, cents, dormant_on, is_promotional, expires_on: expires_on)
 }
 
 fn body_of(correction: Correction) -> Text {
-  like = json_of("", correction.like.details())
-  members = like[1..like.size - 1].split(',')
-    .filter(member => correction.fields.any(field => member.contains(field.name)))
-  "\{{members.join(",")}}"
+  like = json.parse(json_of("", correction.like.details()))
+  var body = json.object()
+  for field in correction.fields { body = body.raw(field.name, like.at(field.name).json()) }
+  body.finish()
 }
 
 fn year_path(filing: Filing) -> Text { "/states/{filing.state.code}/years/{filing.year.value}" }
