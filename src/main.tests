@@ -272,10 +272,12 @@ test "a bad rule is refused, and says why" {
 
 // ## Reports
 
-// Returns the id of the year's unfiled report.
-fn draft(year: Int, state: Str = "DE") -> Int {
-  admin().post("/states/{state}/years/{year}/draft", "").int_at("unfiled.id")
+fn request_draft(year: Int, state: Str = "DE") -> Reply {
+  admin().post("/states/{state}/years/{year}/draft", "")
 }
+
+// Returns the id of the year's unfiled report.
+fn draft(year: Int, state: Str = "DE") -> Int { request_draft(year, state).int_at("unfiled.id") }
 
 // A report's lines and its total, as in "A 500, B -200 = 300".
 fn summary(id: Int) -> Text {
@@ -316,16 +318,14 @@ test "an original has the state's reportable cards that went dormant in its year
 
 test "a year can be drafted and filed from its first day in UTC, and no sooner" {
   with_server(() => {
-    for year in [2028, 2090] {
-      expect admin().post("/states/DE/years/{year}/draft", "").status() == 400
-    }
+    for year in [2028, 2090] { expect request_draft(year).status() == 400 }
 
-    expect admin().post("/states/XX/years/2028/draft", "").status() == 404
+    expect request_draft(2028, "XX").status() == 404
     expect admin().get("/reports").int_at("items.size") == 0
     _ = export_and_file(draft(2027))
 
     move_clock(24h * 305 + 14h + 50m)  // It's now ten minutes before 2028.
-    expect admin().post("/states/DE/years/2028/draft", "").status() == 400
+    expect request_draft(2028).status() == 400
     move_clock(10m)
     _ = export_and_file(draft(2028))
   })
@@ -494,7 +494,7 @@ test "each reopening is listed in order with its own day, even once its amendmen
     record = reopened_in(2024)
     expect record
       == "[{reopening(first, -500, "2027-03-01")},{reopening(second, -500, "2027-03-02")}]"
-    expect admin().post("/states/DE/years/2024/draft", "").json_at("reopened") == record
+    expect request_draft(2024).json_at("reopened") == record
     expect save_rule("2024-01-01", "true").json_at("years.0.reopened") == record
     expect admin().delete("/states/DE/rules/2024-01-01").json_at("years.0.reopened") == record
   })
@@ -779,7 +779,7 @@ test "every reply that shows a year has its days" {
   with_server(() => {
     set_year_end(2020, 6)
     days = "2023-07-01 to 2024-06-30"
-    expect days_in(admin().post("/states/DE/years/2024/draft", "")) == days
+    expect days_in(request_draft(2024)) == days
     expect days_in(save_rule("2024-01-01", "true"), "years.0.") == days
     expect days_in(admin().delete("/states/DE/rules/2024-01-01"), "years.0.") == days
     expect days_in(act("reopen", draft(2024))) == days
@@ -868,9 +868,9 @@ test "a year that ends in February has its leap day, and the next begins on Marc
     expect summary(draft(2024)) == "A 100 = 100" and summary(draft(2025)) == "B 200 = 200"
 
     move_clock(-(24h * 365 + 9h + 10m))  // It's now ten minutes before 2026-03-01.
-    expect admin().post("/states/DE/years/2027/draft", "").status() == 400
+    expect request_draft(2027).status() == 400
     move_clock(10m)
-    expect admin().post("/states/DE/years/2027/draft", "").status() == 200
+    expect request_draft(2027).status() == 200
   })
 }
 
@@ -950,7 +950,7 @@ test "a draft stays when a change of year end puts its year in the future" {
     expect summary(draft(2028)) == "A 100 = 100"
     id = withdraw_year_end(2020).int_at("years.0.unfiled.id")
     expect summary(id) == " = 0" and listed_years() == ["2027: 1 undrafted", "2028: 0 draft"]
-    expect admin().post("/states/DE/years/2028/draft", "").status() == 400
+    expect request_draft(2028).status() == 400
   })
 }
 
@@ -1246,7 +1246,7 @@ test "an export is out of date while it lacks a reportable card, and can still b
     _ = admin().delete("/states/DE/cards/B")
     expect not is_out_of_date()
     _ = load([card("C", 900)])
-    expect is_out_of_date() and flag_in(admin().post("/states/DE/years/2024/draft", ""))
+    expect is_out_of_date() and flag_in(request_draft(2024))
 
     filed = act("file", id)
     expect filed.status() == 200 and not flag_in(filed)
@@ -1360,9 +1360,7 @@ test "a card, a rule or a draft from before 1900 is refused" {
   with_server(() => {
     early = card("A", dormant_on: "0024-03-01", issued_on: "0019-03-01")
     expect is_bad_field(load([early]), "cards[0].issued_on")
-    for year in [0, 24, 1899] {
-      expect is_bad_field(admin().post("/states/DE/years/{year}/draft", ""), "year")
-    }
+    for year in [0, 24, 1899] { expect is_bad_field(request_draft(year), "year") }
 
     expect admin().get("/reports").int_at("items.size") == 0
     expect load([card("A", dormant_on: "1900-01-01", issued_on: "1900-01-01")]).status() == 200
@@ -1383,6 +1381,37 @@ test "a card, a rule or a draft from before 1900 is refused" {
 fn summaries(year: Int) -> List<Text> {
   page = admin().get("/reports?state=DE&year={year}")
   List.filled_by(page.int_at("items.size"), i => summary(page.int_at("items.{i}.id")))
+}
+
+// Sends two requests at once, and returns their replies in the order given. The test runs with each
+// of them started first, and with the server's tasks in many orders.
+fn race(one: concurrent fn() -> Reply, other: concurrent fn() -> Reply) -> (Reply, Reply) {
+  (one_at, other_at) = each((0, 1), (1, 0))
+  replies = simulate(only: [], () => tasks.map_index(2, i => {
+    if i == one_at { one() } else { other() }
+  }))
+
+  (replies[one_at], replies[other_at])
+}
+
+// An export looks its report up before it joins the state's queue, so it only wins against a write
+// that starts a little later. So the test also runs with a read before that write.
+fn race_export(id: Int, write: concurrent fn() -> Reply) -> (Reply, Reply) {
+  is_write_late = each(false, true)
+  race(
+    () => act("export", id),
+    () => {
+      if is_write_late { _ = admin().get("/reports") }
+      write()
+    },
+  )
+}
+
+// Sends a request while anything may fail, and then waits for the server to answer again.
+fn with_faults(request: fn() -> Reply) -> Reply {
+  reply = simulate(request)
+  expect becomes_true(5m, () => admin().get("/states").end is :status(200))
+  reply
 }
 
 test "writes that race leave one draft, which has them all" {
@@ -1406,41 +1435,24 @@ test "a first draft that races a rule follows that rule" {
   set_time_limit(5m)
   with_server(() => {
     _ = load([card("A", 500, "2024-05-01"), card("B", 200, "2024-06-01")])
-    simulate(only: [], () => {
-      _ = tasks.map_index(2, i => {
-        if i == 0 { draft(2024) } else { save_rule("2024-01-01", "balance_cents < 300").status() }
-      })
-    })
+    (drafted, saved) =
+      race(() => request_draft(2024), () => save_rule("2024-01-01", "balance_cents < 300"))
 
+    expect drafted.text_at("unfiled.status") == "draft" and saved.status() == 200
     expect summaries(2024) == ["A 500 = 500"]
   })
-}
-
-// An export looks its report up before it joins the state's queue, so it only wins a race against a
-// write that starts a little later.
-fn lag(reads: Int) {
-  for _ in 0..reads { _ = admin().get("/reports") }
 }
 
 test "an export that races a rule either holds what was reviewed, or is refused" {
   set_time_limit(5m)
   with_server(() => {
     _ = load([card("A", 500, "2024-05-01"), card("B", 200, "2024-06-01")])
-    (reviewed, first, reads) = (draft(2024), each(0, 1), each(0, 1))
-    replies = simulate(only: [], () => tasks.map_index(2, i => {
-      if i == first {
-        act("export", reviewed)
-      } else {
-        lag(reads)
-        save_rule("2024-01-01", "balance_cents < 300")
-      }
-    }))
+    (exported, _) = race_export(draft(2024), () => save_rule("2024-01-01", "balance_cents < 300"))
 
-    if replies[first].status() == 200 {
-      expect replies[first].body.contains("total,,,700")
-        and summaries(2024) == ["A 500, B 200 = 700"]
+    if exported.status() == 200 {
+      expect exported.body.contains("total,,,700") and summaries(2024) == ["A 500, B 200 = 700"]
     } else {
-      expect replies[first].status() == 404 and summaries(2024) == ["A 500 = 500"]
+      expect exported.status() == 404 and summaries(2024) == ["A 500 = 500"]
     }
   })
 }
@@ -1449,17 +1461,15 @@ test "a report that's filed and reopened at once ends up as just one of those" {
   set_time_limit(5m)
   with_server(() => {
     _ = load([card("A", 500, "2024-05-01")])
-    (id, files) = (draft(2024), each(0, 1))
+    id = draft(2024)
     _ = act("export", id)
     _ = save_rule("2024-01-01", "true")
-    statuses = simulate(only: [], () => tasks.map_index(2, i => {
-      act(if i == files { "file" } else { "reopen" }, id).status()
-    }))
+    (filed, reopened) = race(() => act("file", id), () => act("reopen", id))
 
-    if statuses[files] == 200 {
-      expect statuses[1 - files] == 409 and summaries(2024) == ["A 500 = 500", "A -500 = -500"]
+    if filed.status() == 200 {
+      expect reopened.status() == 409 and summaries(2024) == ["A 500 = 500", "A -500 = -500"]
     } else {
-      expect statuses[files] == 404 and statuses[1 - files] == 200 and summaries(2024) == [" = 0"]
+      expect filed.status() == 404 and reopened.status() == 200 and summaries(2024) == [" = 0"]
     }
   })
 }
@@ -1468,22 +1478,12 @@ test "a card that's removed as its report is exported is either on it or gone" {
   set_time_limit(5m)
   with_server(() => {
     _ = load([card("A", 500, "2024-05-01")])
-    (id, exports, reads) = (draft(2024), each(0, 1), each(0, 1))
-    statuses = simulate(only: [], () => tasks.map_index(2, i => {
-      if i == exports {
-        act("export", id).status()
-      } else {
-        lag(reads)
-        admin().delete("/states/DE/cards/A").status()
-      }
-    }))
+    (exported, removed) = race_export(draft(2024), () => admin().delete("/states/DE/cards/A"))
 
-    if statuses[exports] == 200 {
-      expect statuses[1 - exports] == 409 and summaries(2024) == ["A 500 = 500"]
+    if exported.status() == 200 {
+      expect removed.status() == 409 and summaries(2024) == ["A 500 = 500"]
     } else {
-      expect statuses[exports] == 404
-        and statuses[1 - exports] == 204
-        and summaries(2024) == [" = 0"]
+      expect exported.status() == 404 and removed.status() == 204 and summaries(2024) == [" = 0"]
     }
   })
 }
@@ -1491,13 +1491,9 @@ test "a card that's removed as its report is exported is either on it or gone" {
 test "a card that's loaded as its year is first drafted is on that draft" {
   set_time_limit(5m)
   with_server(() => {
-    drafts_at = each(0, 1)
-    simulate(only: [], () => {
-      _ = tasks.map_index(2, i => {
-        if i == drafts_at { draft(2024) } else { load([card("A", 500, "2024-05-01")]).status() }
-      })
-    })
+    (drafted, loaded) = race(() => request_draft(2024), () => load([card("A", 500, "2024-05-01")]))
 
+    expect drafted.text_at("unfiled.status") == "draft" and loaded.status() == 200
     expect summaries(2024) == ["A 500 = 500"]
   })
 }
@@ -1505,16 +1501,18 @@ test "a card that's loaded as its year is first drafted is on that draft" {
 test "when two states load one card at once, in any spellings, only one remits it" {
   set_time_limit(5m)
   with_server(() => {
-    (states, numbers) = (["DE", "NY"], ["12", each("12", "1-2", "012")])
-    for state in states { _ = draft(2024, state) }
-    replies = simulate(only: [], () => tasks.map_index(2, i => {
-      load([card(numbers[i], 500)], states[i])
-    }))
+    spelling = each("12", "1-2", "012")
+    for state in ["DE", "NY"] { _ = draft(2024, state) }
+    (delaware, new_york) =
+      race(() => load([card("12", 500)]), () => load([card(spelling, 500)], "NY"))
 
-    winner = if replies[0].status() == 200 { 0 } else { 1 }
-    expect replies[1 - winner].text_at("code") == "card_differs"
-    expect summary(draft(2024, states[winner])) == "{numbers[winner]} 500 = 500"
-    expect count_cards(states[1 - winner]) == 0
+    if delaware.status() == 200 {
+      expect new_york.text_at("code") == "card_differs" and count_cards("NY") == 0
+      expect summary(draft(2024)) == "12 500 = 500"
+    } else {
+      expect delaware.text_at("code") == "card_differs" and count_cards() == 0
+      expect summary(draft(2024, "NY")) == "{spelling} 500 = 500"
+    }
   })
 }
 
@@ -1523,21 +1521,13 @@ test "an export that races a year end either keeps its year's days, or is refuse
   with_server(() => {
     _ = load([card("A", 500), card("B", 200, "2024-09-01")])
     _ = draft(2025)
-    (reviewed, exports, reads) = (draft(2024), each(0, 1), each(0, 1))
-    statuses = simulate(only: [], () => tasks.map_index(2, i => {
-      if i == exports {
-        act("export", reviewed).status()
-      } else {
-        lag(reads)
-        save_year_end(2024, 6).status()
-      }
-    }))
+    (exported, saved) = race_export(draft(2024), () => save_year_end(2024, 6))
 
-    if statuses[exports] == 200 {
-      expect statuses[1 - exports] == 409 and days_of_year(2024) == "2024-01-01 to 2024-12-31"
+    if exported.status() == 200 {
+      expect saved.status() == 409 and days_of_year(2024) == "2024-01-01 to 2024-12-31"
       expect summaries(2024) == ["A 500, B 200 = 700"] and summaries(2025) == [" = 0"]
     } else {
-      expect statuses[exports] == 404 and statuses[1 - exports] == 200
+      expect exported.status() == 404 and saved.status() == 200
       expect drafts() == ["DE 2024 #0: A 500 = 500", "DE 2025 #0: B 200 = 200"]
     }
   })
@@ -1547,16 +1537,10 @@ test "a card that's loaded as its year end changes is on its new year's draft" {
   set_time_limit(5m)
   with_server(() => {
     for year in [2024, 2025] { _ = draft(year) }
-    loads = each(0, 1)
-    statuses = simulate(only: [], () => tasks.map_index(2, i => {
-      if i == loads {
-        load([card("A", 500, "2024-09-01")]).status()
-      } else {
-        save_year_end(2024, 6).status()
-      }
-    }))
+    (loaded, saved) = race(() => load([card("A", 500, "2024-09-01")]), () => save_year_end(2024, 6))
 
-    expect statuses == [200, 200] and drafts() == ["DE 2024 #0:  = 0", "DE 2025 #0: A 500 = 500"]
+    expect loaded.status() == 200 and saved.status() == 200
+    expect drafts() == ["DE 2024 #0:  = 0", "DE 2025 #0: A 500 = 500"]
   })
 }
 
@@ -1566,12 +1550,11 @@ test "corrections of different fields that race all take effect" {
     b = card("B", 200)
     _ = load([card("A", 100), b])
     for year in [2023, 2024] { _ = draft(year) }
-    (bodies, first) = ([`{"balance_cents":150}`, `{"dormant_on":"2023-03-01"}`], each(0, 1))
-    statuses = simulate(only: [], () => tasks.map_index(2, i => {
-      correct("A", bodies[(first + i) % 2]).status()
-    }))
+    (raised, moved) =
+      race(() => correct("A", `{"balance_cents":150}`), () => move_to("A", "2023-03-01"))
 
-    expect statuses == [200, 200] and listed_cards() == [card("A", 150, "2023-03-01"), b]
+    expect raised.status() == 200 and moved.status() == 200
+    expect listed_cards() == [card("A", 150, "2023-03-01"), b]
     expect drafts() == ["DE 2023 #0: A 150 = 150", "DE 2024 #0: B 200 = 200"]
   })
 }
@@ -1580,20 +1563,15 @@ test "of two corrections that race and can't both pass the checks, one is refuse
   set_time_limit(5m)
   with_server(() => {
     _ = load([card("A")])
-    issues = each(0, 1)
-    statuses = simulate(only: [], () => tasks.map_index(2, i => {
-      body = if i == issues { `{"issued_on":"2023-03-01"}` } else { `{"dormant_on":"2022-03-01"}` }
-      correct("A", body).status()
-    }))
+    (reissued, moved) =
+      race(() => correct("A", `{"issued_on":"2023-03-01"}`), () => move_to("A", "2022-03-01"))
 
-    expect statuses.sorted() == [200, 400]
-    expect listed_cards() == [
-      if statuses[issues] == 200 {
-        card("A", issued_on: "2023-03-01")
-      } else {
-        card("A", dormant_on: "2022-03-01")
-      },
-    ]
+    if reissued.status() == 200 {
+      expect moved.status() == 400 and listed_cards() == [card("A", issued_on: "2023-03-01")]
+    } else {
+      expect reissued.status() == 400 and moved.status() == 200
+      expect listed_cards() == [card("A", dormant_on: "2022-03-01")]
+    }
   })
 }
 
@@ -1601,21 +1579,13 @@ test "an export that races a correction either holds what was reviewed, or is re
   set_time_limit(5m)
   with_server(() => {
     _ = load([card("A", 100)])
-    (reviewed, exports, reads) = (draft(2024), each(0, 1), each(0, 1))
-    replies = simulate(only: [], () => tasks.map_index(2, i => {
-      if i == exports {
-        act("export", reviewed)
-      } else {
-        lag(reads)
-        move_to("A", "2024-09-01")
-      }
-    }))
+    (exported, moved) = race_export(draft(2024), () => move_to("A", "2024-09-01"))
 
-    if replies[exports].status() == 200 {
-      expect replies[exports].body.contains(",A,2024-03-01,100")
-      expect replies[1 - exports].status() == 409 and listed_cards() == [card("A", 100)]
+    if exported.status() == 200 {
+      expect exported.body.contains(",A,2024-03-01,100")
+      expect moved.status() == 409 and listed_cards() == [card("A", 100)]
     } else {
-      expect replies[exports].status() == 404 and replies[1 - exports].status() == 200
+      expect exported.status() == 404 and moved.status() == 200
       expect act("export", draft(2024)).body.contains(",A,2024-09-01,100")
     }
   })
@@ -1628,8 +1598,7 @@ test "whatever fails, a correction is saved with both of its drafts or not at al
     _ = load([a])
     for year in [2023, 2024] { _ = draft(year) }
     was = (listed_cards(), drafts())
-    reply = simulate(() => correct("A", body))
-    expect becomes_true(5m, () => admin().get("/states").end is :status(200))
+    reply = with_faults(() => correct("A", body))
 
     saved: (List<Text>, List<Text>) =
       ([card("A", 150, "2023-03-01")], ["DE 2023 #0: A 150 = 150", "DE 2024 #0:  = 0"])
@@ -1645,8 +1614,7 @@ test "whatever fails, a year end is saved with its cards and drafts or not at al
     _ = load([card("A", 500, "2024-09-01")])
     for year in [2024, 2025] { _ = draft(year) }
     was = (drafts(), listed_years())
-    _ = simulate(() => save_year_end(2024, 6))
-    expect becomes_true(5m, () => admin().get("/states").end is :status(200))
+    _ = with_faults(() => save_year_end(2024, 6))
 
     moved: (List<Text>, List<Text>) =
       (["DE 2024 #0:  = 0", "DE 2025 #0: A 500 = 500"], ["2024: 0 draft", "2025: 1 draft"])
@@ -1660,8 +1628,7 @@ test "whatever fails, a rule is saved with its amendment or not at all" {
   with_server(() => {
     _ = load([card("A", 500, "2024-05-01"), card("B", 200, "2024-06-01")])
     _ = export_and_file(draft(2024))
-    _ = simulate(() => save_rule("2024-01-01", "balance_cents < 300"))
-    expect becomes_true(5m, () => admin().get("/states").end is :status(200))
+    _ = with_faults(() => save_rule("2024-01-01", "balance_cents < 300"))
 
     is_saved = admin().get("/states/DE/rules").int_at("items.size") == 1
     expect summaries(2024).size == if is_saved { 2 } else { 1 }
@@ -1676,8 +1643,7 @@ test "whatever fails, a reopening is saved with its record or not at all" {
     _ = load([card("A", 500)])
     id = draft(2024)
     _ = act("export", id)
-    _ = simulate(() => act("reopen", id))
-    expect becomes_true(5m, () => admin().get("/states").end is :status(200))
+    _ = with_faults(() => act("reopen", id))
 
     record = "[{reopening(id, 500, "2027-03-01")}]"
     is_held = admin().get("/states/DE/years/2024").text_at("unfiled.status") == "exported"
@@ -1690,15 +1656,14 @@ test "whatever fails, a reopening is saved with its record or not at all" {
 test "two admins who reopen one export at once leave one record, which names the winner" {
   set_time_limit(5m)
   with_server(() => {
-    (admins, id) = ([admin(), add_staff("bo", "admin")], draft(2024))
+    (bo, id) = (add_staff("bo", "admin"), draft(2024))
     _ = act("export", id)
-    statuses = simulate(only: [], () => tasks.map_index(2, i => {
-      admins[i].post("/reports/{id}/reopen", "").status()
-    }))
+    (by_admin, by_bo) = race(() => act("reopen", id), () => bo.post("/reports/{id}/reopen", ""))
 
     year = admin().get("/states/DE/years/2024")
-    expect statuses.sorted() == [200, 404] and year.int_at("reopened.size") == 1
-    expect statuses[year.int_at("reopened.0.reopened_by") - 1] == 200
+    expect [by_admin.status(), by_bo.status()].sorted() == [200, 404]
+    expect year.int_at("reopened.size") == 1
+    expect year.int_at("reopened.0.reopened_by") == if by_admin.status() == 200 { 1 } else { 2 }
   })
 }
 
@@ -1815,7 +1780,7 @@ test "a card that's stored under the wrong year goes on no report" {
   with_server(() => {
     _ = load([card("A", 500)])
     write_directly("update card set year = 2023")
-    expect admin().post("/states/DE/years/2023/draft", "").status() == 500
+    expect request_draft(2023).status() == 500
   })
 }
 
@@ -1996,7 +1961,7 @@ test "a card from before 1900 has to have every date mended at once" {
 
 test "a report from before 1900 is still redrafted, exported, reopened and filed" {
   with_old_rows(old_years, () => {
-    expect admin().post("/states/DE/years/24/draft", "").status() == 400
+    expect request_draft(24).status() == 400
     withdrawn = admin().delete("/states/DE/rules/0020-01-01")
     expect drafts_in(withdrawn) == ["24: X 100, Y 100 = 200"]
     expect act("export", 1).body.contains(",X,0024-03-01,100")
