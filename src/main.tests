@@ -1807,9 +1807,16 @@ test "a stored year that breaks a rule can't be exported or amended" {
 
 // ## Rows that an earlier release left
 
+// Each earlier release had run this many of the steps in database.stet.
+table Release        | steps: Size {
+  before_spellings   | 7   // It lacks index_card_by_key, and all that follow.
+  before_year_ends   | 12  // It lacks create_year_end, and all that follow.
+  before_token_index | 14  // It lacks index_account_by_token.
+}
+
 // The server runs the later migrations as it starts.
-fn with_old_rows(rows: Sql, scene: fn()) {
-  test_db.run(main, database.Migrations.steps[..7], inserts: [rows], scene)
+fn with_old_rows(release: Release, rows: Sql, scene: fn()) {
+  test_db.run(main, database.Migrations.steps[..release.steps], inserts: [rows], scene)
 }
 
 // Delaware has filed two spellings of one card. A second card is in two states, and on no report.
@@ -1825,7 +1832,7 @@ const old_spellings: Sql = """
   """
 
 test "two spellings that were already stored both stay, and gain no third" {
-  with_old_rows(old_spellings, () => {
+  with_old_rows(:before_spellings, old_spellings, () => {
     again = [card("0012", 500), card("12", 600), card("1-2", each(500, 600))]
     expect load(again).body == `{"added":0,"already_loaded":3}`
     for differs in [card("12", 500), card("1-2", 700)] {
@@ -1839,7 +1846,7 @@ test "two spellings that were already stored both stay, and gain no third" {
 }
 
 test "when one of two old spellings is removed, the other still stands for the card" {
-  with_old_rows(old_spellings, () => {
+  with_old_rows(:before_spellings, old_spellings, () => {
     (removed, kept) = each(("NY/cards/7-7", "TX"), ("TX/cards/77", "NY"))
     expect admin().delete("/states/{removed}").status() == 204
     expect load([card("077", 100)]).text_at("code") == "card_differs"
@@ -1849,7 +1856,7 @@ test "when one of two old spellings is removed, the other still stands for the c
 }
 
 test "correcting one of two old spellings leaves the other as it is" {
-  with_old_rows(old_spellings, () => {
+  with_old_rows(:before_spellings, old_spellings, () => {
     write_directly("update card set state = 'NY' where number = '77'")
     expect correct("77", `{"balance_cents":5}`, "NY").status() == 200
     expect listed_cards("NY").sorted() == [card("7-7", 100), card("77", 5)]
@@ -1862,14 +1869,14 @@ const old_expiry: Sql = """
   """
 
 test "a card that was already loaded keeps an expiry from before it was issued" {
-  with_old_rows(old_expiry, () => {
+  with_old_rows(:before_spellings, old_expiry, () => {
     expect admin().get("/states/DE/cards").text_at("items.0.expires_on") == "2019-02-28"
     expect summary(draft(2024)) == "A 500 = 500"
   })
 }
 
 test "a correction has to mend an expiry from before the card was issued" {
-  with_old_rows(old_expiry, () => {
+  with_old_rows(:before_spellings, old_expiry, () => {
     for body in [`{"balance_cents":5}`, `{"balance_cents":500}`] {
       expect correct("A", body).text_at("field") == "expires_on"
     }
@@ -1884,7 +1891,7 @@ const old_export: Sql = """
   """
 
 test "a report that was already exported is reopened on the record" {
-  with_old_rows(old_export, () => {
+  with_old_rows(:before_spellings, old_export, () => {
     expect reopened_in(2024) == "[]"
     expect act("reopen", 1).json_at("reopened") == "[{reopening(1, 0, "2027-03-01")}]"
   })
@@ -1902,7 +1909,7 @@ const old_calendar_year: Sql = """
   """
 
 test "a database from before year ends has calendar years, and its reports as they were" {
-  test_db.run(main, database.Migrations.steps[..12], inserts: [old_calendar_year], () => {
+  with_old_rows(:before_year_ends, old_calendar_year, () => {
     expect year_ends_of() == "[]" and days_of_year(2024) == "2024-01-01 to 2024-12-31"
     expect is_refused_for(save_year_end(2024, 6), 2024)
     set_year_end(2025, 6)
@@ -1918,7 +1925,7 @@ const old_commas: Sql = """
   """
 
 test "a rule that was saved with unclear commas keeps its meaning, but can't be saved again" {
-  with_old_rows(old_commas, () => {
+  with_old_rows(:before_spellings, old_commas, () => {
     _ = load([card("A", 2), card("B", 500), card("C", 2500)])
     expect summary(draft(2024)) == "C 2500 = 2500"
     exempt_if = admin().get("/states/DE/rules").text_at("items.0.exempt_if")
@@ -1939,7 +1946,7 @@ const old_years: Sql = """
   """
 
 test "a card from before 1900 has to have every date mended at once" {
-  with_old_rows(old_years, () => {
+  with_old_rows(:before_spellings, old_years, () => {
     x = card("X", dormant_on: "0024-03-01", issued_on: "0019-03-01")
     expect listed_cards()[0] == x and is_bad_field(load([x]), "cards[0].issued_on")
     for (body, field) in [
@@ -1960,7 +1967,7 @@ test "a card from before 1900 has to have every date mended at once" {
 }
 
 test "a report from before 1900 is still redrafted, exported, reopened and filed" {
-  with_old_rows(old_years, () => {
+  with_old_rows(:before_spellings, old_years, () => {
     expect request_draft(24).status() == 400
     withdrawn = admin().delete("/states/DE/rules/0020-01-01")
     expect drafts_in(withdrawn) == ["24: X 100, Y 100 = 200"]
@@ -1986,7 +1993,7 @@ const old_misreadings: Sql = """
   """
 
 test "an earlier release's export is known to be out of date, and its misreadings can be mended" {
-  test_db.run(main, database.Migrations.steps[..14], inserts: [old_misreadings], () => {
+  with_old_rows(:before_token_index, old_misreadings, () => {
     expect is_out_of_date() and card_numbers() == ["A", "B", "C", "X", "Y"]
     expect drafts() == ["DE 24 #0: X 100, Y 100 = 200"]
     expect act("reopen", 2).int_at("unfiled.total_cents") == 1600
