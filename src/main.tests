@@ -8,36 +8,31 @@ import tasks
 import server/access_test { Customer }
 import server/db { Db, Schema }
 import server/request_search
-import server/scenarios {
-  Reply, TestClient, anonymous, as_user, becomes_true, kill, move_clock, start,
-}
+import server/scenarios { Reply, TestClient, anonymous, becomes_true, kill, move_clock, start }
 import server/test_db
 import ./model {
   Account, Action, Correction, Details, EndMonth, Exemption, Field, Filing, FilingYear, Model,
   ModelCard, ModelReport, Spelling, Start, State, all_filings,
 }
+import ./scenes/api {
+  act, add_staff, admin, card, card_numbers, correct, count_cards, days_in, days_of_year, draft,
+  drafts, drafts_in, export_and_file, flag_in, is_bad_field, is_out_of_date, is_refused_for,
+  listed_cards, listed_years, load, move_to, reopened_in, reopening, request_draft, save_rule,
+  save_year_end, set_year_end, summaries, summary, total_in, with_field, withdraw_year_end,
+  without_field, year_ends_of, years_in,
+}
 
 with scenarios
+with Keys, KeyChecks = fake_keys()
 
-const admin_token: Str = "the admin's token for tests"
+pub const admin_token: Str = "the admin's token for tests"
 
 // The test database accepts any client, so its password is empty.
-with Keys, KeyChecks =
+pub fn fake_keys() -> FakeKeys {
   FakeKeys.with_keys([("DATABASE_URL", "".bytes), ("ADMIN_TOKEN", admin_token.bytes)])
-
-fn with_server(scene: fn()) { test_db.run(main, database.Migrations.steps, scene) }
-
-fn with_token(name: Str, token: Str) -> TestClient {
-  as_user(name).with_header("authorization", "Bearer {token}")
 }
 
-fn admin() -> TestClient { with_token("admin", admin_token) }
-
-fn add_staff(name: Str, role: Str = "compliance") -> TestClient {
-  body = json.object().text("name", name).text("role", role).finish()
-  id = admin().post("/accounts", body).int_at("id")
-  with_token(name, admin().post("/accounts/{id}/token", "").text_at("token"))
-}
+pub fn with_server(scene: fn()) { test_db.run(main, database.Migrations.steps, scene) }
 
 // ## Accounts and states
 
@@ -86,47 +81,6 @@ test "the fifty states, DC and five territories are listed" {
 }
 
 // ## Cards
-
-// A card as JSON, just as the service would list it.
-fn card(
-  number: Str,
-  cents: Int = 100,
-  dormant_on: Str = "2024-03-01",
-  is_promotional: Bool = false,
-  issued_on: Str = "2019-03-01",
-  expires_on: Str? = none,
-) -> Text {
-  json.object()
-    .put("number", number)
-    .put("balance_cents", cents)
-    .put("is_promotional", is_promotional)
-    .put("issued_on", issued_on)
-    .put("dormant_on", dormant_on)
-    .put("expires_on", if expires_on is some(day) { json.Tree.text(day) } else { json.Tree.null })
-    .finish()
-}
-
-// `written` is the field's JSON, which is kept character for character.
-fn with_field(object: Str, field: Str, written: Str) -> Text {
-  var tree = json.parse(object).tree()
-  _ = tree.put(field, json.parse(written).tree())
-  expect tree.json().contains("\"{field}\":{written}")
-  tree.json()
-}
-
-fn without_field(object: Str, field: Str) -> Text {
-  var tree = json.parse(object).tree()
-  _ = tree.remove(field)
-  tree.json()
-}
-
-fn load(cards: [Text], state: Str = "DE") -> Reply {
-  admin().post("/states/{state}/cards", "\{\"cards\":[{cards.join(",")}]}")
-}
-
-fn count_cards(state: Str = "DE") -> Int {
-  admin().get("/states/{state}/cards").int_at("items.size")
-}
 
 test "loading a card again adds nothing" {
   with_server(() => {
@@ -237,11 +191,6 @@ test "a card that's removed can be loaded again, with other details and in anoth
 
 // ## Rules
 
-fn save_rule(effective_on: Str, exempt_if: Str, state: Str = "DE") -> Reply {
-  body = json.object().put("exempt_if", exempt_if).finish()
-  admin().put("/states/{state}/rules/{effective_on}", body)
-}
-
 test "a rule that's replaced or withdrawn stays on record" {
   with_server(() => {
     first = save_rule("2024-01-01", "is_promotional").int_at("rule.id")
@@ -271,23 +220,6 @@ test "a bad rule is refused, and says why" {
 }
 
 // ## Reports
-
-fn request_draft(year: Int, state: Str = "DE") -> Reply {
-  admin().post("/states/{state}/years/{year}/draft", "")
-}
-
-// Returns the id of the year's unfiled report.
-fn draft(year: Int, state: Str = "DE") -> Int { request_draft(year, state).int_at("unfiled.id") }
-
-// A report's lines and its total, as in "A 500, B -200 = 300".
-fn summary(id: Int) -> Text {
-  page = admin().get("/reports/{id}/lines")
-  lines = List.filled_by(page.int_at("items.size"), i => {
-    "{page.text_at("items.{i}.card")} {page.int_at("items.{i}.cents")}"
-  })
-
-  "{lines.join(", ")} = {admin().get("/reports/{id}").int_at("total_cents")}"
-}
 
 test "an original has the state's reportable cards that went dormant in its year" {
   with_server(() => {
@@ -332,15 +264,6 @@ test "a year can be drafted and filed from its first day in UTC, and no sooner" 
 }
 
 // ## Exporting and filing
-
-fn act(action: Str, id: Int) -> Reply { admin().post("/reports/{id}/{action}", "") }
-
-fn export_and_file(id: Int) -> Reply {
-  expect act("export", id).status() == 200
-  filed = act("file", id)
-  expect filed.status() == 200
-  filed
-}
 
 test "an export is a CSV of the report's lines and totals" {
   with_server(() => {
@@ -424,8 +347,6 @@ test "nothing but reopening ends an export's hold" {
   })
 }
 
-fn reopened_in(year: Int) -> Text { admin().get("/states/DE/years/{year}").json_at("reopened") }
-
 test "filing a report again leaves an exported amendment as it is" {
   with_server(() => {
     _ = load([card("A", 500)])
@@ -440,16 +361,6 @@ test "filing a report again leaves an exported amendment as it is" {
     expect again.text_at("unfiled.status") == "exported" and again.int_at("unfiled.id") == amendment
     expect act("file", amendment).status() == 200
   })
-}
-
-// An entry of `reopened`, for the admin of ADMIN_TOKEN.
-fn reopening(id: Int, total_cents: Int, day: Str) -> Text {
-  json.object()
-    .put("id", id)
-    .put("total_cents", total_cents)
-    .put("reopened_by", 1)
-    .put("reopened_on", day)
-    .finish()
 }
 
 test "only an admin reopens an export, and that stays on record" {
@@ -501,15 +412,6 @@ test "each reopening is listed in order with its own day, even once its amendmen
 }
 
 // ## Amendments
-
-// Each draft's state, year, number and summary.
-fn drafts() -> List<Text> {
-  page = admin().get("/reports?status=draft")
-  List.filled_by(page.int_at("items.size"), i => {
-    (year, number) = (page.int_at("items.{i}.year"), page.int_at("items.{i}.number"))
-    "{page.text_at("items.{i}.state")} {year} #{number}: {summary(page.int_at("items.{i}.id"))}"
-  })
-}
 
 test "a new rule drafts an amendment for each filed year that it reaches" {
   with_server(() => {
@@ -655,11 +557,6 @@ test "each list is the same a page at a time" {
 
 // ## One card under any spelling
 
-fn card_numbers(state: Str = "DE") -> List<Text> {
-  page = admin().get("/states/{state}/cards")
-  List.filled_by(page.int_at("items.size"), i => page.text_at("items.{i}.number"))
-}
-
 test "a card that was remitted goes on no amendment under another spelling" {
   with_server(() => {
     _ = load([card("6006-4912", 2500)])
@@ -733,33 +630,6 @@ test "each card is remitted once, under the first of all the ways to spell it" {
 
 // ## Each state's own filing year
 
-fn save_year_end(from_year: Int, end_month: Int, state: Str = "DE") -> Reply {
-  body = json.object().put("end_month", end_month).finish()
-  admin().put("/states/{state}/year-ends/{from_year}", body)
-}
-
-fn withdraw_year_end(from_year: Int, state: Str = "DE") -> Reply {
-  admin().delete("/states/{state}/year-ends/{from_year}")
-}
-
-// For a year end that changes no year that has a report.
-fn set_year_end(from_year: Int, end_month: Int) {
-  expect save_year_end(from_year, end_month).json_at("years") == "[]"
-}
-
-fn year_ends_of(state: Str = "DE") -> Text {
-  admin().get("/states/{state}/year-ends").json_at("items")
-}
-
-// `at` is the path to a year in the reply, with its final dot.
-fn days_in(reply: Reply, at: Str = "") -> Text {
-  "{reply.text_at("{at}first_day")} to {reply.text_at("{at}last_day")}"
-}
-
-fn days_of_year(year: Int, state: Str = "DE") -> Text {
-  days_in(admin().get("/states/{state}/years/{year}"))
-}
-
 test "a state's year ends are listed in order, and give each of its years its days" {
   with_server(() => {
     set_year_end(2027, 12)
@@ -796,19 +666,6 @@ fn load_june_years() {
     card("C", 400, "2024-06-30"),
     card("D", 800, "2024-07-01"),
   ])
-}
-
-fn years_in(reply: Reply) -> List<Int> {
-  List.filled_by(reply.int_at("years.size"), i => reply.int_at("years.{i}.year"))
-}
-
-// Each listed year, with its number of cards and its status.
-fn listed_years(state: Str = "DE") -> List<Text> {
-  page = admin().get("/states/{state}/years")
-  List.filled_by(page.int_at("items.size"), i => {
-    (year, cards) = (page.int_at("items.{i}.year"), page.int_at("items.{i}.cards"))
-    "{year}: {cards} {page.text_at("items.{i}.status")}"
-  })
 }
 
 test "a state lists each year that has a card, exempt or not, or a report" {
@@ -954,10 +811,6 @@ test "a draft stays when a change of year end puts its year in the future" {
   })
 }
 
-fn is_refused_for(reply: Reply, year: Int) -> Bool {
-  reply.status() == 409 and reply.text_at("code") == "year_reported" and reply.contains(" {year},")
-}
-
 test "an exported year keeps its first and last day until it's reopened" {
   with_server(() => {
     _ = load([card("A", 100, "2024-09-01")])
@@ -1010,26 +863,6 @@ test "a refusal names the earliest reported year that would change, even if it h
 }
 
 // ## Correcting a card
-
-fn correct(number: Str, body: Str, state: Str = "DE") -> Reply {
-  admin().patch("/states/{state}/cards/{number}", body)
-}
-
-fn move_to(number: Str, day: Str) -> Reply {
-  correct(number, json.object().put("dormant_on", day).finish())
-}
-
-fn listed_cards(state: Str = "DE") -> List<Text> {
-  page = admin().get("/states/{state}/cards")
-  List.filled_by(page.int_at("items.size"), i => page.json_at("items.{i}"))
-}
-
-// Each year in the reply, with a summary of its unfiled report.
-fn drafts_in(reply: Reply) -> List<Text> {
-  List.filled_by(reply.int_at("years.size"), i => {
-    "{reply.int_at("years.{i}.year")}: {summary(reply.int_at("years.{i}.unfiled.id"))}"
-  })
-}
 
 test "any account corrects a card, and its draft and later batches follow" {
   with_server(() => {
@@ -1204,13 +1037,6 @@ test "a correction waits for its new year's export, and reopening frees that exp
 
 // ## An export that's out of date
 
-// `at` is the path to a year in the reply, with its final dot.
-fn flag_in(reply: Reply, at: Str = "") -> Bool {
-  json.parse(reply.json_at("{at}export_out_of_date")).root().bool()
-}
-
-fn is_out_of_date() -> Bool { flag_in(admin().get("/states/DE/years/2024")) }
-
 test "an exported refund is out of date while its rule is withdrawn" {
   with_server(() => {
     _ = load([card("A", 2500, is_promotional: true)])
@@ -1265,10 +1091,6 @@ test "an export is out of date if its lines would change, even with the same tot
 
 // ## Amounts and dates that could be misread
 
-fn is_bad_field(reply: Reply, field: Str) -> Bool {
-  reply.status() == 400 and reply.text_at("field") == field
-}
-
 test "a balance of 25.0 isn't taken for 25 cents" {
   with_server(() => {
     (a, b) = (card("A", 2500), with_field(card("B"), "balance_cents", "25.0"))
@@ -1305,8 +1127,6 @@ test "a balance is only taken from plain digits, and is stored as they were writ
     }
   })
 }
-
-fn total_in(reply: Reply) -> Int { reply.int_at("years.0.unfiled.total_cents") }
 
 test "a comma that could be inside an amount is refused, and any other separates a list" {
   with_server(() => {
@@ -1377,11 +1197,6 @@ test "a card, a rule or a draft from before 1900 is refused" {
 }
 
 // ## Races and faults
-
-fn summaries(year: Int) -> List<Text> {
-  page = admin().get("/reports?state=DE&year={year}")
-  List.filled_by(page.int_at("items.size"), i => summary(page.int_at("items.{i}.id")))
-}
 
 // Sends two requests at once, and returns their replies in the order given. The test runs with each
 // of them started first, and with the server's tasks in many orders.
