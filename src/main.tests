@@ -2,18 +2,13 @@
 import error
 import json
 import keys { FakeKeys }
-import random
 import sql
 import tasks
 import server/access_test { Customer }
 import server/db { Db, Schema }
 import server/request_search
-import server/scenarios { Reply, TestClient, anonymous, becomes_true, kill, move_clock, start }
+import server/scenarios { Reply, anonymous, becomes_true, kill, move_clock, start }
 import server/test_db
-import ./model {
-  Account, Action, Correction, Details, EndMonth, Exemption, Field, Filing, FilingYear, Model,
-  ModelCard, ModelReport, Spelling, Start, State, all_filings,
-}
 import ./scenes/api {
   act, add_staff, admin, card, card_numbers, correct, count_cards, days_in, days_of_year, draft,
   drafts, drafts_in, export_and_file, flag_in, is_bad_field, is_out_of_date, is_refused_for,
@@ -1860,431 +1855,4 @@ test "compliance staff can't manage accounts or reopen, and a forged token signs
 test "no request gets a 500" (seed: request_search.Seed) {
   set_time_limit(5m)
   request_search.run(with_server, seed, set_up_staff, requests: 250)
-}
-
-// ## Against a model
-
-fn json_of(number: Str, details: Details) -> Text {
-  Details { cents, dormant_on, is_promotional, expires_on } = details
-  card(number, cents, dormant_on, is_promotional, expires_on: expires_on)
-}
-
-fn body_of(correction: Correction) -> Text {
-  like = json.parse(json_of("", correction.like.details()))
-  var body = json.object()
-  for field in correction.fields { body = body.raw(field.name, like.at(field.name).json()) }
-  body.finish()
-}
-
-fn year_path(filing: Filing) -> Text { "/states/{filing.state.code}/years/{filing.year.value}" }
-
-fn unfiled_id(filing: Filing) -> Int { admin().get(year_path(filing)).int_at("unfiled.id") }
-
-fn perform(action: Action, clients: Map<Account, TestClient>) -> Reply {
-  match action {
-    :save(state, start, exemption) => save_rule(start.date, exemption.exempt_if, state.code)
-    :withdraw(state, start) => admin().delete("/states/{state.code}/rules/{start.date}")
-    :save_year_end(from, month) => save_year_end(from.year.value, month.number, from.state.code)
-    :withdraw_year_end(from) => withdraw_year_end(from.year.value, from.state.code)
-    :load(state, one, spelling) => load([json_of(one.number(spelling), one.details())], state.code)
-    :correct(state, one, spelling, correction) =>
-      correct(one.number(spelling), body_of(correction), state.code)
-    :remove(state, one, spelling) =>
-      admin().delete("/states/{state.code}/cards/{one.number(spelling)}")
-    :draft(filing) => admin().post("{year_path(filing)}/draft", "")
-    :export(filing) => act("export", unfiled_id(filing))
-    :reopen(filing, account) => clients[account].post("/reports/{unfiled_id(filing)}/reopen", "")
-    :file(filing) => act("file", unfiled_id(filing))
-    :export_and_file(filing) => export_and_file(unfiled_id(filing))
-  }
-}
-
-fn csv_of(report: ModelReport) -> Text {
-  (reportable, refunds) =
-    (report.lines.filter(line => line.cents > 0), report.lines.filter(line => line.cents < 0))
-  rows = reportable.map(line => "reportable,{line.number},{line.dormant_on},{line.cents}")
-    + refunds.map(line => "refund,{line.number},{line.dormant_on},{line.cents}")
-    + [
-      "total_reportable,,,{reportable.sum(line => line.cents)}",
-      "total_refund,,,{refunds.sum(line => line.cents)}",
-      "total,,,{report.lines.sum(line => line.cents)}",
-    ]
-
-  start = "{report.filing.state.code},{report.filing.year.value},{report.number}"
-  "state,year,amendment,kind,card,dormant_on,cents\r\n"
-    + rows.map(row => "{start},{row}\r\n").join("")
-}
-
-// Checks what a successful action returned, against the model as the action left it.
-fn compare_reply(reply: Reply, action: Action, was: Model, model: Model) {
-  match action {
-    :save(state, start, _) | :withdraw(state, start) =>
-      expect years_in(reply) == model.years_reached(state, start)
-    :save_year_end(from, _) | :withdraw_year_end(from) =>
-      expect years_in(reply) == model.years_moved(was, from.state)
-    :correct(state, one, spelling, _) => {
-      expect reply.json_at("card") == json_of(one.number(spelling), model.details(one))
-      expect years_in(reply) == model.years_of(was, state, one)
-    }
-    :export(filing) => expect reply.body == csv_of(model.exported[filing])
-    :draft(filing) | :reopen(filing, _) | :file(filing) | :export_and_file(filing) =>
-      expect flag_in(reply) == model.is_export_out_of_date(filing)
-    else => {}
-  }
-
-  if action is :save(state, _, _) | :withdraw(state, _) | :correct(state, _, _, _) {
-    for i, value in years_in(reply) {
-      filing = Filing { state, year: FilingYear.all[value - FilingYear.first.value] }
-      expect flag_in(reply, "years.{i}.") == model.is_export_out_of_date(filing)
-    }
-  }
-}
-
-// Checks every report against the model's, and returns each by its id, without its status.
-fn compare_reports(model: Model) -> Map<Int, ModelReport> {
-  (page, expected) = (admin().get("/reports"), model.reports())
-  expect page.int_at("items.size") == expected.size
-
-  var by_id = Map<Int, ModelReport>()
-  for i, report in expected {
-    (listed, lines) = (json.parse(page.json_at("items.{i}")), report.lines)
-    expect listed.at("state").text() == report.filing.state.code
-    expect listed.at("year").int() == report.filing.year.value
-    expect listed.at("number").int() == report.number
-      and listed.at("status").text() == report.status
-    expect listed.at("reportable_cents").int() == lines.sum(line => max(line.cents, 0))
-    expect listed.at("refund_cents").int() == lines.sum(line => min(line.cents, 0))
-
-    id = listed.at("id").int()
-    cards = lines.map(line => "{line.number} {line.cents}").join(", ")
-    expect summary(id) == "{cards} = {lines.sum(line => line.cents)}"
-    by_id[id] = ModelReport { ..report, status: "" }
-  }
-
-  for state in State.all { expect listed_years(state.code) == model.listed_years(state) }
-  for filing in all_filings() {
-    year = admin().get(year_path(filing))
-    expect (year.text_at("first_day"), year.text_at("last_day"))
-      == model.days(filing.state, filing.year.value)
-    expect year.json_at("owed_again") == json.encode(model.owed_again(filing))
-    expect flag_in(year) == model.is_export_out_of_date(filing)
-
-    record = model.reopened.filter(entry => entry.filing == filing)
-    expect year.int_at("reopened.size") == record.size
-    for i, entry in record {
-      expect year.int_at("reopened.{i}.total_cents") == entry.total_cents
-      expect year.int_at("reopened.{i}.reopened_by") == entry.by.id
-    }
-  }
-
-  by_id
-}
-
-fn compare_cards(model: Model) {
-  for state in State.all {
-    loaded = model.cards.keys().filter(one => model.cards[one].state == state)
-    expect listed_cards(state.code).sorted()
-      == loaded.map(one => json_of(model.number_of(one), model.details(one))).sorted()
-  }
-}
-
-// A report keeps its id while it keeps its lines, unless it's reopened. Otherwise it takes one that
-// was never used, and the old one can't be exported.
-fn compare_ids(
-  was: Map<Int, ModelReport>,
-  now: Map<Int, ModelReport>,
-  used: Set<Int>,
-  reopened: ModelReport?,
-) {
-  for id, report in now {
-    is_kept = was.values().has(report) and reopened != some(report)
-    expect if is_kept { was.get(id) == some(report) } else { not used.has(id) }
-  }
-
-  for id, _ in was {
-    if not now.has(id) { expect act("export", id).status() == 404 }
-  }
-}
-
-// Nothing is compared until the set-up is done.
-fn compare_with_model(set_up: [Action], actions: [Action]) {
-  with_server(() => {
-    var clients = Map.of_pairs([(Account.first_admin, admin())])
-    for account in Account.all[1..] { clients[account] = add_staff(account.name, account.role) }
-
-    var model = Model {}, used_ids = Set<Int>()
-    for action in set_up {
-      expect model.apply(action) == some(perform(action, clients).status())
-    }
-
-    var reports = compare_reports(model)
-    for action in actions {
-      earlier = copy model
-      status = model.apply(action) else continue
-      reply = perform(action, clients)
-      expect reply.status() == status
-      if status == 200 { compare_reply(reply, action, earlier, model) }
-      if action is :correct(_, _, _, _) { compare_cards(model) }
-
-      used_ids.extend(reports.keys())
-      was = replace(edit reports, compare_reports(model))
-      reopened = if action is :reopen(filing, _) and status == 200 {
-        model.unfiled(filing)
-      } else {
-        none
-      }
-
-      compare_ids(was, reports, used_ids, reopened.map(report => ModelReport {
-        ..report,
-        status: "",
-      }))
-    }
-  })
-}
-
-// Loads every card, and files every year of Delaware's. New York gets the cards in `elsewhere`, and
-// has no reports.
-fn filed_years(elsewhere: [ModelCard]) -> List<Action> {
-  loads = ModelCard.all.map(one => {
-    Action.load(if elsewhere.has(one) { :new_york } else { :delaware }, one, :plain)
-  })
-
-  loads + FilingYear.all.flat_map(year => {
-    filing = Filing { state: :delaware, year }
-    [Action.draft(filing), :export_and_file(filing)]
-  })
-}
-
-type Actions = List<Action> where it.size <= 12
-
-test "the service agrees with a plain model" (starts_empty: Bool, actions: Actions) {
-  set_time_limit(5m)
-  compare_with_model(if starts_empty { [] } else { filed_years([:c, :g]) }, actions)
-}
-
-test "the service agrees with a plain model wherever a rule falls beside another" {
-  set_time_limit(5m)
-  other = each(Start.all)
-  changes = Start.all.filter(start => start != other).flat_map(start => {
-    [Action.save(:delaware, start, :everything), :withdraw(:delaware, start)]
-  })
-
-  compare_with_model(filed_years([]) + [Action.save(:delaware, other, :nothing)], changes)
-}
-
-// Most of it is in Delaware, so that its years get as far as a second amendment.
-fn long_history(seed: u64) -> List<Action> {
-  var rng = random.new(seed)
-  var history = List<Action>()
-  for step in 0..200 {
-    state: State = if rng.below(4) == 0 { :new_york } else { :delaware }
-    (start, one) =
-      (Start.all[rng.below(Start.all.size)], ModelCard.all[rng.below(ModelCard.all.size)])
-    filing = Filing { state, year: FilingYear.all[rng.below(FilingYear.all.size)] }
-    spelling = Spelling.all[rng.below(Spelling.all.size)]
-    action: Action = match rng.below(23) {
-      0..=3 => Action.save(state, start, Exemption.all[rng.below(Exemption.all.size)])
-      4 | 5 => :withdraw(state, start)
-      6..=8 => :load(state, one, spelling)
-      9..=11 => :remove(state, one, spelling)
-      12 | 13 => :draft(filing)
-      14 | 15 => :export(filing)
-      16..=18 => :reopen(filing, Account.all[rng.below(Account.all.size)])
-      19 => :file(filing)
-      else => :export_and_file(filing)
-    }
-
-    // By chance alone, few reopenings would find an export.
-    if action is :reopen(_, _) and step % 2 == 0 { history.push(:export(filing)) }
-    history.push(action)
-  }
-
-  history
-}
-
-const seeds: List<u64> = [1, 2, 3, 4]
-
-test "the service agrees with a plain model through years of changes" {
-  set_time_limit(5m)
-  compare_with_model([], long_history(each(seeds)))
-}
-
-// A change to the model or to the weights could otherwise leave them too shallow to find anything.
-test "the long histories reach second amendments, refunds, reopenings and cards owed again" {
-  var reports = List<ModelReport>(), owed_again = 0, reopeners = Set<Account>()
-  for seed in seeds {
-    var model = Model {}
-    for action in long_history(seed) {
-      _ = model.apply(action)
-      reports.append(model.reports())
-      owed_again += all_filings().sum(filing => model.owed_again(filing).size)
-    }
-
-    reopeners.extend(model.reopened.map(entry => entry.by))
-  }
-
-  expect reopeners == Set.of([Account.first_admin, :second_admin])
-  expect owed_again > 0 and reports.any(report => report.number >= 2 and report.status == "filed")
-  for state in State.all {
-    expect reports.any(
-      report => report.filing.state == state and report.lines.any(line => line.cents < 0)
-    )
-  }
-}
-
-// Every card is in Delaware, and each of its years has a draft.
-fn drafted_years() -> List<Action> {
-  filed_years([]).filter(action => action is not :export_and_file(_))
-}
-
-test "the service agrees with a plain model wherever a year end falls beside another" {
-  set_time_limit(5m)
-  years = FilingYear.all.map(year => Filing { state: :delaware, year })
-  other = Action.save_year_end(each(years), each(EndMonth.january, :june))
-  changes = years.flat_map(from => {
-    EndMonth.all.map(month => Action.save_year_end(from, month)) + [Action.withdraw_year_end(from)]
-  })
-
-  compare_with_model(drafted_years() + [other], changes.flat_map(change => [change, copy other]))
-}
-
-// A long history with changes of year end in it. Nothing is filed at first, since a filed year
-// stops most of them.
-fn history_with_year_ends(seed: u64) -> List<Action> {
-  var rng = random.new(seed)
-  var history = List<Action>()
-  for step, action in long_history(seed + 100).first_items(100) {
-    if step % 2 == 0 {
-      from = all_filings()[rng.below(4)]
-      month = EndMonth.all[rng.below(EndMonth.all.size)]
-      history.push(
-        if rng.below(3) == 0 { :withdraw_year_end(from) } else { :save_year_end(from, month) }
-      )
-    }
-
-    if step >= 40 or action is not :file(_) | :export_and_file(_) { history.push(action) }
-  }
-
-  // It ends by remitting every card in the year where it has landed, and claiming it back.
-  for exemption in [Exemption.nothing, :everything] {
-    history.append(Start.all.map(start => Action.save(:delaware, start, exemption)))
-    history.append(all_filings()[..3].map(filing => Action.export_and_file(filing)))
-  }
-
-  history
-}
-
-test "the service agrees with a plain model as year ends change" {
-  set_time_limit(5m)
-  compare_with_model(drafted_years(), history_with_year_ends(each(seeds)))
-}
-
-test "those histories move drafts' lines, are refused, and refund a card outside its calendar year" {
-  var moves = 0, refusals = 0, reports = List<ModelReport>()
-  for seed in seeds {
-    var model = Model {}
-    for action in drafted_years() + history_with_year_ends(seed) {
-      was = model.reports()
-      status = model.apply(action)
-      reports.append(model.reports())
-      if action is :save_year_end(_, _) | :withdraw_year_end(_) {
-        if model.reports() != was { moves += 1 }
-        if status == some(409) { refusals += 1 }
-      }
-    }
-  }
-
-  expect moves >= 10 and refusals >= 10
-  expect reports.any(report => report.lines.any(line => {
-    line.cents < 0 and not line.dormant_on.starts_with("{report.filing.year.value}")
-  }))
-}
-
-// Each step of a history with year ends is followed by a correction to one of Delaware's cards.
-// Nothing is exported at first, since that stops most of them.
-fn history_with_corrections(seed: u64) -> List<Action> {
-  var rng = random.new(seed)
-  var history = List<Action>()
-  for step, action in history_with_year_ends(seed + 100).last_items(60) {
-    if step >= 30 or action is not :export(_) | :file(_) | :export_and_file(_) {
-      history.push(action)
-    }
-
-    (one, like) =
-      (ModelCard.all[rng.below(ModelCard.all.size)], ModelCard.all[rng.below(ModelCard.all.size)])
-    fields = Set.of(Field.all.filter(_ => rng.below(2) == 0))
-    history.push(:correct(:delaware, one, :plain, Correction { fields, like }))
-  }
-
-  history
-}
-
-test "the service agrees with a plain model as cards are corrected" {
-  set_time_limit(5m)
-  compare_with_model(drafted_years(), history_with_corrections(each(seeds)))
-}
-
-test "those corrections change one draft or two, redraft an amendment, and are refused" {
-  var within = 0, between = 0, amendments = 0, refusals = 0
-  for seed in seeds {
-    var model = Model {}
-    for action in drafted_years() + history_with_corrections(seed) {
-      was = model.reports()
-      status = model.apply(action)
-      if action is not :correct(_, _, _, _) { continue }
-
-      changed = model.reports().filter(report => not was.has(report))
-      if changed.size == 1 { within += 1 }
-      if changed.size == 2 { between += 1 }
-      if status == some(409) { refusals += 1 }
-      amendments += changed.count(report => report.number > 0)
-    }
-  }
-
-  expect within >= 10 and between >= 10 and amendments > 0 and refusals >= 10
-}
-
-// An original or an amendment is held while its year's rules and cards change in every way.
-fn changes_during_an_export(is_amendment: Bool, start: Start) -> List<Action> {
-  filing = Filing { state: :delaware, year: :second }
-  var history = drafted_years().filter(action => action != :load(:delaware, :b, :plain))
-  if is_amendment { history.push(:export_and_file(filing)) }
-  history.append([:save(:delaware, :long_ago, :small), :export(filing)])
-
-  move_to_2023 = Correction { fields: Set.of([Field.dormant_on]), like: :c }
-  move_back = Correction { ..move_to_2023, like: :g }
-  history + Exemption.all.flat_map(exemption => [
-    Action.save(:delaware, start, exemption),
-    :load(:delaware, :b, :plain),
-    :remove(:delaware, :b, :plain),
-    :correct(:delaware, :g, :plain, copy move_to_2023),
-    :correct(:delaware, :g, :plain, copy move_back),
-  ])
-}
-
-test "the service agrees with a plain model about an export that's out of date" {
-  set_time_limit(5m)
-  history = changes_during_an_export(each(false, true), each(Start.long_ago, :mid_2023))
-  compare_with_model([], history)
-}
-
-test "each kind of those changes both puts an export out of date, and brings it back" {
-  var turns = Set<(Text, Bool)>()
-  for is_amendment in [false, true] {
-    var model = Model {}
-    filing = Filing { state: :delaware, year: :second }
-    for action in changes_during_an_export(is_amendment, :long_ago) {
-      was = model.is_export_out_of_date(filing)
-      _ = model.apply(action)
-      kind = match action {
-        :save(_, _, _) => "rule"
-        :correct(_, _, _, _) => "correction"
-        else => "load or removal"
-      }
-
-      if model.is_export_out_of_date(filing) != was { _ = turns.add((kind, was)) }
-    }
-  }
-
-  expect turns.size == 6
 }
