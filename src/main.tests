@@ -1,11 +1,10 @@
 // These tests run the real server beside an empty database, on a simulated network and clock.
-import error
 import json
 import keys { FakeKeys }
 import sql
 import tasks
 import server/access_test { Customer }
-import server/db { Db, Schema }
+import server/db { Schema }
 import server/request_search
 import server/scenarios { Reply, anonymous, becomes_true, kill, move_clock, start }
 import server/test_db
@@ -28,6 +27,18 @@ pub fn fake_keys() -> FakeKeys {
 }
 
 pub fn with_server(scene: fn()) { test_db.run(main, database.Migrations.steps, scene) }
+
+// Each earlier release had run this many of the steps in database.stet.
+pub table Release    | steps: Size {
+  before_spellings   | 7   // It lacks index_card_by_key, and all that follow.
+  before_year_ends   | 12  // It lacks create_year_end, and all that follow.
+  before_token_index | 14  // It lacks index_account_by_token.
+}
+
+// The server runs the later migrations as it starts.
+pub fn with_old_rows(release: Release, rows: Sql, scene: fn()) {
+  test_db.run(main, database.Migrations.steps[..release.steps], inserts: [rows], scene)
+}
 
 // ## Accounts and states
 
@@ -1502,317 +1513,6 @@ test "reopening again after a lost reply doesn't take back a later export" {
     expect act("reopen", first).status() == 404
     expect act("file", sent).status() == 200
     expect summaries(2024) == ["A 500, B 200 = 700", "B -200 = -200"]
-  })
-}
-
-// ## Rows that another program writes
-
-fn write_directly(statement: sql.Statement) {
-  with Db = test_db.of_scene() { _ = db.execute(statement) }
-}
-
-// Delaware's 2024 has remitted A and claimed it back. Its 2023 and New York's 2024 have drafts.
-fn refund_a_card() {
-  _ = load([card("A", 500, "2024-05-01")])
-  _ = export_and_file(draft(2024))
-  _ = export_and_file(save_rule("2024-01-01", "true").int_at("years.0.unfiled.id"))
-  _ = draft(2023)
-  _ = draft(2024, "NY")
-}
-
-test "the database refuses a second remittance or refund, under any state or year" {
-  with_server(() => {
-    refund_a_card()
-    for (state, year) in [("DE", 2024), ("DE", 2023), ("NY", 2024)] {
-      expect write_directly(
-        "insert into remittance values ('A', {state}, {year}, 0, 500)"
-      ) fails error.Error { status: 409, .. }
-      expect write_directly(
-        "insert into refund values ('A', {state}, {year}, 0, -500)"
-      ) fails error.Error { status: 409, .. }
-    }
-
-    expect write_directly("delete from card where number = 'A'") fails error.Error {
-      status: 409,
-      ..,
-    }
-
-    expect count_cards() == 1 and summaries(2024) == ["A 500 = 500", "A -500 = -500"]
-  })
-}
-
-test "the database refuses a second spelling of a card, in any state" {
-  with_server(() => {
-    _ = load([card("12", 500)])
-    (number, state) = (each("1-2", "0-012"), each("DE", "NY"))
-    expect write_directly("""
-      insert into card (number, state, balance_cents, is_promotional, issued_on, dormant_on, year)
-      values ({number}, {state}, 500, false, '2019-03-01', '2024-03-01', 2024)
-      """) fails error.Error { status: 409, .. }
-  })
-}
-
-test "the database refuses to take back an export without a record" {
-  with_server(() => {
-    _ = act("export", draft(2024))
-    expect write_directly("update report set status = 'draft'") fails error.Error {
-      status: 500,
-      ..,
-    }
-
-    expect drafts().is_empty()
-  })
-}
-
-test "the database refuses to change or remove the record of a reopening" {
-  with_server(() => {
-    id = draft(2024)
-    _ = act("export", id)
-    _ = act("reopen", id)
-    expect write_directly("update reopening set total_cents = 1") fails error.Error {
-      status: 500,
-      ..,
-    }
-
-    expect write_directly("delete from reopening") fails error.Error { status: 500, .. }
-    expect reopened_in(2024) == "[{reopening(id, 0, "2027-03-01")}]"
-  })
-}
-
-test "the database keeps a card in the year of its report" {
-  with_server(() => {
-    refund_a_card()
-    expect write_directly("update card set year = 2023") fails error.Error { status: 409, .. }
-  })
-}
-
-test "a card that's stored under the wrong year goes on no report" {
-  with_server(() => {
-    _ = load([card("A", 500)])
-    write_directly("update card set year = 2023")
-    expect request_draft(2023).status() == 500
-  })
-}
-
-test "a stored year that breaks a rule can't be exported or amended" {
-  with_server(() => {
-    refund_a_card()
-    match each(0..4) {
-      0 => write_directly("update report set total_cents = 499 where total_cents = 500")
-      1 => write_directly(
-        "update report set reportable_cents = 499, total_cents = 499 where total_cents = 500"
-      )
-      2 => {
-        write_directly("update refund set cents = -400")
-        write_directly("update report set refund_cents = -400, total_cents = -400 where number = 1")
-      }
-      else => write_directly("update report set status = 'draft' where total_cents = 500")
-    }
-
-    amendment = admin().get("/reports?state=DE&year=2024").int_at("items.1.id")
-    expect act("export", amendment).status() == 500
-    expect load([card("B", 200, "2024-06-01")]).status() == 500 and count_cards() == 1
-  })
-}
-
-// ## Rows that an earlier release left
-
-// Each earlier release had run this many of the steps in database.stet.
-table Release        | steps: Size {
-  before_spellings   | 7   // It lacks index_card_by_key, and all that follow.
-  before_year_ends   | 12  // It lacks create_year_end, and all that follow.
-  before_token_index | 14  // It lacks index_account_by_token.
-}
-
-// The server runs the later migrations as it starts.
-fn with_old_rows(release: Release, rows: Sql, scene: fn()) {
-  test_db.run(main, database.Migrations.steps[..release.steps], inserts: [rows], scene)
-}
-
-// Delaware has filed two spellings of one card. A second card is in two states, and on no report.
-const old_spellings: Sql = """
-  insert into card (number, state, balance_cents, is_promotional, issued_on, dormant_on) values
-    ('0012', 'DE', 500, false, '2019-03-01', '2024-03-01'),
-    ('12', 'DE', 600, false, '2019-03-01', '2024-03-01'),
-    ('7-7', 'NY', 100, false, '2019-03-01', '2024-03-01'),
-    ('77', 'TX', 100, false, '2019-03-01', '2024-03-01');
-  insert into report (state, year, number, status, reportable_cents, refund_cents, total_cents)
-    values ('DE', 2024, 0, 'filed', 1100, 0, 1100);
-  insert into remittance values ('0012', 'DE', 2024, 0, 500), ('12', 'DE', 2024, 0, 600)
-  """
-
-test "two spellings that were already stored both stay, and gain no third" {
-  with_old_rows(:before_spellings, old_spellings, () => {
-    again = [card("0012", 500), card("12", 600), card("1-2", each(500, 600))]
-    expect load(again).body == `{"added":0,"already_loaded":3}`
-    for differs in [card("12", 500), card("1-2", 700)] {
-      expect load([differs]).text_at("code") == "card_differs"
-    }
-
-    expect card_numbers() == ["0012", "12"]
-    _ = save_rule("2024-01-01", "balance_cents > 500")
-    expect summaries(2024) == ["0012 500, 12 600 = 1100", "12 -600 = -600"]
-  })
-}
-
-test "when one of two old spellings is removed, the other still stands for the card" {
-  with_old_rows(:before_spellings, old_spellings, () => {
-    (removed, kept) = each(("NY/cards/7-7", "TX"), ("TX/cards/77", "NY"))
-    expect admin().delete("/states/{removed}").status() == 204
-    expect load([card("077", 100)]).text_at("code") == "card_differs"
-    expect load([card("077", 100)], kept).int_at("already_loaded") == 1
-    expect count_cards(kept) == 1
-  })
-}
-
-test "correcting one of two old spellings leaves the other as it is" {
-  with_old_rows(:before_spellings, old_spellings, () => {
-    write_directly("update card set state = 'NY' where number = '77'")
-    expect correct("77", `{"balance_cents":5}`, "NY").status() == 200
-    expect listed_cards("NY").sorted() == [card("7-7", 100), card("77", 5)]
-  })
-}
-
-const old_expiry: Sql = """
-  insert into card (number, state, balance_cents, is_promotional, issued_on, dormant_on, expires_on)
-  values ('A', 'DE', 500, false, '2019-03-01', '2024-03-01', '2019-02-28')
-  """
-
-test "a card that was already loaded keeps an expiry from before it was issued" {
-  with_old_rows(:before_spellings, old_expiry, () => {
-    expect admin().get("/states/DE/cards").text_at("items.0.expires_on") == "2019-02-28"
-    expect summary(draft(2024)) == "A 500 = 500"
-  })
-}
-
-test "a correction has to mend an expiry from before the card was issued" {
-  with_old_rows(:before_spellings, old_expiry, () => {
-    for body in [`{"balance_cents":5}`, `{"balance_cents":500}`] {
-      expect correct("A", body).text_at("field") == "expires_on"
-    }
-
-    expect correct("A", `{"issued_on":"2019-02-28"}`).status() == 200
-  })
-}
-
-const old_export: Sql = """
-  insert into report (state, year, number, status, reportable_cents, refund_cents, total_cents)
-  values ('DE', 2024, 0, 'exported', 0, 0, 0)
-  """
-
-test "a report that was already exported is reopened on the record" {
-  with_old_rows(:before_spellings, old_export, () => {
-    expect reopened_in(2024) == "[]"
-    expect act("reopen", 1).json_at("reopened") == "[{reopening(1, 0, "2027-03-01")}]"
-  })
-}
-
-// A is filed, and B is on an amendment.
-const old_calendar_year: Sql = """
-  insert into card (number, state, balance_cents, is_promotional, issued_on, dormant_on) values
-    ('A', 'DE', 100, false, '2019-03-01', '2024-09-01'),
-    ('B', 'DE', 200, false, '2019-03-01', '2024-10-01'),
-    ('C', 'DE', 400, false, '2019-03-01', '2025-09-01');
-  insert into report (state, year, number, status, reportable_cents, refund_cents, total_cents)
-    values ('DE', 2024, 0, 'filed', 100, 0, 100), ('DE', 2024, 1, 'draft', 200, 0, 200);
-  insert into remittance values ('A', 'DE', 2024, 0, 100), ('B', 'DE', 2024, 1, 200)
-  """
-
-test "a database from before year ends has calendar years, and its reports as they were" {
-  with_old_rows(:before_year_ends, old_calendar_year, () => {
-    expect year_ends_of() == "[]" and days_of_year(2024) == "2024-01-01 to 2024-12-31"
-    expect is_refused_for(save_year_end(2024, 6), 2024)
-    set_year_end(2025, 6)
-    expect summary(1) == "A 100 = 100" and summary(2) == "B 200 = 200" and draft(2024) == 2
-    expect listed_years() == ["2024: 2 draft", "2026: 1 undrafted"]
-  })
-}
-
-// The rule means 2 or 500, as it did when it was saved.
-const old_commas: Sql = """
-  insert into rule (state, effective_on, exempt_if, saved_by)
-  values ('DE', '2020-01-01', 'balance_cents in (2,500)', 1)
-  """
-
-test "a rule that was saved with unclear commas keeps its meaning, but can't be saved again" {
-  with_old_rows(:before_spellings, old_commas, () => {
-    _ = load([card("A", 2), card("B", 500), card("C", 2500)])
-    expect summary(draft(2024)) == "C 2500 = 2500"
-    exempt_if = admin().get("/states/DE/rules").text_at("items.0.exempt_if")
-    expect exempt_if == "balance_cents in (2,500)"
-    expect is_bad_field(save_rule("2020-01-01", exempt_if), "exempt_if")
-  })
-}
-
-// X and Y are on a draft of the year 24.
-const old_years: Sql = """
-  insert into card (number, state, balance_cents, is_promotional, issued_on, dormant_on) values
-    ('X', 'DE', 100, false, '0019-03-01', '0024-03-01'),
-    ('Y', 'DE', 100, false, '0019-03-01', '0024-03-01');
-  insert into report (state, year, number, status, reportable_cents, refund_cents, total_cents)
-    values ('DE', 24, 0, 'draft', 200, 0, 200);
-  insert into remittance values ('X', 'DE', 24, 0, 100), ('Y', 'DE', 24, 0, 100);
-  insert into rule (state, effective_on, exempt_if, saved_by) values ('DE', '0020-01-01', 'false', 1)
-  """
-
-test "a card from before 1900 has to have every date mended at once" {
-  with_old_rows(:before_spellings, old_years, () => {
-    x = card("X", dormant_on: "0024-03-01", issued_on: "0019-03-01")
-    expect listed_cards()[0] == x and is_bad_field(load([x]), "cards[0].issued_on")
-    for (body, field) in [
-      (`{"balance_cents":100}`, "issued_on"),
-      (`{"dormant_on":"2024-03-01"}`, "issued_on"),
-      (`{"issued_on":"2019-03-01"}`, "dormant_on"),
-      (
-        `{"issued_on":"2019-03-01","dormant_on":"2024-03-01","expires_on":"0030-01-01"}`,
-        "expires_on",
-      ),
-    ] {
-      expect is_bad_field(correct("X", body), field)
-    }
-
-    mended = correct("X", `{"issued_on":"2019-03-01","dormant_on":"2024-03-01"}`)
-    expect drafts_in(mended) == ["24: Y 100 = 100"]
-  })
-}
-
-test "a report from before 1900 is still redrafted, exported, reopened and filed" {
-  with_old_rows(:before_spellings, old_years, () => {
-    expect request_draft(24).status() == 400
-    withdrawn = admin().delete("/states/DE/rules/0020-01-01")
-    expect drafts_in(withdrawn) == ["24: X 100, Y 100 = 200"]
-    expect act("export", 1).body.contains(",X,0024-03-01,100")
-    _ = export_and_file(act("reopen", 1).int_at("unfiled.id"))
-  })
-}
-
-// C was loaded after 2024 was exported, and X and Y are on a draft of the year 24.
-const old_misreadings: Sql = """
-  insert into rule (state, effective_on, exempt_if, saved_by)
-    values ('DE', '0020-01-01', 'balance_cents in (2,500)', 1);
-  insert into card (number, state, balance_cents, is_promotional, issued_on, dormant_on, year) values
-    ('A', 'DE', 700, false, '2019-03-01', '2024-03-01', 2024),
-    ('B', 'DE', 500, false, '2019-03-01', '2024-03-01', 2024),
-    ('C', 'DE', 900, false, '2019-03-01', '2024-03-01', 2024),
-    ('X', 'DE', 100, false, '0019-03-01', '0024-03-01', 24),
-    ('Y', 'DE', 100, false, '0019-03-01', '0024-03-01', 24);
-  insert into report (state, year, number, status, reportable_cents, refund_cents, total_cents)
-    values ('DE', 24, 0, 'draft', 200, 0, 200), ('DE', 2024, 0, 'exported', 700, 0, 700);
-  insert into remittance
-    values ('X', 'DE', 24, 0, 100), ('Y', 'DE', 24, 0, 100), ('A', 'DE', 2024, 0, 700)
-  """
-
-test "an earlier release's export is known to be out of date, and its misreadings can be mended" {
-  with_old_rows(:before_token_index, old_misreadings, () => {
-    expect is_out_of_date() and card_numbers() == ["A", "B", "C", "X", "Y"]
-    expect drafts() == ["DE 24 #0: X 100, Y 100 = 200"]
-    expect act("reopen", 2).int_at("unfiled.total_cents") == 1600
-
-    mended = correct("X", `{"issued_on":"2019-03-01","dormant_on":"2024-03-01"}`)
-    expect drafts_in(mended) == ["24: Y 100 = 100", "2024: A 700, C 900, X 100 = 1700"]
-    expect admin().delete("/states/DE/cards/Y").status() == 204 and summaries(24) == [" = 0"]
-    expect drafts_in(admin().delete("/states/DE/rules/0020-01-01"))
-      == ["24:  = 0", "2024: A 700, B 500, C 900, X 100 = 2200"]
   })
 }
 

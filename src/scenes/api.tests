@@ -1,7 +1,10 @@
 // The requests that scenes share, and short ways to read their replies. The admin sends each one,
 // and it's about Delaware unless it's given another state.
 import json
+import sql
+import server/db { Db }
 import server/scenarios { Reply, TestClient, as_user }
+import server/test_db
 import ../main { admin_token }
 
 // ## Callers
@@ -208,4 +211,10 @@ pub fn is_bad_field(reply: Reply, field: Str) -> Bool {
 
 pub fn is_refused_for(reply: Reply, year: Int) -> Bool {
   reply.status() == 409 and reply.text_at("code") == "year_reported" and reply.contains(" {year},")
+}
+
+// ## Behind the server's back
+
+pub fn write_directly(statement: sql.Statement) {
+  with Db = test_db.of_scene() { _ = db.execute(statement) }
 }
