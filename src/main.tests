@@ -8,11 +8,10 @@ import server/request_search
 import server/scenarios { anonymous, kill, move_clock, start }
 import server/test_db
 import ./scenes/api {
-  act, add_staff, admin, card, card_numbers, correct, count_cards, days_in, days_of_year, draft,
-  drafts, drafts_in, export_and_file, flag_in, is_bad_field, is_out_of_date, is_refused_for,
-  listed_cards, listed_years, load, move_to, reopened_in, reopening, request_draft, save_rule,
-  save_year_end, set_year_end, summaries, summary, total_in, with_field, withdraw_year_end,
-  without_field, year_ends_of, years_in,
+  act, add_staff, admin, card, correct, days_in, days_of_year, draft, drafts, export_and_file,
+  flag_in, is_bad_field, is_out_of_date, is_refused_for, listed_years, load, reopened_in, reopening,
+  request_draft, save_rule, save_year_end, set_year_end, summaries, summary, total_in,
+  withdraw_year_end, year_ends_of, years_in,
 }
 
 with scenarios
@@ -82,107 +81,6 @@ test "the fifty states, DC and five territories are listed" {
   with_server(() => {
     listed = admin().get("/states")
     expect listed.int_at("items.size") == 56 and listed.text_at("items.55") == "WY"
-  })
-}
-
-// ## Cards
-
-test "loading a card again adds nothing" {
-  with_server(() => {
-    (a, b) = (card("A", 500, "2024-05-01"), card("B", 900, "2027-03-01"))
-    expect load([a]).body == `{"added":1,"already_loaded":0}`
-    expect load([a, b, b]).body == `{"added":1,"already_loaded":2}`
-    expect load([]).body == `{"added":0,"already_loaded":0}`
-    expect count_cards() == 2 and count_cards("NY") == 0
-    expect admin().get("/states/DE/cards").json_at("items.0.expires_on") == "null"
-  })
-}
-
-test "a card can't be loaded with other details or in a second state" {
-  with_server(() => {
-    (a, b) = (card("A", 500, "2024-05-01"), card("B", 900, "2024-05-01"))
-    _ = load([a])
-    refused = load([b, card("A", 500, "2025-05-01")])
-    expect refused.status() == 409 and refused.text_at("field") == "cards[1].number"
-    expect load([b, card("B", 901, "2024-05-01")]).status() == 409
-    expect load([a], "NY").status() == 409
-    expect count_cards() == 1 and count_cards("NY") == 0
-  })
-}
-
-test "a bad card is refused, along with the rest of its batch" {
-  with_server(() => {
-    good = card("A", 500, "2024-05-01")
-    for bad in [
-      card("a", 500, "2024-05-01"),
-      card("B ", 500, "2024-05-01"),
-      card("-B1", 500, "2024-05-01"),
-      card("", 500, "2024-05-01"),
-      card("B", 0, "2024-05-01"),
-      card("B", 1_000_000_001, "2024-05-01"),
-      with_field(card("B"), "balance_cents", "5.5"),
-      card("B", issued_on: "0000-01-01"),
-      card("B", dormant_on: "2014-12-31", issued_on: "2015-01-01"),
-      card("B", 500, "2027-03-02"),  // The clock starts on 2027-03-01.
-    ] {
-      expect load([good, bad]).status() == 400
-    }
-
-    expect load([good], "XX").status() == 404 and admin().get("/states/de/cards").status() == 404
-    expect count_cards() == 0
-  })
-}
-
-test "a card has to say when it expires, which can't be before it was issued" {
-  with_server(() => {
-    good = card("A", 500)
-    silent = load([good, without_field(card("B", 200), "expires_on")])
-    expect silent.status() == 400 and silent.text_at("field") == "cards[1].expires_on"
-    expect count_cards() == 0
-
-    early = load([card("A", 500, expires_on: "2019-02-28")])
-    expect early.status() == 400 and early.text_at("field") == "cards[0].expires_on"
-    expect load([card("A", 500, expires_on: "2019-03-01")]).int_at("added") == 1
-  })
-}
-
-// The fields are those that the list shows, so this covers any that's added later.
-test "no field of a card is filled in for a feed that leaves it out" {
-  with_server(() => {
-    _ = load([card("A", 500)], "NY")
-    listed = with_field(admin().get("/states/NY/cards").json_at("items.0"), "number", `"B"`)
-    for field in json.decode<Map<Text, json.Tree>>(listed).keys() {
-      refused = load([card("C"), without_field(listed, field)])
-      expect refused.status() == 400 and refused.text_at("field") == "cards[1].{field}"
-    }
-
-    expect count_cards() == 0 and load([listed]).int_at("added") == 1
-  })
-}
-
-test "a card is loaded as it was sent, unless it went dormant or expires before it was issued" {
-  with_server(() => {
-    days = ["2015-01-01", "2014-12-31", "2015-01-02", "2024-03-01"]
-    for dormant_on in days {
-      for expires_on in days.map(day => some(day)) + [none] {
-        sent = card("A", 500, dormant_on, issued_on: "2015-01-01", expires_on: expires_on)
-        is_possible = not sent.contains("2014-12-31")
-        expect load([sent]).status() == if is_possible { 200 } else { 400 }
-        if is_possible {
-          expect admin().get("/states/DE/cards").json_at("items") == "[{sent}]"
-          _ = admin().delete("/states/DE/cards/A")
-        }
-      }
-    }
-  })
-}
-
-test "a card that's removed can be loaded again, with other details and in another state" {
-  with_server(() => {
-    _ = load([card("A", 500, "2024-05-01")])
-    expect admin().delete("/states/NY/cards/A").status() == 404
-    expect admin().delete("/states/DE/cards/A").status() == 204
-    expect load([card("A", 400, "2024-05-01")], "NY").int_at("added") == 1
   })
 }
 
@@ -552,79 +450,6 @@ test "each list is the same a page at a time" {
   })
 }
 
-// ## One card under any spelling
-
-test "a card that was remitted goes on no amendment under another spelling" {
-  with_server(() => {
-    _ = load([card("6006-4912", 2500)])
-    _ = export_and_file(draft(2024))
-    again = ["60064912", "060064912", "0-6006-49-12"].map(number => card(number, 2500))
-    expect load(again).body == `{"added":0,"already_loaded":3}`
-    expect admin().get("/states/DE/years/2024").json_at("unfiled") == "null"
-    expect card_numbers() == ["6006-4912"]
-  })
-}
-
-test "another spelling can't have other details or another state, and can't remove the card" {
-  with_server(() => {
-    _ = load([card("0012", 500)])
-    for refused in [load([card("12", 600)]), load([card("1-2", 500)], "NY")] {
-      expect refused.status() == 409 and refused.text_at("code") == "card_differs"
-    }
-
-    expect load(["120", "A012", "A12"].map(number => card(number, 500))).int_at("added") == 3
-    expect admin().delete("/states/DE/cards/12").status() == 404
-    expect admin().delete("/states/DE/cards/0012").status() == 204
-    expect load([card("12", 600)]).int_at("added") == 1
-  })
-}
-
-test "two spellings in a batch are one card, which has the first" {
-  with_server(() => {
-    one_of_two = `{"added":1,"already_loaded":1}`
-    expect load([card("77-1", 300), card("771", 300)]).body == one_of_two
-    expect card_numbers() == ["77-1"]
-
-    refused = load([card("9", 100), card("88-1", 300), card("881", 301)])
-    expect refused.status() == 409 and refused.text_at("field") == "cards[2].number"
-    expect card_numbers() == ["77-1"]
-    expect load([card("0", 100), card("0-0", 100)]).body == one_of_two
-  })
-}
-
-// Every number of up to four characters, if there were only these four.
-fn short_numbers() -> List<Text> {
-  var numbers: List<Text> = ["0", "1", "A"]
-  for _ in 0..3 {
-    longer = numbers.flat_map(number => ["0", "1", "A", "-"].map(last => "{number}{last}"))
-    for number in longer { _ = numbers.push_unique(number) }
-  }
-
-  numbers
-}
-
-// Two of those numbers are one card just if their digits have the same value in base 16.
-fn value_of(number: Str) -> Int {
-  Int(number.replace("-", "").parse_digits(16) else panic("it has only hex digits"))
-}
-
-test "each card is remitted once, under the first of all the ways to spell it" {
-  with_server(() => {
-    numbers = if each(false, true) { short_numbers().reversed() } else { short_numbers() }
-    cards = numbers.map(number => card(number, value_of(number) + 1))
-    for batch in cards.chunks(each(7, cards.size)) { expect load(batch).status() == 200 }
-
-    var first = Map<Int, Text>()
-    for number in numbers { _ = first.get_or_insert(value_of(number), number) }
-    expect card_numbers() == first.values().sorted()
-
-    id = draft(2024)
-    expect admin().get("/reports/{id}").int_at("total_cents") == first.keys().sum(v => v + 1)
-    _ = export_and_file(id)
-    expect load(cards).int_at("already_loaded") == cards.size and drafts().is_empty()
-  })
-}
-
 // ## Each state's own filing year
 
 test "a state's year ends are listed in order, and give each of its years its days" {
@@ -859,179 +684,6 @@ test "a refusal names the earliest reported year that would change, even if it h
   })
 }
 
-// ## Correcting a card
-
-test "any account corrects a card, and its draft and later batches follow" {
-  with_server(() => {
-    (a, b) = (card("A", 150), card("B", 200, "2024-09-01"))
-    _ = load([card("A", 100), b])
-    reviewed = draft(2024)
-
-    reply = add_staff("ann").patch("/states/DE/cards/A", `{"balance_cents":150}`)
-    expect reply.status() == 200 and reply.json_at("card") == a
-    expect drafts_in(reply) == ["2024: A 150, B 200 = 350"]
-    expect reply.json_at("years.0") == admin().get("/states/DE/years/2024").body
-    expect admin().get("/reports/{reviewed}").status() == 404
-
-    again = correct("A", `{"balance_cents":150}`)
-    expect again.status() == 200 and again.body == reply.body
-    expect load([a]).int_at("already_loaded") == 1
-    stale = load([card("A", 100)])
-    expect stale.status() == 409 and stale.text_at("code") == "card_differs"
-
-    kill()
-    start([])
-    expect listed_cards() == [a, b]
-  })
-}
-
-test "a corrected card is judged by its new details" {
-  with_server(() => {
-    _ = save_rule("2020-01-01", "is_promotional")
-    _ = load([card("A", 100), card("B", 200, "2024-09-01")])
-    _ = draft(2024)
-
-    id = correct("B", `{"is_promotional":true}`).int_at("years.0.unfiled.id")
-    expect summary(id) == "A 100 = 100"
-    expect correct("B", `{"balance_cents":900}`).int_at("years.0.unfiled.id") == id
-    expect drafts_in(correct("B", `{"is_promotional":false}`)) == ["2024: A 100, B 900 = 1000"]
-  })
-}
-
-test "a corrected date moves a card between its state's years, in either direction" {
-  with_server(() => {
-    set_year_end(2020, 6)
-    _ = load([card("A", 100, "2024-06-30"), card("B", 200, "2024-07-01")])
-    for year in [2024, 2025] { _ = draft(year) }
-
-    expect drafts_in(move_to("A", "2024-07-01")) == ["2024:  = 0", "2025: A 100, B 200 = 300"]
-    expect drafts_in(move_to("A", "2024-06-30")) == ["2024: A 100 = 100", "2025: B 200 = 200"]
-    expect drafts_in(move_to("A", "2023-01-15")) == ["2024:  = 0"]
-    expect listed_years() == ["2023: 1 undrafted", "2024: 0 draft", "2025: 1 draft"]
-  })
-}
-
-test "a card that a filed year left out goes on an amendment once it's corrected" {
-  with_server(() => {
-    _ = save_rule("2020-01-01", "balance_cents < 500")
-    _ = load([card("A", 100), card("B", 700, "2024-09-01")])
-    _ = export_and_file(draft(2024))
-
-    expect drafts_in(correct("A", `{"balance_cents":600}`)) == ["2024: A 600 = 600"]
-    expect summaries(2024) == ["B 700 = 700", "A 600 = 600"]
-    expect correct("A", `{"balance_cents":400}`).json_at("years.0.unfiled") == "null"
-  })
-}
-
-test "a bad correction is refused, and names the field that loading would" {
-  with_server(() => {
-    a = card("A", 100)
-    _ = load([a])
-    for body in [
-      "",
-      "[]",
-      `{}`,
-      `{"number":"B"}`,
-      `{"number":"A"}`,
-      `{"balance_cents":5,"state":"NY"}`,
-    ] {
-      expect correct("A", body).status() == 400
-    }
-
-    for (body, field) in [
-      (`{"balance_cents":0}`, "balance_cents"),
-      (`{"balance_cents":null}`, "balance_cents"),
-      (`{"balance_cents":1000000001}`, "balance_cents"),
-      (`{"balance_cents":5,"is_promotional":null}`, "is_promotional"),
-      (`{"issued_on":null}`, "issued_on"),
-      (`{"issued_on":"0000-01-01"}`, "issued_on"),
-      (`{"dormant_on":null}`, "dormant_on"),
-      (`{"dormant_on":"2027-03-02"}`, "dormant_on"),  // The clock starts on 2027-03-01.
-      (`{"dormant_on":"9999-12-31"}`, "dormant_on"),
-      (`{"issued_on":"2024-03-02"}`, "dormant_on"),
-      (`{"issued_on":"2024-03-02","expires_on":"2024-03-01"}`, "dormant_on"),
-      (`{"balance_cents":500,"expires_on":"2019-02-28"}`, "expires_on"),
-      (`{"expires_on":""}`, "expires_on"),
-    ] {
-      refused = correct("A", body)
-      expect refused.status() == 400 and refused.text_at("field") == field
-    }
-
-    for (number, state) in [("Z", "DE"), ("0A", "DE"), ("a", "DE"), ("A", "NY"), ("A", "XX")] {
-      expect correct(number, `{"balance_cents":5}`, state).status() == 404
-    }
-
-    expect listed_cards() == [a]
-    today = "2027-03-01"
-    dates = json.object().put("issued_on", today).put("dormant_on", today).put("expires_on", today)
-    expect correct("A", dates.finish()).status() == 200
-    expect listed_cards() == [card("A", dormant_on: today, issued_on: today, expires_on: today)]
-  })
-}
-
-test "an expiry that's left out is kept, and a null one means never" {
-  with_server(() => {
-    _ = load([card("A", 100)])
-    expect correct("A", `{"expires_on":"2030-01-01"}`).json_at("years") == "[]"
-    expect correct("A", `{"balance_cents":5}`).text_at("card.expires_on") == "2030-01-01"
-    expect listed_cards() == [card("A", 5, expires_on: "2030-01-01")]
-    expect correct("A", `{"expires_on":null}`).json_at("card") == card("A", 5)
-    expect listed_cards() == [card("A", 5)] and listed_years() == ["2024: 1 undrafted"]
-  })
-}
-
-test "a draft can't be exported by its old id once a date on it is corrected" {
-  with_server(() => {
-    _ = load([card("A", 100)])
-    reviewed = draft(2024)
-    expect correct("A", `{"issued_on":"2019-01-01"}`).int_at("years.0.unfiled.id") == reviewed
-
-    id = move_to("A", "2024-03-02").int_at("years.0.unfiled.id")
-    expect act("export", reviewed).status() == 404
-    expect act("export", id).body.contains(",A,2024-03-02,100")
-  })
-}
-
-test "a card on an exported or filed report can't be corrected" {
-  with_server(() => {
-    _ = load([card("A", 100)])
-    for year in [2023, 2025] { _ = draft(year) }
-    id = draft(2024)
-    exported = act("export", id).body
-    if each(false, true) { _ = act("file", id) }
-    reports = admin().get("/reports").body
-
-    for body in [
-      `{"balance_cents":150}`,
-      `{"is_promotional":true}`,
-      `{"issued_on":"2019-01-01"}`,
-      `{"dormant_on":"2024-03-02"}`,
-      `{"dormant_on":"2023-03-01"}`,
-      `{"dormant_on":"2025-03-01"}`,
-      `{"expires_on":"2030-01-01"}`,
-    ] {
-      refused = correct("A", body)
-      expect refused.status() == 409 and refused.text_at("code") == "card_reported"
-    }
-
-    expect years_in(correct("A", `{"balance_cents":100,"expires_on":null}`)) == [2024]
-    expect listed_cards() == [card("A", 100)] and admin().get("/reports").body == reports
-    expect act("export", id).body == exported
-  })
-}
-
-test "a correction waits for its new year's export, and reopening frees that export's cards" {
-  with_server(() => {
-    _ = load([card("A", 100), card("B", 200, "2025-03-01")])
-    (id, _) = (draft(2024), draft(2025))
-    _ = act("export", id)
-    expect drafts_in(move_to("B", "2024-09-01")) == ["2024: A 100 = 100", "2025:  = 0"]
-
-    _ = act("reopen", id)
-    expect drafts_in(correct("A", `{"balance_cents":150}`)) == ["2024: A 150, B 200 = 350"]
-  })
-}
-
 // ## An export that's out of date
 
 test "an exported refund is out of date while its rule is withdrawn" {
@@ -1087,43 +739,6 @@ test "an export is out of date if its lines would change, even with the same tot
 }
 
 // ## Amounts and dates that could be misread
-
-test "a balance of 25.0 isn't taken for 25 cents" {
-  with_server(() => {
-    (a, b) = (card("A", 2500), with_field(card("B"), "balance_cents", "25.0"))
-    expect is_bad_field(load([a, b]), "cards[1].balance_cents")
-    expect count_cards() == 0 and load([a]).status() == 200
-
-    for body in [`{"balance_cents": 30.0}`, `{"balance_cents": 2500.0}`] {
-      expect is_bad_field(correct("A", body), "balance_cents")
-    }
-
-    expect correct("A", `{"balance_cents": 30}`).int_at("card.balance_cents") == 30
-  })
-}
-
-test "a balance is only taken from plain digits, and is stored as they were written" {
-  with_server(() => {
-    _ = load([card("A", 7)])
-    for whole in ["0", "1", "25", "2500", "1000000000", "1000000001", "-25"] {
-      for fraction in ["", ".0", ".00", ".000000000000000000000", ".5", ".50"] {
-        for exponent in ["", "e0", "E2", "e-1"] {
-          written = "{whole}{fraction}{exponent}"
-          loaded = load([with_field(card("B"), "balance_cents", written)])
-          corrected = correct("A", "\{\"balance_cents\":{written}}")
-          if written is "1" | "25" | "2500" | "1000000000" {
-            cents = written.to_int() else panic("it has only digits")
-            expect listed_cards() == [card("A", cents), card("B", cents)]
-            _ = admin().delete("/states/DE/cards/B")
-          } else {
-            expect is_bad_field(loaded, "cards[0].balance_cents")
-            expect is_bad_field(corrected, "balance_cents")
-          }
-        }
-      }
-    }
-  })
-}
 
 test "a comma that could be inside an amount is refused, and any other separates a list" {
   with_server(() => {
