@@ -7,6 +7,7 @@ import server/test_db
 import ../main { fake_keys, with_server }
 import ./api {
   act, add_staff, admin, card, correct, draft, export_and_file, load, save_rule, save_year_end,
+  with_token,
 }
 
 with scenarios
@@ -21,6 +22,16 @@ test "only an admin hands out tokens, and a new token ends the last one" {
     expect admin().post("/accounts/2/token", "").status() == 201
     expect ann.get("/states").status() == 401
     expect admin().post("/accounts/3/token", "").status() == 404
+  })
+}
+
+test "a token for account 1 ends its last one, but not ADMIN_TOKEN" {
+  with_server(() => {
+    first = with_token("first", admin().post("/accounts/1/token", "").text_at("token"))
+    second = with_token("second", admin().post("/accounts/1/token", "").text_at("token"))
+    expect first.get("/states").status() == 401
+    expect second.get("/states").status() == 200 and admin().get("/states").status() == 200
+    expect second.post("/accounts", `{"name":"bo","role":"compliance"}`).status() == 201
   })
 }
 

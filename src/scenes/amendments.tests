@@ -2,7 +2,9 @@
 import keys
 import server/scenarios
 import ../main { fake_keys, with_server }
-import ./api { act, admin, card, draft, drafts, export_and_file, load, save_rule, summary }
+import ./api {
+  act, admin, card, draft, drafts, export_and_file, flag_in, listed_years, load, save_rule, summary,
+}
 
 with scenarios
 with Keys, keys.KeyChecks = fake_keys()
@@ -94,6 +96,27 @@ test "a card that's loaded late goes on an amendment, and can be removed until t
     for number in ["A", "B"] {
       expect admin().delete("/states/DE/cards/{number}").text_at("code") == "card_reported"
     }
+  })
+}
+
+test "a batch redrafts just its own years, of those that have a report and no export" {
+  with_server(() => {
+    ids = Map.of([2020, 2021, 2022, 2023], year => (year, draft(year)))
+    _ = export_and_file(ids[2021])
+    exported = act("export", ids[2022]).body
+    _ = load([
+      card("A", 100, "2021-03-01"),
+      card("B", 200, "2022-03-01"),
+      card("C", 400, "2023-03-01"),
+      card("D", 800, "2024-03-01"),
+    ])
+
+    expect drafts() == ["DE 2020 #0:  = 0", "DE 2021 #1: A 100 = 100", "DE 2023 #0: C 400 = 400"]
+    expect admin().get("/states/DE/years/2020").int_at("unfiled.id") == ids[2020]
+    expect admin().get("/states/DE/years/2023").int_at("unfiled.id") != ids[2023]
+    expect flag_in(admin().get("/states/DE/years/2022"))
+    expect act("export", ids[2022]).body == exported
+    expect listed_years().has("2024: 1 undrafted")
   })
 }
 

@@ -21,6 +21,16 @@ test "loading a card again adds nothing" {
   })
 }
 
+test "an idempotency key is ignored" {
+  with_server(() => {
+    client = admin().with_header("idempotency-key", "k1")
+    for (number, added) in [("A", 1), ("B", 1), ("A", 0)] {
+      loaded = client.post("/states/DE/cards", "\{\"cards\":[{card(number)}]}")
+      expect loaded.int_at("added") == added
+    }
+  })
+}
+
 test "a card can't be loaded with other details or in a second state" {
   with_server(() => {
     (a, b) = (card("A", 500, "2024-05-01"), card("B", 900, "2024-05-01"))
@@ -66,6 +76,20 @@ test "a card has to say when it expires, which can't be before it was issued" {
     early = load([card("A", 500, expires_on: "2019-02-28")])
     expect early.status() == 400 and early.text_at("field") == "cards[0].expires_on"
     expect load([card("A", 500, expires_on: "2019-03-01")]).int_at("added") == 1
+  })
+}
+
+test "a batch is refused for its first bad card, and a card for its first bad date" {
+  with_server(() => {
+    for (bad, field) in [
+      (card("A", dormant_on: "2018-03-01"), "cards[0].dormant_on"),
+      (card("A", dormant_on: "9999-01-01", issued_on: "1899-12-31"), "cards[0].issued_on"),
+    ] {
+      expect is_bad_field(load([without_field(bad, "expires_on")]), field)
+    }
+
+    batch = [card("A", expires_on: "2019-02-28"), without_field(card("B"), "expires_on")]
+    expect is_bad_field(load(batch), "cards[0].expires_on")
   })
 }
 

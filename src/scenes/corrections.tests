@@ -4,8 +4,8 @@ import keys
 import server/scenarios { kill, start }
 import ../main { fake_keys, with_server }
 import ./api {
-  act, add_staff, admin, card, correct, draft, drafts_in, export_and_file, listed_cards,
-  listed_years, load, move_to, save_rule, set_year_end, summaries, summary, years_in,
+  act, add_staff, admin, card, correct, draft, drafts_in, export_and_file, is_bad_field,
+  listed_cards, listed_years, load, move_to, save_rule, set_year_end, summaries, summary, years_in,
 }
 
 with scenarios
@@ -167,6 +167,17 @@ test "a card on an exported or filed report can't be corrected" {
     expect years_in(correct("A", `{"balance_cents":100,"expires_on":null}`)) == [2024]
     expect listed_cards() == [card("A", 100)] and admin().get("/reports").body == reports
     expect act("export", id).body == exported
+  })
+}
+
+test "a bad correction to a reported card is refused for its field" {
+  with_server(() => {
+    _ = load([card("A")])
+    _ = act("export", draft(2024))
+    expect is_bad_field(correct("A", `{"expires_on":"2019-02-28"}`), "expires_on")
+
+    refused = correct("A", `{"expires_on":"2019-03-01"}`)
+    expect refused.status() == 409 and refused.text_at("code") == "card_reported"
   })
 }
 

@@ -257,3 +257,18 @@ test "an export is out of date if its lines would change, even with the same tot
     expect flag_in(save_rule("2020-01-01", "not is_promotional"), "years.0.")
   })
 }
+
+test "a card that's owed again doesn't put an export out of date" {
+  with_server(() => {
+    _ = load([card("A")])
+    _ = export_and_file(draft(2024))
+    _ = export_and_file(save_rule("2020-01-01", "true").int_at("years.0.unfiled.id"))
+    _ = load([card("B", 700)])
+    _ = act("export", save_rule("2020-01-01", "balance_cents < 500").int_at("years.0.unfiled.id"))
+
+    saved = save_rule("2020-01-01", "false")
+    expect saved.json_at("years.0.owed_again") == `["A"]` and not flag_in(saved, "years.0.")
+    expect saved.text_at("years.0.unfiled.status") == "exported"
+    expect saved.int_at("years.0.unfiled.total_cents") == 700
+  })
+}

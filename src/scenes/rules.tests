@@ -35,6 +35,17 @@ test "a bad rule is refused, and says why" {
   })
 }
 
+test "a condition may have 2,000 bytes, and keeps its spaces" {
+  with_server(() => {
+    longest = "true".pad_end(2000)
+    expect save_rule("2020-01-01", longest).status() == 200
+    expect is_bad_field(save_rule("2020-01-01", "false".pad_end(2001)), "exempt_if")
+
+    listed = admin().get("/states/DE/rules?include_ended=true")
+    expect listed.int_at("items.size") == 1 and listed.text_at("items.0.exempt_if") == longest
+  })
+}
+
 test "a comma that could be inside an amount is refused, and any other separates a list" {
   with_server(() => {
     _ = load([card("A", 500), card("B", 1000), card("C", 2500)])
