@@ -38,10 +38,7 @@ pub SentCents is StandIn {
   }
 }
 
-// A new card, rule or draft can't be from an earlier year, which is likely to be a two-digit one.
-pub const first_year = 1900
-
-// Postgres has no year 0. A stored day may be before `first_year`.
+// Postgres has no year 0. A stored day may be before `limits.first_year`.
 pub type Day = Date where it.year >= 1, "must be in the year 1 or later"
 
 pub data Card {

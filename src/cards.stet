@@ -10,14 +10,15 @@ import server/owned
 import server/verbs { Verbs }
 import ./access { LockedState }
 import ./calendar { Calendar, days_of, has_moved, year_of }
-import ./card { Card, CardNumber, Day, SentCents, first_year, key_of }
+import ./card { Card, CardNumber, Day, SentCents, key_of }
 import ./drafting
 import ./ledger { Status }
+import ./limits { first_year }
 import ./reports { YearView }
 
 pub fn add_routes(edit router: http.Router<Text>) {
   router.query("GET /states/:state/cards", list_cards)
-  router.with(http.Options { ..drafting.route_limits(), max_body: 4 << 20 }, group => {
+  router.with(http.Options { ..limits.for_whole_years(), max_body: 4 << 20 }, group => {
     group.write("POST /states/:state/cards", load_cards)
     group.write("PATCH /states/:state/cards/:number", correct_card)
     group.write("DELETE /states/:state/cards/:number", remove_card)
@@ -196,7 +197,7 @@ fn check_stored_as_sent(edit tx: Tx, locked: LockedState, sent: [Card]) {
 }
 
 fn check_quota(edit tx: Tx, locked: LockedState, years: [Year]) {
-  most = drafting.max_cards_a_year
+  most = limits.max_cards_a_year
   overfull = tx.one<Year>("""
     select year from {access.cards(locked.code)} where year = any({years})
     group by year having count(*) > {most} order by year limit 1

@@ -4,21 +4,12 @@ import sql { Row }
 import time { Date, Month, Year }
 import server/db { Tx }
 import server/db_group
-import server/http
 import ./access { LockedState }
 import ./calendar { Calendar, days_of, has_moved }
 import ./card { Card }
 import ./condition
 import ./ledger { Change, Ledger, Line, Report, Verdicts, apply }
 import ./rulebook { Rulebook }
-
-// A year is drafted in memory, so its size has a quota.
-pub const max_cards_a_year = 250_000
-
-pub const time_limit = 10m
-
-// For a route that works through whole years, or waits for one that does.
-pub fn route_limits() -> http.Options { http.Options { time_limit, cpu: 20s, memory: 2 << 30 } }
 
 fn update(edit tx: Tx, locked: LockedState, year: Year, change: Change) {
   // The ledger's rules are proved of `apply`, so no change may skip it or outlive its refusal.

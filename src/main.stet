@@ -16,6 +16,7 @@ import ./accounts
 import ./cards
 import ./database
 import ./drafting
+import ./limits
 import ./reports
 import ./rules
 import ./states
@@ -120,7 +121,7 @@ fn main() {
   var opened = db.open_from_settings(db.all_read_committed())
 
   // A draft computes for seconds between its statements, and so do the others on its core.
-  opened.idle_transaction_timeout = drafting.time_limit
+  opened.idle_transaction_timeout = limits.time_limit
   opened.migrate<database.Migrations>()
 
   // Up to four cores serve requests. They share what's created above, the database's connections

@@ -11,15 +11,15 @@ import server/sheets
 import server/verbs { Verbs }
 import ./access { LockedState }
 import ./calendar { days_of }
-import ./card { first_year }
 import ./drafting
 import ./ledger { Reopening, Status }
+import ./limits { first_year }
 
 pub fn add_routes(edit router: http.Router<Text>) {
   router.query("GET /reports", list_reports)
   router.query("GET /reports/:id", show_report)
   router.query("GET /reports/:id/lines", list_lines)
-  router.with(drafting.route_limits(), group => {
+  router.with(limits.for_whole_years(), group => {
     group.query("GET /states/:state/years", list_years)
     group.query("GET /states/:state/years/:year", show_year)
     group.write("POST /states/:state/years/:year/draft", draft_year)

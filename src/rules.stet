@@ -9,14 +9,15 @@ import server/owned
 import server/row
 import server/verbs { Verbs }
 import ./access { LockedState }
-import ./card { Day, first_year }
+import ./card { Day }
 import ./condition
 import ./drafting
+import ./limits { first_year }
 import ./reports { YearView }
 
 pub fn add_routes(edit router: http.Router<Text>) {
   router.query("GET /states/:state/rules", list_rules)
-  router.with(drafting.route_limits(), group => {
+  router.with(limits.for_whole_years(), group => {
     group.write("PUT /states/:state/rules/:effective_on", save_rule)
     group.write("DELETE /states/:state/rules/:effective_on", withdraw_rule)
   })

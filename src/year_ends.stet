@@ -11,11 +11,12 @@ import ./access { LockedState }
 import ./calendar { Calendar, days_of, has_moved }
 import ./cards
 import ./drafting
+import ./limits
 import ./reports { YearView }
 
 pub fn add_routes(edit router: http.Router<Text>) {
   router.query("GET /states/:state/year-ends", list_year_ends)
-  router.with(drafting.route_limits(), group => {
+  router.with(limits.for_whole_years(), group => {
     group.write("PUT /states/:state/year-ends/:from_year", save_year_end)
     group.write("DELETE /states/:state/year-ends/:from_year", withdraw_year_end)
   })
