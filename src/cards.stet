@@ -14,6 +14,7 @@ import ./card { Card, CardNumber, Day, SentCents, key_of }
 import ./drafting
 import ./ledger { Status }
 import ./limits { first_year }
+import ./queries
 import ./reports { YearView }
 
 pub fn add_routes(edit router: http.Router<Text>) {
@@ -97,7 +98,7 @@ fn load_cards(_: SignedIn<Text>, state: Str, new: NewCards) -> Loaded {
 
 fn insert_cards(edit tx: Tx, locked: LockedState, cards: [Card]) -> Loaded {
   claim if succeeds and result.added > 0 {
-    any drafting.load_calendar(_, state) returned calendar {
+    any queries.read_calendar(_, state) returned calendar {
       state == locked.code and after access.cards_to_change(changed) returned _ {
         any drafting.redraft_years(_, redrafted, years) returned _ {
           redrafted == changed
@@ -107,7 +108,7 @@ fn insert_cards(edit tx: Tx, locked: LockedState, cards: [Card]) -> Loaded {
     }
   }
 
-  calendar = drafting.load_calendar(edit tx, locked.code)
+  calendar = queries.read_calendar(edit tx, locked.code)
 
   // The index skips a card that's earlier in the batch, or that another state is loading now. It
   // wouldn't skip one that's only stored as an old duplicate, so look first.
@@ -269,7 +270,7 @@ fn apply_correction(
       and last find_card(_, locked.code, number) returned stored
       and was == stored
       and is_as_corrected(card, stored, correction)
-      and last drafting.load_calendar(_, locked.code) returned loaded
+      and last queries.read_calendar(_, locked.code) returned loaded
       and identical(calendar, loaded)
   }
 
@@ -293,11 +294,11 @@ fn apply_correction(
 
   was = find_card(edit tx, locked.code, number)
   card = corrected(was, correction, time.date(Clock.now()))
-  calendar = drafting.load_calendar(edit tx, locked.code)
+  calendar = queries.read_calendar(edit tx, locked.code)
   if card != was { update_card(edit tx, locked, calendar, was, card) }
 
   own_years = [year_of(calendar, was.dormant_on), year_of(calendar, card.dormant_on)]
-  years = drafting.years_with_reports(edit tx, locked).filter(year => own_years.has(year))
+  years = queries.years_with_reports(edit tx, locked).filter(year => own_years.has(year))
   CardChange { card, years: years.map(year => reports.view_year(edit tx, locked.code, year)) }
 }
 
@@ -386,7 +387,7 @@ fn remove_card(_: SignedIn<Text>, state: Str, number: CardNumber) {
 fn delete_card(edit tx: Tx, locked: LockedState, number: CardNumber) {
   claim if succeeds {
     last find_card(_, locked.code, number) returned card
-      and any drafting.load_calendar(_, state) returned calendar {
+      and any queries.read_calendar(_, state) returned calendar {
         state == locked.code and after access.cards_to_change(changed) returned _ {
           any drafting.redraft_years(_, redrafted, years) returned _ {
             redrafted == changed and years.has(year_of(calendar, card.dormant_on))
@@ -398,7 +399,7 @@ fn delete_card(edit tx: Tx, locked: LockedState, number: CardNumber) {
   card = find_card(edit tx, locked.code, number)
   check_unreported(edit tx, number)
 
-  year = year_of(drafting.load_calendar(edit tx, locked.code), card.dormant_on)
+  year = year_of(queries.read_calendar(edit tx, locked.code), card.dormant_on)
   tx.must_change("delete from {access.cards_to_change(locked)} where number = {number}")
   drafting.redraft_years(edit tx, locked, Set.of([year]))
 }

@@ -14,6 +14,7 @@ import ./calendar { days_of }
 import ./drafting
 import ./ledger { Reopening, Status }
 import ./limits { first_year }
+import ./queries
 
 pub fn add_routes(edit router: http.Router<Text>) {
   router.query("GET /reports", list_reports)
@@ -154,7 +155,7 @@ pub fn view_year(edit tx: Tx, state: Str, year: Year) -> YearView {
     "select * from {access.reopenings()} where state = {state} and year = {year} order by number"
   )
 
-  days = days_of(drafting.load_calendar(edit tx, state), year)
+  days = days_of(queries.read_calendar(edit tx, state), year)
   owed_again = drafting.owed_again(edit tx, state, year)
   export_out_of_date =
     unfiled?.status is some(:exported) and drafting.is_export_out_of_date(edit tx, state, year)
@@ -208,7 +209,7 @@ fn list_years(
     """
 
   page = tx.page<YearCount>(counts, "year", paging.page())
-  calendar = drafting.load_calendar(edit tx, state)
+  calendar = queries.read_calendar(edit tx, state)
   items = page.items.map(count => {
     YearCount { year, cards, status } = count
     days = days_of(calendar, year)
@@ -227,7 +228,7 @@ fn draft_year(_: SignedIn<Text>, state: Str, year: Year) -> YearView {
       fail error.with_field(error.bad_request("can't be before {first_year}"), "year")
     }
 
-    days = days_of(drafting.load_calendar(edit tx, state), year)
+    days = days_of(queries.read_calendar(edit tx, state), year)
     if days.first > time.date(Clock.now()) { fail error.bad_request("That year hasn't begun.") }
 
     drafting.redraft(edit tx, locked, year)

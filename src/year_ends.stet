@@ -12,6 +12,7 @@ import ./calendar { Calendar, days_of, has_moved }
 import ./cards
 import ./drafting
 import ./limits
+import ./queries
 import ./reports { YearView }
 
 pub fn add_routes(edit router: http.Router<Text>) {
@@ -53,10 +54,10 @@ fn save_year_end(
 
 // Replaces any year end that the state has from the same year.
 fn put_year_end(edit tx: Tx, locked: LockedState, year_end: YearEnd) -> YearEndChange {
-  claim before access.year_ends_to_change { drafting.load_calendar(_, locked.code) returned _ }
+  claim before access.year_ends_to_change { queries.read_calendar(_, locked.code) returned _ }
   claim before move_years(_, _, was) {
-    drafting.load_calendar.calls.size == 1
-      and last drafting.load_calendar returned loaded
+    queries.read_calendar.calls.size == 1
+      and last queries.read_calendar returned loaded
       and identical(was, loaded)
   }
 
@@ -64,7 +65,7 @@ fn put_year_end(edit tx: Tx, locked: LockedState, year_end: YearEnd) -> YearEndC
     after access.year_ends_to_change(changed) returned _ { move_years(_, changed, _) returned _ }
   }
 
-  was = drafting.load_calendar(edit tx, locked.code)
+  was = queries.read_calendar(edit tx, locked.code)
   tx.execute("""
     insert into {access.year_ends_to_change(locked)} (state, from_year, end_month)
     values ({locked.code}, {year_end.from_year}, {year_end.end_month})
@@ -80,10 +81,10 @@ fn withdraw_year_end(_: SignedIn<Text>, state: Str, from_year: FromYear) -> Year
 
 // The year end before it, if there is one, governs its years again.
 fn drop_year_end(edit tx: Tx, locked: LockedState, from_year: FromYear) -> YearEndChange {
-  claim before access.year_ends_to_change { drafting.load_calendar(_, locked.code) returned _ }
+  claim before access.year_ends_to_change { queries.read_calendar(_, locked.code) returned _ }
   claim before move_years(_, _, was) {
-    drafting.load_calendar.calls.size == 1
-      and last drafting.load_calendar returned loaded
+    queries.read_calendar.calls.size == 1
+      and last queries.read_calendar returned loaded
       and identical(was, loaded)
   }
 
@@ -91,7 +92,7 @@ fn drop_year_end(edit tx: Tx, locked: LockedState, from_year: FromYear) -> YearE
     after access.year_ends_to_change(changed) returned _ { move_years(_, changed, _) returned _ }
   }
 
-  was = drafting.load_calendar(edit tx, locked.code)
+  was = queries.read_calendar(edit tx, locked.code)
   year_end = error.found(
     tx.execute_one<YearEnd>(
       "delete from {access.year_ends_to_change(locked)} where from_year = {from_year} returning *"
@@ -107,7 +108,7 @@ fn move_years(edit tx: Tx, locked: LockedState, was: Calendar) -> List<YearView>
   claim before cards.move_cards(_, changed, from, to) {
     changed == locked
       and identical(from, was)
-      and last drafting.load_calendar(_, locked.code) returned now
+      and last queries.read_calendar(_, locked.code) returned now
       and identical(to, now)
       and last reported_years(_, locked) returned years
       and every year in years { days_of(was, year) == days_of(now, year) }
@@ -120,7 +121,7 @@ fn move_years(edit tx: Tx, locked: LockedState, was: Calendar) -> List<YearView>
 
   claim if succeeds { last drafting.redraft_moved returned _ }
 
-  now = drafting.load_calendar(edit tx, locked.code)
+  now = queries.read_calendar(edit tx, locked.code)
   for year in reported_years(edit tx, locked) {
     if has_moved(was, now, year) {
       fail error.conflict(
