@@ -15,7 +15,7 @@ import ./drafting
 import ./ledger { Status }
 import ./limits { first_year }
 import ./queries
-import ./reports { YearView }
+import ./year_view { YearView, view_year }
 
 pub fn add_routes(edit router: http.Router<Text>) {
   router.query("GET /states/:state/cards", list_cards)
@@ -299,7 +299,7 @@ fn apply_correction(
 
   own_years = [year_of(calendar, was.dormant_on), year_of(calendar, card.dormant_on)]
   years = queries.years_with_reports(edit tx, locked).filter(year => own_years.has(year))
-  CardChange { card, years: years.map(year => reports.view_year(edit tx, locked.code, year)) }
+  CardChange { card, years: years.map(year => view_year(edit tx, locked.code, year)) }
 }
 
 spec fn is_as_corrected(card: Card, was: Card, sent: Correction) -> Bool {

@@ -4,7 +4,6 @@ import server/db { Tx }
 import server/db_group
 import ./access { LockedState }
 import ./calendar { Calendar, days_of, has_moved }
-import ./card { Card }
 import ./ledger { Change, Ledger, Line, Report, Verdicts, apply }
 import ./queries
 import ./rulebook
@@ -177,35 +176,4 @@ fn redraft_each(edit tx: Tx, locked: LockedState, years: [Year]) {
 
     redraft(edit tx, locked, year)
   }
-}
-
-pub fn is_export_out_of_date(edit tx: Tx, state: Str, year: Year) -> Bool {
-  // It asks this year's ledger about the same verdicts that `redraft` would save.
-  claim if succeeds {
-    last queries.read_ledger(_, state, year) returned stored
-      and last queries.read_rulebook(_, state) returned rules
-      and last queries.read_cards(_, state, year) returned cards
-      and last queries.judge returned verdicts
-      and rulebook.are_verdicts(verdicts, rules, cards)
-      and result == stored.is_export_out_of_date(verdicts)
-  }
-
-  verdicts = queries.judge(edit tx, state, queries.read_cards(edit tx, state, year))
-  queries.read_ledger(edit tx, state, year).is_export_out_of_date(verdicts)
-}
-
-// The cards that a filed report claimed back, and that today's rules make reportable. No amendment
-// may list them again, so staff have to settle them with the state.
-pub fn owed_again(edit tx: Tx, state: Str, year: Year) -> List<Text> {
-  numbers = tx.all<Text>("""
-    select card from {access.refunds()}
-    where state = {state} and year = {year} and report = any(array(
-      select report.number from {access.reports()}
-      where report.state = {state} and report.year = {year} and report.status = 'filed'))
-    """)
-  claimed_back =
-    tx.all<Card>("select * from {access.all_cards()} where number = any({numbers}) order by number")
-
-  queries.judge(edit tx, state, claimed_back)
-    .filter_map((number, verdict) => if verdict.is_exempt { none } else { copy number })
 }

@@ -15,6 +15,7 @@ import ./drafting
 import ./ledger { Reopening, Status }
 import ./limits { first_year }
 import ./queries
+import ./year_view { ReportView, YearView, view_year }
 
 pub fn add_routes(edit router: http.Router<Text>) {
   router.query("GET /reports", list_reports)
@@ -50,21 +51,6 @@ fn add_file_route(edit router: http.Router<Text>) {
 
   router.write("POST /reports/:id/file", file_report)
 }
-
-pub data ReportView is Row {
-  id: Int,
-  state: Text,
-  year: Year,
-  number: Int,
-  status: Status,
-  reportable_cents: Int,
-  refund_cents: Int,
-  total_cents: Int,
-  filed_by: Int?,
-  filed_on: Date?,
-}
-
-pub ReportView is Json { writes_null = true }
 
 data ReportFilter is http.Query { state: Text? = none, year: Year? = none, status: Status? = none }
 
@@ -122,53 +108,6 @@ fn list_lines(
   var rows = lines_of(find_report(edit tx, id))
   if filter.kind is some(kind) { rows = rows.where("kind = {kind}") }
   tx.page<LineView>(rows, "card", paging.page())
-}
-
-// `unfiled` is the year's draft or exported report. It's none if there's nothing left to file.
-pub data YearView {
-  year: Year,
-  first_day: Date,
-  last_day: Date,
-  unfiled: ReportView?,
-  export_out_of_date: Bool,
-  owed_again: List<Text>,
-  reopened: List<Reopening>,
-}
-
-pub YearView is Json { writes_null = true }
-
-pub fn view_year(edit tx: Tx, state: Str, year: Year) -> YearView {
-  claim if succeeds {
-    if result.unfiled is some(report) and report.status is :exported {
-      last drafting.is_export_out_of_date(_, state, year) returned answer
-        and result.export_out_of_date == answer
-    } else {
-      not result.export_out_of_date
-    }
-  }
-
-  unfiled = tx.one<ReportView>(
-    "select * from {access.reports()} where state = {state} and year = {year} and status <> 'filed'"
-  )
-
-  reopened = tx.all<Reopening>(
-    "select * from {access.reopenings()} where state = {state} and year = {year} order by number"
-  )
-
-  days = days_of(queries.read_calendar(edit tx, state), year)
-  owed_again = drafting.owed_again(edit tx, state, year)
-  export_out_of_date =
-    unfiled?.status is some(:exported) and drafting.is_export_out_of_date(edit tx, state, year)
-
-  YearView {
-    year,
-    first_day: days.first,
-    last_day: days.last,
-    unfiled,
-    export_out_of_date,
-    owed_again,
-    reopened,
-  }
 }
 
 fn show_year(_: SignedIn<Text>, edit tx: Tx, state: Str, year: Year) -> YearView {

@@ -13,7 +13,7 @@ import ./card { Day }
 import ./condition
 import ./drafting
 import ./limits { first_year }
-import ./reports { YearView }
+import ./year_view { YearView, view_year }
 
 pub fn add_routes(edit router: http.Router<Text>) {
   router.query("GET /states/:state/rules", list_rules)
@@ -136,5 +136,5 @@ fn end_rule(edit tx: Tx, locked: LockedState, effective_on: Date, account_id: In
 
 fn amend(edit tx: Tx, locked: LockedState, effective_on: Date) -> List<YearView> {
   reached = drafting.redraft_reached(edit tx, locked, effective_on)
-  reached.map(year => reports.view_year(edit tx, locked.code, year))
+  reached.map(year => view_year(edit tx, locked.code, year))
 }

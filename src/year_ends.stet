@@ -13,7 +13,7 @@ import ./cards
 import ./drafting
 import ./limits
 import ./queries
-import ./reports { YearView }
+import ./year_view { YearView, view_year }
 
 pub fn add_routes(edit router: http.Router<Text>) {
   router.query("GET /states/:state/year-ends", list_year_ends)
@@ -133,7 +133,7 @@ fn move_years(edit tx: Tx, locked: LockedState, was: Calendar) -> List<YearView>
 
   cards.move_cards(edit tx, locked, was, now)
   moved = drafting.redraft_moved(edit tx, locked, was, now)
-  moved.map(year => reports.view_year(edit tx, locked.code, year))
+  moved.map(year => view_year(edit tx, locked.code, year))
 }
 
 fn reported_years(edit tx: Tx, locked: LockedState) -> List<Year> {
