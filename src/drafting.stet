@@ -1,4 +1,5 @@
-// Loads, changes and saves a filing year's ledger. Nothing else writes reports or their lines.
+// Saves each change to a filing year's ledger, and redrafts the years that other changes reach.
+// Nothing else writes reports or their lines.
 import time { Date, Month, Year }
 import server/db { Tx }
 import server/db_group
@@ -7,6 +8,8 @@ import ./calendar { Calendar, days_of, has_moved }
 import ./ledger { Change, Ledger, Line, Report, Verdicts, apply }
 import ./queries
 import ./rulebook
+
+// ## Changing one year
 
 fn update(edit tx: Tx, locked: LockedState, year: Year, change: Change) {
   // The ledger's rules are proved of `apply`, so no change may skip it or outlive its refusal.
@@ -105,6 +108,9 @@ pub fn file(edit tx: Tx, locked: LockedState, year: Year, id: Int, account_id: I
   redraft(edit tx, locked, year)
 }
 
+// ## Following a change to the rules, the cards or the year ends
+// Each of these picks some of the years that have a report, and gives them to `redraft_each`.
+
 // Follows a change to the rule of this date. Returns the years that it redrafted.
 pub fn redraft_reached(edit tx: Tx, locked: LockedState, effective_on: Date) -> List<Year> {
   claim if succeeds {
@@ -138,10 +144,8 @@ pub fn redraft_years(edit tx: Tx, locked: LockedState, changed: Set<Year>) {
     }
   }
 
-  years = queries.years_with_reports(edit tx, locked)
-  for year in years {
-    if changed.has(year) { redraft(edit tx, locked, year) }
-  }
+  years = queries.years_with_reports(edit tx, locked).filter(year => changed.has(year))
+  redraft_each(edit tx, locked, years)
 }
 
 // Follows a change of year end, once its cards have moved. Returns the years that it redrafted.
