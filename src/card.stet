@@ -23,21 +23,6 @@ pub fn key_of(number: CardNumber) -> Text {
 pub const max_cents = 1_000_000_000
 pub type Cents = Int where 1 <= it <= max_cents
 
-// A balance in a request. The JSON reader would take 25.0 for 25 Cents, though it means dollars.
-pub data SentCents { cents: Cents }
-
-type WholeNumber = json.Number
-  where it.source.to_int() is not none, "must be a whole number of cents, without a point"
-
-pub SentCents is StandIn {
-  As = WholeNumber
-  rejection = "must be 1 to {max_cents}"
-  fn stand_in(self) -> WholeNumber { json.Number.from_int(@cents) }
-  fn from_stand_in(take written: WholeNumber) -> SentCents? {
-    SentCents { cents: try Cents.of(try written.source.to_int()) }
-  }
-}
-
 // Postgres has no year 0. A stored day may be before `limits.first_year`.
 pub type Day = Date where it.year >= 1, "must be in the year 1 or later"
 

@@ -3,17 +3,18 @@
 import error
 import json { Json }
 import sql { Row }
-import time { Date, Year }
+import time { Year }
 import server/db { Page, Tx }
 import server/http { SignedIn }
 import server/owned
 import server/verbs { Verbs }
 import ./access { LockedState }
 import ./calendar { Calendar, days_of, has_moved, year_of }
-import ./card { Card, CardNumber, Day, SentCents, key_of }
+import ./card { Card, CardNumber, key_of }
+import ./card_input { Correction, SentCard, corrected, to_card }
 import ./drafting
 import ./ledger { Status }
-import ./limits { first_year }
+import ./limits
 import ./queries
 import ./year_view { YearView, view_year }
 
@@ -34,15 +35,6 @@ fn list_cards(
 ) -> Page<Card> {
   access.require_state(edit tx, state)
   tx.page<Card>(access.cards(state), "number", paging.page())
-}
-
-data SentCard is Json {
-  number: CardNumber,
-  balance_cents: SentCents,
-  is_promotional: Bool,
-  issued_on: Day,
-  dormant_on: Day,
-  expires_on: Day??,  // None if it's left out, which mustn't be taken for a null.
 }
 
 spec fn is_as_sent(card: Card, sent: SentCard) -> Bool {
@@ -90,7 +82,11 @@ fn load_cards(_: SignedIn<Text>, state: Str, new: NewCards) -> Loaded {
     invariant cards.size == index
       and every done in 0..index { is_as_sent(cards[done], new.cards[done]) }
 
-    cards.push(to_card(sent, index, today))
+    card = to_card(sent, today) catch e {
+      fail error.with_field(e, "cards[{index}].{error.field_of(e)}")
+    }
+
+    cards.push(card)
   }
 
   access.change_state(state, (tx, locked) => insert_cards(edit tx, locked, cards))
@@ -126,47 +122,6 @@ fn insert_cards(edit tx: Tx, locked: LockedState, cards: [Card]) -> Loaded {
   }
 
   Loaded { added, already_loaded: cards.size - added }
-}
-
-fn to_card(sent: SentCard, index: Int, today: Date) -> Card {
-  SentCard { number, is_promotional, issued_on, dormant_on, .. } = sent
-  balance_cents = sent.balance_cents.cents
-  prefix = "cards[{index}]."
-  check_issue(issued_on, prefix)
-  check_dormancy(issued_on, dormant_on, today, prefix)
-  expires_on = sent.expires_on
-    else fail bad_field(prefix, "expires_on", "is required, and is null if the card never expires")
-  check_expiry(issued_on, expires_on, prefix)
-
-  Card { number, balance_cents, is_promotional, issued_on, dormant_on, expires_on }
-}
-
-// A card's other dates can't be before this one, so it's the only one that needs a limit.
-fn check_issue(issued_on: Date, prefix: Str) {
-  if issued_on.year < first_year {
-    fail bad_field(prefix, "issued_on", "can't be before {first_year}-01-01")
-  }
-}
-
-fn check_dormancy(issued_on: Date, dormant_on: Date, today: Date, prefix: Str) {
-  if dormant_on < issued_on {
-    fail bad_field(prefix, "dormant_on", "can't be before issued_on")
-  }
-
-  if dormant_on > today {
-    fail bad_field(prefix, "dormant_on", "can't be in the future")
-  }
-}
-
-fn check_expiry(issued_on: Date, expires_on: Day?, prefix: Str) {
-  if expires_on is some(day) and day < issued_on {
-    fail bad_field(prefix, "expires_on", "can't be before issued_on")
-  }
-}
-
-// `prefix` says where the card is in the request's body.
-fn bad_field(prefix: Str, field: Str, problem: error.Sentence) -> error.Error {
-  error.with_field(error.bad_request(problem), "{prefix}{field}")
 }
 
 // Finds these cards in any state. Only an old database has several spellings under one key.
@@ -227,17 +182,6 @@ pub fn move_cards(edit tx: Tx, locked: LockedState, was: Calendar, now: Calendar
 fn years_with_cards(edit tx: Tx, locked: LockedState) -> List<Year> {
   tx.all<Year>("select distinct year from {access.cards(locked.code)} order by year")
 }
-
-// A field is none if it's left out. Only `expires_on` may be null.
-data Correction {
-  balance_cents: SentCents? = none,
-  is_promotional: Bool? = none,
-  issued_on: Day? = none,
-  dormant_on: Day? = none,
-  expires_on: Day?? = none,
-}
-
-Correction is Json { null_is_none = false }
 
 // `years` are the card's old and new years, of those that have a report.
 data CardChange is Json { card: Card, years: List<YearView> }
@@ -313,22 +257,6 @@ spec fn is_as_corrected(card: Card, was: Card, sent: Correction) -> Bool {
     } else {
       some(card.expires_on) == sent.expires_on
     }
-}
-
-fn corrected(was: Card, correction: Correction, today: Date) -> Card {
-  card = Card {
-    number: was.number,
-    balance_cents: correction.balance_cents?.cents else was.balance_cents,
-    is_promotional: correction.is_promotional else was.is_promotional,
-    issued_on: correction.issued_on else was.issued_on,
-    dormant_on: correction.dormant_on else was.dormant_on,
-    expires_on: if correction.expires_on is some(sent) { sent } else { was.expires_on },
-  }
-
-  check_issue(card.issued_on, prefix: "")
-  check_dormancy(card.issued_on, card.dormant_on, today, prefix: "")
-  check_expiry(card.issued_on, card.expires_on, prefix: "")
-  card
 }
 
 // A card that may have gone to the state keeps the details that it was reported with.

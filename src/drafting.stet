@@ -1,11 +1,11 @@
 // Saves each change to a filing year's ledger, and redrafts the years that other changes reach.
 // Nothing else writes reports or their lines.
-import time { Date, Month, Year }
+import time { Date, Year }
 import server/db { Tx }
 import server/db_group
 import ./access { LockedState }
 import ./calendar { Calendar, days_of, has_moved }
-import ./ledger { Change, Ledger, Line, Report, Verdicts, apply }
+import ./ledger { Change, Ledger, apply }
 import ./queries
 import ./rulebook
 

@@ -12,7 +12,7 @@ import server/verbs { Verbs }
 import ./access { LockedState }
 import ./calendar { days_of }
 import ./drafting
-import ./ledger { Reopening, Status }
+import ./ledger { Status }
 import ./limits { first_year }
 import ./queries
 import ./year_view { ReportView, YearView, view_year }
