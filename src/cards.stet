@@ -2,20 +2,21 @@
 // it went dormant.
 import error
 import json { Json }
-import sql { Row }
-import time { Year }
+import time
 import server/db { Page, Tx }
 import server/http { SignedIn }
 import server/owned
 import server/verbs { Verbs }
 import ./access { LockedState }
-import ./calendar { Calendar, days_of, has_moved, year_of }
+import ./calendar { Calendar, year_of }
 import ./card { Card, CardNumber, key_of }
 import ./card_input { Correction, SentCard, corrected, to_card }
+import ./card_years
 import ./drafting
 import ./ledger { Status }
 import ./limits
 import ./queries
+import ./spellings { CardInState }
 import ./year_view { YearView, view_year }
 
 pub fn add_routes(edit router: http.Router<Text>) {
@@ -37,6 +38,8 @@ fn list_cards(
   tx.page<Card>(access.cards(state), "number", paging.page())
 }
 
+// ## Loading
+
 spec fn is_as_sent(card: Card, sent: SentCard) -> Bool {
   card.number == sent.number
     and card.balance_cents == sent.balance_cents.cents
@@ -56,7 +59,6 @@ type Batch = List<SentCard> where it.size <= 10_000, "must have at most 10,000 c
 
 data NewCards is Json { cards: Batch }
 data Loaded is Json { added: Int, already_loaded: Int }
-data CardInState is Row { state: Text, year: Year, card: Card }
 
 // Loads all of the cards or none. A card that's already there is skipped if nothing but its
 // spelling differs.
@@ -108,80 +110,23 @@ fn insert_cards(edit tx: Tx, locked: LockedState, cards: [Card]) -> Loaded {
 
   // The index skips a card that's earlier in the batch, or that another state is loading now. It
   // wouldn't skip one that's only stored as an old duplicate, so look first.
-  stored = stored_by_key(edit tx, cards)
+  stored = spellings.stored_by_key(edit tx, cards)
   rows = cards
     .filter(card => not stored.has(key_of(card.number)))
     .sorted_by(card => key_of(card.number))  // So that two states' loads can't deadlock.
     .map(card => CardInState { state: locked.code, year: year_of(calendar, card.dormant_on), card })
   added = tx.insert_all(access.cards_to_change(locked), rows, on_conflict: "do nothing")
-  if added < cards.size { check_stored_as_sent(edit tx, locked, cards) }
+  if added < cards.size { spellings.check_stored_as_sent(edit tx, locked, cards) }
   if added > 0 {
     years = Set.of(cards.map(card => year_of(calendar, card.dormant_on)))
-    check_quota(edit tx, locked, years.keys())
+    card_years.check_quota(edit tx, locked, years.keys())
     drafting.redraft_years(edit tx, locked, years)
   }
 
   Loaded { added, already_loaded: cards.size - added }
 }
 
-// Finds these cards in any state. Only an old database has several spellings under one key.
-fn stored_by_key(edit tx: Tx, cards: [Card]) -> Map<Text, List<CardInState>> {
-  keys = cards.map(card => key_of(card.number))
-  stored = tx.all<CardInState>("""
-    select * from {access.all_cards()} where ltrim(replace(number, '-', ''), '0') = any({keys})
-    """)
-  stored.group_by(row => key_of(row.card.number))
-}
-
-// A card is compared with its own spelling if that's stored, and otherwise may match any.
-fn is_among(spellings: [CardInState], state: Str, card: Card) -> Bool {
-  own = spellings.filter(row => row.card.number == card.number)
-  (if own.is_empty() { spellings } else { own }).any(row => {
-    row.state == state and row.card == Card { ..card, number: row.card.number }
-  })
-}
-
-fn check_stored_as_sent(edit tx: Tx, locked: LockedState, sent: [Card]) {
-  stored = stored_by_key(edit tx, sent)
-  for index, card in sent {
-    if not is_among(stored.get(key_of(card.number)) else [], locked.code, card) {
-      clash =
-        error.conflict("is loaded with other details, or in another state", code: "card_differs")
-      fail error.with_field(clash, "cards[{index}].number")
-    }
-  }
-}
-
-fn check_quota(edit tx: Tx, locked: LockedState, years: [Year]) {
-  most = limits.max_cards_a_year
-  overfull = tx.one<Year>("""
-    select year from {access.cards(locked.code)} where year = any({years})
-    group by year having count(*) > {most} order by year limit 1
-    """)
-  if overfull is some(year) {
-    fail error.conflict("The state would have over {most} cards in {year}.", code: "year_full")
-  }
-}
-
-// Follows a change of year end, which moves a card by one year at most.
-pub fn move_cards(edit tx: Tx, locked: LockedState, was: Calendar, now: Calendar) {
-  for year in years_with_cards(edit tx, locked) {
-    if not has_moved(was, now, year) { continue }
-
-    days = days_of(now, year)
-    tx.execute("""
-      update {access.cards_to_change(locked)}
-      set year = case when dormant_on < {days.first} then year - 1 else year + 1 end
-      where year = {year} and dormant_on not between {days.first} and {days.last}
-      """)
-  }
-
-  check_quota(edit tx, locked, years_with_cards(edit tx, locked))
-}
-
-fn years_with_cards(edit tx: Tx, locked: LockedState) -> List<Year> {
-  tx.all<Year>("select distinct year from {access.cards(locked.code)} order by year")
-}
+// ## Correcting
 
 // `years` are the card's old and new years, of those that have a report.
 data CardChange is Json { card: Card, years: List<YearView> }
@@ -294,7 +239,7 @@ fn update_card(edit tx: Tx, locked: LockedState, calendar: Calendar, was: Card, 
     """)
 
   if new_year != old_year {
-    check_quota(edit tx, locked, [new_year])
+    card_years.check_quota(edit tx, locked, [new_year])
 
     // The database only lets a card be on one draft, so it has to leave its old one first.
     drafting.redraft_years(edit tx, locked, Set.of([old_year]))
@@ -304,6 +249,8 @@ fn update_card(edit tx: Tx, locked: LockedState, calendar: Calendar, was: Card, 
 
   drafting.redraft_years(edit tx, locked, Set.of([new_year]))
 }
+
+// ## Removing
 
 fn remove_card(_: SignedIn<Text>, state: Str, number: CardNumber) {
   claim if succeeds { last delete_card(_, _, number) returned _ }
@@ -331,6 +278,8 @@ fn delete_card(edit tx: Tx, locked: LockedState, number: CardNumber) {
   tx.must_change("delete from {access.cards_to_change(locked)} where number = {number}")
   drafting.redraft_years(edit tx, locked, Set.of([year]))
 }
+
+// ## Looking up a stored card
 
 fn check_unreported(edit tx: Tx, number: CardNumber) {
   status = tx.one<Status>("""

@@ -13,6 +13,7 @@ import server/http
 import server/slots { SlotTable, Slots }
 import ./access { Role }
 import ./accounts
+import ./card_years
 import ./cards
 import ./database
 import ./drafting
@@ -57,7 +58,7 @@ claim never uses access.cards_to_change except [
   cards.insert_cards,
   cards.update_card,
   cards.delete_card,
-  cards.move_cards,
+  card_years.move_cards,
 ]
 
 // A draft only gets a new id for a date when that date is corrected.
@@ -67,7 +68,7 @@ claim never uses cards.update_card except [cards.apply_correction]
 // A change of year end goes on to `move_years`, which claims that it moves no reported year's days,
 // and that the drafts follow their cards.
 claim never uses access.year_ends_to_change except [year_ends.put_year_end, year_ends.drop_year_end]
-claim never uses cards.move_cards except [year_ends.move_years]
+claim never uses card_years.move_cards except [year_ends.move_years]
 
 // No other statement writes.
 claim never uses Db.write except [

@@ -9,7 +9,7 @@ import server/owned
 import server/verbs { Verbs }
 import ./access { LockedState }
 import ./calendar { Calendar, days_of, has_moved }
-import ./cards
+import ./card_years
 import ./drafting
 import ./limits
 import ./queries
@@ -105,7 +105,7 @@ fn drop_year_end(edit tx: Tx, locked: LockedState, from_year: FromYear) -> YearE
 // Follows a change to the state's year ends, or fails, which undoes that change.
 fn move_years(edit tx: Tx, locked: LockedState, was: Calendar) -> List<YearView> {
   // No card moves unless every year with an exported or filed report keeps its days.
-  claim before cards.move_cards(_, changed, from, to) {
+  claim before card_years.move_cards(_, changed, from, to) {
     changed == locked
       and identical(from, was)
       and last queries.read_calendar(_, locked.code) returned now
@@ -116,7 +116,7 @@ fn move_years(edit tx: Tx, locked: LockedState, was: Calendar) -> List<YearView>
 
   // Then the drafts follow their cards.
   claim before drafting.redraft_moved(_, changed, from, to) {
-    cards.move_cards(_, changed, from, to) returned _
+    card_years.move_cards(_, changed, from, to) returned _
   }
 
   claim if succeeds { last drafting.redraft_moved returned _ }
@@ -131,7 +131,7 @@ fn move_years(edit tx: Tx, locked: LockedState, was: Calendar) -> List<YearView>
     }
   }
 
-  cards.move_cards(edit tx, locked, was, now)
+  card_years.move_cards(edit tx, locked, was, now)
   moved = drafting.redraft_moved(edit tx, locked, was, now)
   moved.map(year => view_year(edit tx, locked.code, year))
 }
