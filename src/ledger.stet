@@ -99,13 +99,13 @@ fn sum_on(number: Int, lines: Lines) -> i128 {
 }
 
 // The report with this number has been exported or filed, so the state may have it.
-spec fn Ledger.is_sent(self, number: Int) -> Bool {
+spec fn Ledger.is_reported(self, number: Int) -> Bool {
   @reports.get(number) is some(report) and report.status is not :draft
 }
 
 // The card's line in `lines`, if that's on a report which the state may have.
-spec fn Ledger.sent_line(self, lines: Lines, card: Text) -> Line? {
-  if lines.get(card) is some(line) and @is_sent(line.report) { line } else { none }
+spec fn Ledger.reported_line(self, lines: Lines, card: Text) -> Line? {
+  if lines.get(card) is some(line) and @is_reported(line.report) { line } else { none }
 }
 
 spec fn line_on(number: Int, lines: Lines, card: Text) -> Line? {
@@ -140,15 +140,15 @@ pub fn apply(edit ledger: Ledger, change: Change) {
   // again. Nor does such a report gain a line.
   claim every card: Text {
     if succeeds and (old ledger).is_valid() {
-      (old ledger).sent_line(ledger.remittances, card)
-        == (old ledger).sent_line((old ledger).remittances, card)
+      (old ledger).reported_line(ledger.remittances, card)
+        == (old ledger).reported_line((old ledger).remittances, card)
     }
   }
 
   claim every card: Text {
     if succeeds and (old ledger).is_valid() {
-      (old ledger).sent_line(ledger.refunds, card)
-        == (old ledger).sent_line((old ledger).refunds, card)
+      (old ledger).reported_line(ledger.refunds, card)
+        == (old ledger).reported_line((old ledger).refunds, card)
     }
   }
 
@@ -189,7 +189,7 @@ pub fn apply(edit ledger: Ledger, change: Change) {
     if succeeds
         and (old ledger).is_valid()
         and was.status is :exported
-        and not ledger.is_sent(number) {
+        and not ledger.is_reported(number) {
       change is :reopen(_, _, reopened_by, reopened_on)
         and ledger.reopenings.size == (old ledger).reopenings.size + 1
         and ledger.reopenings.get((old ledger).reopenings.size)
@@ -200,7 +200,7 @@ pub fn apply(edit ledger: Ledger, change: Change) {
   // Nothing else adds one, and no entry ever changes or goes.
   claim if succeeds and (old ledger).is_valid() and ledger.reopenings != (old ledger).reopenings {
     any number, was in (old ledger).reports {
-      was.status is :exported and not ledger.is_sent(number)
+      was.status is :exported and not ledger.is_reported(number)
     }
   }
 
@@ -234,8 +234,8 @@ pub fn apply(edit ledger: Ledger, change: Change) {
   claim every number: Int {
     if succeeds
         and (old ledger).is_valid()
-        and ledger.is_sent(number)
-        and not (old ledger).is_sent(number) {
+        and ledger.is_reported(number)
+        and not (old ledger).is_reported(number) {
       change is :export(id) and (old ledger).reports.get(number) is some(was) and was.id == id
     }
   }
@@ -307,7 +307,7 @@ pub fn Ledger.open_number(self) -> Int {
 
 // A card that hasn't been remitted is due in full, unless it's exempt.
 spec fn Ledger.remittance_due(self, card: Text, cards: Verdicts) -> Line? {
-  if @sent_line(@remittances, card) is some(paid) { return paid }
+  if @reported_line(@remittances, card) is some(paid) { return paid }
   if cards.get(card) is some(verdict) and not verdict.is_exempt {
     return Line { report: @open_number(), cents: verdict.cents }
   }
@@ -317,8 +317,8 @@ spec fn Ledger.remittance_due(self, card: Text, cards: Verdicts) -> Line? {
 
 // A card that was remitted and is now exempt is claimed back, unless it has been already.
 spec fn Ledger.refund_due(self, card: Text, cards: Verdicts) -> Line? {
-  if @sent_line(@refunds, card) is some(claimed) { return claimed }
-  if @sent_line(@remittances, card) is some(paid)
+  if @reported_line(@refunds, card) is some(claimed) { return claimed }
+  if @reported_line(@remittances, card) is some(paid)
       and cards.get(card) is some(verdict)
       and verdict.is_exempt {
     return Line { report: @open_number(), cents: -paid.cents }
@@ -331,7 +331,7 @@ spec fn Ledger.refund_due(self, card: Text, cards: Verdicts) -> Line? {
 // due.
 spec fn Ledger.is_redrafted(self, was: Ledger, cards: Verdicts) -> Bool {
   @reports.size > 0
-    and (was.is_sent(was.open_number()) or every card: Text {
+    and (was.is_reported(was.open_number()) or every card: Text {
       @remittances.get(card) == was.remittance_due(card, cards)
         and @refunds.get(card) == was.refund_due(card, cards)
     })
@@ -350,18 +350,18 @@ fn Ledger.redraft(edit self, cards: Verdicts, new_id: Int) {
   }
 
   claim if was.is_valid() {
-    if was.is_sent(open) { identical(self, was) } else { not @is_sent(open) }
+    if was.is_reported(open) { identical(self, was) } else { not @is_reported(open) }
   }
 
   // The draft has exactly the lines that are due.
   claim every card: Text {
-    if was.is_valid() and not was.is_sent(open) {
+    if was.is_valid() and not was.is_reported(open) {
       @remittances.get(card) == was.remittance_due(card, cards)
     }
   }
 
   claim every card: Text {
-    if was.is_valid() and not was.is_sent(open) {
+    if was.is_valid() and not was.is_reported(open) {
       @refunds.get(card) == was.refund_due(card, cards)
     }
   }
@@ -511,14 +511,52 @@ fn Ledger.export(edit self, id: Int) {
   if report.status is :draft { report.status = :exported }
 }
 
+// Takes back an export that never went to the state.
+fn Ledger.reopen(edit self, id: Int, new_id: Int, account_id: Int, today: Date) {
+  edit report = @reports[@number_of(id)]
+  if report.status is :filed {
+    fail error.conflict("That report has been filed.", code: "filed")
+  }
+
+  if report.status is :exported {
+    @reopenings[@reopenings.size] = Reopening {
+      id,
+      total_cents: report.total_cents,
+      reopened_by: account_id,
+      reopened_on: today,
+    }
+  }
+
+  report = Report { ..report, id: new_id, status: :draft }
+}
+
+fn Ledger.file(edit self, id: Int, account_id: Int, today: Date) {
+  edit report = @reports[@number_of(id)]
+  match report.status {
+    :draft => fail error.conflict("Export the report before you file it.", code: "not_exported")
+    :exported => report = Report { ..report, status: :filed, filed_by: account_id, filed_on: today }
+    :filed => {}
+  }
+}
+
+fn Ledger.number_of(self, id: Int) -> Int {
+  for number, report in @reports {
+    if report.id == id { return number }
+  }
+
+  fail no_such_report()
+}
+
+// ## An export that's out of date
+
 // `draft` is this ledger just after its export was taken back, and before it's redrafted.
 spec fn Ledger.reopens_to(self, draft: Ledger) -> Bool {
-  @is_sent(@open_number())
+  @is_reported(@open_number())
     and draft.open_number() == @open_number()
     and identical(draft.remittances, @remittances)
     and identical(draft.refunds, @refunds)
     and every other: Int {
-      draft.is_sent(other) == (@is_sent(other) and other != @open_number())
+      draft.is_reported(other) == (@is_reported(other) and other != @open_number())
     }
 }
 
@@ -537,11 +575,11 @@ pub fn Ledger.is_export_out_of_date(self, cards: Verdicts) -> Bool {
   if report.status is not :exported { return false }
 
   prove if @is_valid() {
-    every _, line in @remittances { @is_sent(line.report) }
+    every _, line in @remittances { @is_reported(line.report) }
   }
 
   prove if @is_valid() {
-    every _, line in @refunds { @is_sent(line.report) }
+    every _, line in @refunds { @is_reported(line.report) }
   }
 
   paid = without_report(number, @remittances)
@@ -582,7 +620,7 @@ pub fn out_of_date_just_if_reopening_changes_lines(
   is_out_of_date = was.is_export_out_of_date(cards)
   var now = copy was
   apply(edit now, reopening)
-  prove now.open_number() == number and not now.is_sent(number)
+  prove now.open_number() == number and not now.is_reported(number)
   spec draft = now
   prove was.reopens_to(draft)
   prove is_out_of_date == not was.is_redrafted(draft, cards)
@@ -603,40 +641,4 @@ pub fn out_of_date_just_if_reopening_changes_lines(
   }
 
   proof_only(is_out_of_date == not has_same_lines(number, was, now))
-}
-
-// Takes back an export that never went to the state.
-fn Ledger.reopen(edit self, id: Int, new_id: Int, account_id: Int, today: Date) {
-  edit report = @reports[@number_of(id)]
-  if report.status is :filed {
-    fail error.conflict("That report has been filed.", code: "filed")
-  }
-
-  if report.status is :exported {
-    @reopenings[@reopenings.size] = Reopening {
-      id,
-      total_cents: report.total_cents,
-      reopened_by: account_id,
-      reopened_on: today,
-    }
-  }
-
-  report = Report { ..report, id: new_id, status: :draft }
-}
-
-fn Ledger.file(edit self, id: Int, account_id: Int, today: Date) {
-  edit report = @reports[@number_of(id)]
-  match report.status {
-    :draft => fail error.conflict("Export the report before you file it.", code: "not_exported")
-    :exported => report = Report { ..report, status: :filed, filed_by: account_id, filed_on: today }
-    :filed => {}
-  }
-}
-
-fn Ledger.number_of(self, id: Int) -> Int {
-  for number, report in @reports {
-    if report.id == id { return number }
-  }
-
-  fail no_such_report()
 }
