@@ -57,6 +57,7 @@ data NewRule is Json { exempt_if: ConditionText }
 // `years` are the filing years that the change reaches, of those that have a report.
 data RuleChange is Json { rule: Rule, years: List<YearView> }
 
+// It takes any Date, so that one in the year 0 gets the same 400 as any other that's too early.
 fn save_rule(caller: SignedIn<Text>, state: Str, effective_on: Date, new: NewRule) -> RuleChange {
   claim if succeeds {
     last put_rule(_, _, effective_on, new.exempt_if, _) returned _
@@ -91,23 +92,31 @@ fn put_rule(
     }
   }
 
+  // A rule that's saved again keeps its id and its author, so a repeat adds nothing to the record.
   unchanged = tx.one<Rule>("""
     select * from {access.rules(locked.code)}
     where effective_on = {effective_on} and ended_at is null and exempt_if = {exempt_if}
     """)
-  if unchanged is some(rule) {
-    return RuleChange { rule, years: amend(edit tx, locked, effective_on) }
-  }
-
-  _ = end_rule(edit tx, locked, effective_on, author)
-  rule = row.required(tx.execute_one<Rule>("""
-    insert into {access.rules_to_change(locked)} (state, effective_on, exempt_if, saved_by)
-    values ({locked.code}, {effective_on}, {exempt_if}, {author}) returning *
-    """))
-
+  rule = unchanged else replace_rule(edit tx, locked, effective_on, exempt_if, author)
   RuleChange { rule, years: amend(edit tx, locked, effective_on) }
 }
 
+fn replace_rule(
+  edit tx: Tx,
+  locked: LockedState,
+  effective_on: Date,
+  exempt_if: Str,
+  author: Int,
+) -> Rule {
+  _ = end_rule(edit tx, locked, effective_on, author)
+  row.required(tx.execute_one<Rule>("""
+    insert into {access.rules_to_change(locked)} (state, effective_on, exempt_if, saved_by)
+    values ({locked.code}, {effective_on}, {exempt_if}, {author}) returning *
+    """))
+}
+
+// A stored rule may be from before `first_year`, so this date goes to Postgres unchecked. Taking a
+// Day gives 404 for the year 0, which Postgres would refuse.
 fn withdraw_rule(caller: SignedIn<Text>, state: Str, effective_on: Day) -> RuleChange {
   claim if succeeds { last drop_rule(_, _, effective_on, _) returned _ }
 
