@@ -380,24 +380,7 @@ fn Ledger.redraft(edit self, cards: Verdicts, new_id: Int) {
   number = @open_number()
   if @reports.get(number) is some(report) and report.status is :exported { return }
 
-  paid = without_report(number, @remittances)
-  claimed = without_report(number, @refunds)
-  prove if was.is_valid() {
-    every _, line in paid { line.report < number }
-  }
-
-  prove if was.is_valid() {
-    every _, line in claimed { line.report < number }
-  }
-
-  prove if was.is_valid() { are_due(claimed, paid) }
-
-  refunds = add_refunds(claimed, number, cards, paid)
-  prove if was.is_valid() { are_due(refunds, paid) }
-
-  remittances = add_remittances(paid, number, cards)
-  prove if was.is_valid() { are_due(refunds, remittances) }
-
+  (remittances, refunds) = @redrafted_lines(cards)
   is_unchanged = remittances == @remittances and refunds == @refunds
   prove if was.is_valid() {
     is_unchanged == has_same_lines(number, was, Ledger { ..was, remittances, refunds })
@@ -414,12 +397,50 @@ fn Ledger.redraft(edit self, cards: Verdicts, new_id: Int) {
   }
 }
 
-// A line is shown with its card's dormancy date, so a draft changes when that does. A refund's card
-// is on a filed report, and can't be corrected.
-fn Ledger.redate(edit self, card: Text, new_id: Int) {
-  line = @remittances.get(card) else return
-  edit report = @reports[line.report]
-  if report.status is :draft { report.id = new_id }
+// The year's remittances and refunds, if its unfiled report were drafted anew from `cards`.
+fn Ledger.redrafted_lines(self, cards: Verdicts) -> (Lines, Lines) {
+  spec open = @open_number()
+  claim if @is_valid() { are_due(result.1, result.0) }
+
+  // No other report's totals change.
+  claim every other: Int {
+    other == open or sum_on(other, result.0) == sum_on(other, @remittances)
+  }
+
+  claim every other: Int {
+    other == open or sum_on(other, result.1) == sum_on(other, @refunds)
+  }
+
+  // They're exactly the lines that are due.
+  claim every card: Text {
+    if @is_valid() and not @is_reported(open) { result.0.get(card) == @remittance_due(card, cards) }
+  }
+
+  claim every card: Text {
+    if @is_valid() and not @is_reported(open) { result.1.get(card) == @refund_due(card, cards) }
+  }
+
+  number = @open_number()
+  prove if @is_valid() {
+    every other, _ in @reports { other <= number }
+  }
+
+  paid = without_report(number, @remittances)
+  claimed = without_report(number, @refunds)
+  prove if @is_valid() {
+    every _, line in paid { line.report < number }
+  }
+
+  prove if @is_valid() {
+    every _, line in claimed { line.report < number }
+  }
+
+  prove if @is_valid() { are_due(claimed, paid) }
+
+  refunds = add_refunds(claimed, number, cards, paid)
+  prove if @is_valid() { are_due(refunds, paid) }
+
+  (add_remittances(paid, number, cards), refunds)
 }
 
 fn without_report(number: Int, take lines: Lines) -> Lines {
@@ -503,6 +524,14 @@ fn new_draft(id: Int, reportable: i128, refund: i128) -> Report {
   }
 }
 
+// A line is shown with its card's dormancy date, so a draft changes when that does. A refund's card
+// is on a filed report, and can't be corrected.
+fn Ledger.redate(edit self, card: Text, new_id: Int) {
+  line = @remittances.get(card) else return
+  edit report = @reports[line.report]
+  if report.status is :draft { report.id = new_id }
+}
+
 // ## Exporting and filing
 // Each of these is safe to repeat.
 
@@ -582,9 +611,7 @@ pub fn Ledger.is_export_out_of_date(self, cards: Verdicts) -> Bool {
     every _, line in @refunds { @is_reported(line.report) }
   }
 
-  paid = without_report(number, @remittances)
-  refunds = add_refunds(without_report(number, @refunds), number, cards, paid)
-  remittances = add_remittances(paid, number, cards)
+  (remittances, refunds) = @redrafted_lines(cards)
   prove every draft: Ledger {
     if @is_valid() and @reopens_to(draft) {
       every card: Text { remittances.get(card) == draft.remittance_due(card, cards) }
@@ -597,7 +624,12 @@ pub fn Ledger.is_export_out_of_date(self, cards: Verdicts) -> Bool {
     }
   }
 
-  remittances != @remittances or refunds != @refunds
+  is_unchanged = remittances == @remittances and refunds == @refunds
+  prove is_unchanged == (every card: Text {
+    remittances.get(card) == @remittances.get(card) and refunds.get(card) == @refunds.get(card)
+  })
+
+  not is_unchanged
 }
 
 // This is only here for its proof. It reopens and redrafts a year, as `drafting.reopen` does.
