@@ -8,19 +8,9 @@ import time
 from concurrent.futures import ThreadPoolExecutor
 
 sys.path.insert(0, str(pathlib.Path(__file__).resolve().parent.parent / "test"))
-from served import BATCH, QUOTA, add_account, call, card, replace_token_promptly, server, wait_until_up
+from served import QUOTA, SLOW_CONDITION, add_account, call, draft, load, replace_token_promptly, server, wait_until_up
 
 STATES = ["AK", "AL", "AR", "AZ", "DE", "FL", "NY", "TX"]
-
-# Nearly as long as a condition can be. It exempts a state's first card, and is slow on the rest.
-SLOW_CONDITION = f"balance_cents in ({'1,' * 980}1000000000)"
-
-
-def draft(state, year, indexes):
-    for start in range(0, len(indexes), BATCH):
-        cards = [{**card(state, index), "dormant_on": f"{year}-05-01"} for index in indexes[start:start + BATCH]]
-        call("POST", f"/states/{state}/cards", {"cards": cards})
-    return call("POST", f"/states/{state}/years/{year}/draft")["unfiled"]["id"]
 
 
 def save_rule(state, exempt_if):
@@ -43,7 +33,8 @@ def replace_token_during(requests):
 with server(STET_CORES="4"):
     wait_until_up()
     for state in STATES:
-        draft(state, 2024, range(QUOTA))
+        load(state, range(QUOTA))
+        draft(state, 2024)
     replace_token_during([save_rule(state, SLOW_CONDITION) for state in STATES])
 
     # Showing an exported year judges its cards too.
@@ -56,7 +47,8 @@ with server(STET_CORES="1"):
     replace_token_during([save_rule(state, SLOW_CONDITION) for state in STATES[:2]])
 
     for at, year in enumerate(range(2020, 2025)):
-        report = draft("CA", year, range(at * 200_000, (at + 1) * 200_000))
+        load("CA", range(at * 200_000, (at + 1) * 200_000), dormant_on=f"{year}-05-01")
+        report = draft("CA", year)["id"]
         call("POST", f"/reports/{report}/export")
         call("POST", f"/reports/{report}/file")
     [change] = replace_token_during([save_rule("CA", "true")])

@@ -7,12 +7,9 @@ import sys
 from concurrent.futures import ThreadPoolExecutor
 
 sys.path.insert(0, str(pathlib.Path(__file__).resolve().parent.parent / "test"))
-from served import BATCH, QUOTA, call, card, server, wait_until_up
+from served import QUOTA, SLOW_CONDITION, call, card, draft, load, server, wait_until_up
 
 STATES = ["CA", "FL", "NY", "TX"]
-
-# Nearly as long as a condition can be. It exempts each state's first card, and is slow on the rest.
-SLOW_CONDITION = f"balance_cents in ({'1,' * 980}1000000000)"
 
 
 def change_rule(state):
@@ -22,9 +19,8 @@ def change_rule(state):
 with server(STET_CORES="1"):
     wait_until_up()
     for state in STATES:
-        for start in range(0, QUOTA, BATCH):
-            call("POST", f"/states/{state}/cards", {"cards": [card(state, start + i) for i in range(BATCH)]})
-        call("POST", f"/states/{state}/years/2024/draft")
+        load(state, range(QUOTA))
+        draft(state, 2024)
 
     total = sum(card("", index)["balance_cents"] for index in range(1, QUOTA))
     with ThreadPoolExecutor(len(STATES)) as pool:

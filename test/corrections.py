@@ -5,29 +5,19 @@ Each of the two drafts has about 2,000 cards, unless an argument gives the numbe
 import sys
 from concurrent.futures import ThreadPoolExecutor
 
-from served import BATCH, PORT, QUOTA, call, card, server, wait_until_up
+from served import PORT, QUOTA, call, card, draft, load, load_cards, server, totals, wait_until_up
 
 CARDS = int(sys.argv[1]) if len(sys.argv) > 1 else 2_000
-
-
-def load(state, indexes, dormant_on):
-    for start in range(0, len(indexes), BATCH):
-        cards = [{**card(state, index), "dormant_on": dormant_on} for index in indexes[start:start + BATCH]]
-        call("POST", f"/states/{state}/cards", {"cards": cards})
 
 
 def correct(state, index, body, **options):
     return call("PATCH", f"/states/{state}/cards/{card(state, index)['number']}", body, **options)
 
 
-def totals(change):
-    return {year["year"]: year["unfiled"]["total_cents"] for year in change["years"]}
-
-
 def no_year_is_overfilled(state):
-    load(state, range(QUOTA), "2024-09-01")
-    x = {**card(state, 0), "number": "X", "balance_cents": 100, "dormant_on": "2023-09-01"}
-    call("POST", f"/states/{state}/cards", {"cards": [x]})
+    load(state, range(QUOTA), dormant_on="2024-09-01")
+    x = card(state, 0, number="X", balance_cents=100, dormant_on="2023-09-01")
+    load_cards(state, [x])
 
     path, body = f"/states/{state}/cards/X", {"balance_cents": 5, "dormant_on": "2024-01-01"}
     assert call("PATCH", path, body, expected=409)["code"] == "year_full"
@@ -40,9 +30,9 @@ def no_year_is_overfilled(state):
 
 
 def a_card_moves_between_drafts_and_back(state):
-    load(state, range(CARDS), "2024-09-01")
-    load(state, range(CARDS, 2 * CARDS - 1), "2023-09-01")
-    was = {year: call("POST", f"/states/{state}/years/{year}/draft")["unfiled"]["total_cents"] for year in [2023, 2024]}
+    load(state, range(CARDS), dormant_on="2024-09-01")
+    load(state, range(CARDS, 2 * CARDS - 1), dormant_on="2023-09-01")
+    was = {year: draft(state, year)["total_cents"] for year in [2023, 2024]}
     cents = card(state, 0)["balance_cents"]
 
     moved = correct(state, 0, {"balance_cents": 5, "dormant_on": "2023-09-01"})
@@ -55,10 +45,10 @@ def a_card_moves_between_drafts_and_back(state):
 
 
 def two_copies_correct_every_field_at_once(state):
-    load(state, range(2), "2024-09-01")
-    call("POST", f"/states/{state}/years/2023/draft")
-    call("POST", f"/states/{state}/years/2024/draft")
-    other = {**card(state, 1), "dormant_on": "2024-09-01"}
+    load(state, range(2), dormant_on="2024-09-01")
+    draft(state, 2023)
+    draft(state, 2024)
+    other = card(state, 1, dormant_on="2024-09-01")
     new = {"balance_cents": 5, "is_promotional": False, "issued_on": "2016-01-01", "dormant_on": "2023-09-01", "expires_on": None}
     with ThreadPoolExecutor(len(new)) as pool:
         list(pool.map(lambda at, field: correct(state, 0, {field: new[field]}, port=PORT + at % 2), range(len(new)), new))

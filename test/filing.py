@@ -11,7 +11,7 @@ import sys
 import time
 from concurrent.futures import ThreadPoolExecutor
 
-from served import BATCH, PORT, QUOTA, call, card, send, server, wait_until_up
+from served import BATCH, PORT, QUOTA, call, card, draft, load_cards, send, server, wait_until_up
 
 CARDS = int(sys.argv[1]) if len(sys.argv) > 1 else BATCH
 
@@ -30,14 +30,13 @@ def export_and_file(report, expected_lines):
 
 def run(state, count):
     cards = [card(state, index) for index in range(count)]
-    for start in range(0, count, BATCH):
-        assert call("POST", f"/states/{state}/cards", {"cards": cards[start:start + BATCH]})["added"] == BATCH
+    load_cards(state, cards)
     assert call("POST", f"/states/{state}/cards", {"cards": cards[:BATCH]})["already_loaded"] == BATCH
     call("POST", f"/states/{state}/cards", {"cards": cards[:BATCH] + [card(state, count)]}, expected=400)
     if count == QUOTA:
         assert call("POST", f"/states/{state}/cards", {"cards": [card(state, count)]}, expected=409)["code"] == "year_full"
 
-    call("POST", f"/states/{state}/years/2024/draft")
+    draft(state, 2024)
     taken_back = call("PUT", f"/states/{state}/rules/2020-01-01", {"exempt_if": "is_promotional"})["years"][0]["unfiled"]
     call("POST", f"/reports/{taken_back['id']}/export")
     year = call("POST", f"/reports/{taken_back['id']}/reopen")
@@ -61,12 +60,12 @@ def run(state, count):
 
 def race_to_load(states, spellings, order):
     """Each copy loads the same full batch into its own state, and only one may get it."""
-    def load(i):
-        cards = [{**card("", index), "number": spellings[i].format(index)} for index in range(BATCH)]
+    def send_batch(i):
+        cards = [card("", index, number=spellings[i].format(index)) for index in range(BATCH)]
         return send("POST", f"/states/{states[i]}/cards", {"cards": cards[::order] if i else cards}, PORT + i)
 
     with ThreadPoolExecutor() as pool:
-        replies = dict(pool.map(load, [0, 1]))
+        replies = dict(pool.map(send_batch, [0, 1]))
     assert replies[200]["added"] == BATCH and replies[409]["code"] == "card_differs"
     assert sorted(len(call("GET", f"/states/{state}/cards")["items"]) for state in states) == [0, 1000]
 

@@ -2,7 +2,7 @@
 """Shows a year of the largest size in the built server, as its export goes out of date."""
 import time
 
-from served import BATCH, QUOTA, call, card, server, wait_until_up
+from served import QUOTA, call, card, draft, load_cards, server, wait_until_up
 
 
 def save_rule(exempt_if):
@@ -19,10 +19,8 @@ def is_out_of_date():
 with server():
     wait_until_up()
     save_rule("is_promotional")
-    for start in range(0, QUOTA, BATCH):
-        cards = [{**card("CA", start + i), "balance_cents": 700, "is_promotional": i % 2 == 0} for i in range(BATCH)]
-        call("POST", "/states/CA/cards", {"cards": cards})
-    report = call("POST", "/states/CA/years/2024/draft")["unfiled"]["id"]
+    load_cards("CA", [card("CA", index, balance_cents=700, is_promotional=index % 2 == 0) for index in range(QUOTA)])
+    report = draft("CA", 2024)["id"]
     call("POST", f"/reports/{report}/export")
     assert is_out_of_date() is False
 

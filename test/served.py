@@ -1,4 +1,4 @@
-"""What the scripts share: starting the built server, and calling it."""
+"""What the scripts share: starting the built server, calling it, and giving it cards."""
 import contextlib
 import json
 import os
@@ -10,6 +10,9 @@ import urllib.request
 TOKEN = "the admin token for this script"
 PORT = int(os.environ["PORT"])
 BATCH, QUOTA = 10_000, 250_000
+
+# Nearly as long as a condition can be. It exempts a state's first card, and is slow on the rest.
+SLOW_CONDITION = f"balance_cents in ({'1,' * 980}1000000000)"
 
 
 def send(method, path, body=None, port=PORT, token=TOKEN):
@@ -69,7 +72,7 @@ def server(port=PORT, **settings):
         process.wait()
 
 
-def card(state, index):
+def card(state, index, **details):
     return {
         "number": f"{state}{index:062}",
         "balance_cents": 1_000_000_000 - index,
@@ -77,4 +80,26 @@ def card(state, index):
         "issued_on": "2015-01-01",
         "dormant_on": "2024-05-01",
         "expires_on": "2030-01-01",
+        **details,
     }
+
+
+def load_cards(state, cards):
+    """Loads new cards, in batches of the largest size."""
+    for start in range(0, len(cards), BATCH):
+        batch = cards[start:start + BATCH]
+        assert call("POST", f"/states/{state}/cards", {"cards": batch})["added"] == len(batch)
+
+
+def load(state, indexes, **details):
+    load_cards(state, [card(state, index, **details) for index in indexes])
+
+
+def draft(state, year):
+    """Returns the year's unfiled report."""
+    return call("POST", f"/states/{state}/years/{year}/draft")["unfiled"]
+
+
+def totals(change):
+    """Returns the unfiled report's total for each year that a change reached."""
+    return {year["year"]: year["unfiled"]["total_cents"] for year in change["years"]}

@@ -5,7 +5,7 @@ import threading
 import time
 from concurrent.futures import ThreadPoolExecutor
 
-from served import BATCH, add_account, call, card, replace_token_promptly, send, server, wait_until_up
+from served import BATCH, add_account, call, card, draft, load_cards, replace_token_promptly, send, server, wait_until_up
 
 STATES = ["CA", "DE", "NY", "TX"]
 
@@ -23,9 +23,8 @@ def keep_saving_rules(state, token, replaced):
 with server():
     wait_until_up()
     for state in STATES:
-        cards = [{**card(state, index), "is_promotional": index % 2 == 0} for index in range(BATCH)]
-        call("POST", f"/states/{state}/cards", {"cards": cards})
-        call("POST", f"/states/{state}/years/2024/draft")
+        load_cards(state, [card(state, index, is_promotional=index % 2 == 0) for index in range(BATCH)])
+        draft(state, 2024)
 
     account, old = add_account("compliance")
     replaced = threading.Event()

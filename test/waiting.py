@@ -7,7 +7,7 @@ import subprocess
 import time
 from concurrent.futures import ThreadPoolExecutor
 
-from served import add_account, call, card, replace_token_promptly, server, wait_until_up
+from served import add_account, call, card, draft, replace_token_promptly, server, wait_until_up
 
 PSQL = ["psql", "-XAtq", os.environ["DATABASE_URL"]]
 
@@ -31,7 +31,7 @@ def wait_until_blocked(count):
 
 def exported_report(state):
     call("POST", f"/states/{state}/cards", {"cards": [card(state, 0)]})
-    report = call("POST", f"/states/{state}/years/2024/draft")["unfiled"]["id"]
+    report = draft(state, 2024)["id"]
     call("POST", f"/reports/{report}/export")
     return f"/reports/{report}"
 
@@ -150,9 +150,9 @@ def no_write_keeps_its_token_alive(states):
     subprocess.run(PSQL + ["-v", "ON_ERROR_STOP=1"], input=PAUSE_COMMITS, text=True, check=True)
     call("POST", "/states/WA/cards", {"cards": [card("WA", 0)]})
     call("PUT", "/states/WI/year-ends/2024", {"end_month": 6})
-    draft = call("POST", "/states/WV/years/2024/draft")["unfiled"]["id"]
+    report = draft("WV", 2024)["id"]
     writes = [write for write in each_kind_of_write(states) if not write["path"].endswith("/export")] + [
-        dict(method="POST", path=f"/reports/{draft}/export"),  # A repeated export would write nothing.
+        dict(method="POST", path=f"/reports/{report}/export"),  # A repeated export would write nothing.
         dict(method="PATCH", path=f"/states/WA/cards/{card('WA', 0)['number']}", body={"balance_cents": 5}),
         dict(method="PUT", path="/states/WY/year-ends/2024", body={"end_month": 6}),
         dict(method="DELETE", path="/states/WI/year-ends/2024"),
